@@ -1,0 +1,47 @@
+// The values in a sensor's column. A value is a number with a fixed count of decimal places, or
+// else the log's marker for a missing one.
+
+fn are_digits(text: [u8]) -> Bool { text.all(byte => byte.is_digit()) }
+
+fn without_sign(text: [u8]) -> [u8] {
+  if text.size > 0 and text[0] is '-' | '+' { text[1..] } else { text }
+}
+
+pub fn is_number(text: [u8], places: Size) -> Bool {
+  digits = without_sign(text)
+  if places == 0 { return digits.size > 0 and are_digits(digits) }
+  point = digits.size - places - 1
+  point > 0
+    and digits[point] == '.'
+    and are_digits(digits[..point])
+    and are_digits(digits[point + 1..])
+}
+
+pub fn is_value(text: [u8], places: Size, missing: [u8]) -> Bool {
+  text == missing or is_number(text, places)
+}
+
+// Whether a value could begin with `text`, or be all of it.
+pub fn could_begin_value(text: [u8], places: Size, missing: [u8]) -> Bool {
+  if missing.starts_with(text) { return true }
+  (whole, after_point) = without_sign(text).cut('.')
+  fraction = after_point else return are_digits(whole)
+  places > 0
+    and whole.size > 0
+    and are_digits(whole)
+    and fraction.size <= places
+    and are_digits(fraction)
+}
+
+// Whether `text` is all of a number, even though nothing follows it to say so. An integer never is,
+// and nor is the start of a marker such as -99.999.
+pub fn is_certainly_whole(text: [u8], places: Size, missing: [u8]) -> Bool {
+  places > 0 and is_number(text, places) and not missing.starts_with(text)
+}
+
+// Whatever value the logger was writing, no part of it short of the whole is taken for whole.
+pub proof fn a_cut_value_is_never_whole(value: [u8], cut: Size, places: Size, missing: [u8]) {
+  require is_value(value, places, missing), cut < value.size
+
+  claim not is_certainly_whole(value[..cut], places, missing)
+}
