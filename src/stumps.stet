@@ -1,0 +1,62 @@
+// A stump is the start of a record, which a power cut ended. If the logger then lost power again
+// before it had written a timestamp and a separator, or during a header, it left a scrap. Nothing
+// marks where a stump ends and its scraps begin, so 12.32 may be 12.3 and the 2 of 2027.
+import ./description { Description }
+import ./values
+
+fn is_scrap(description: Description, text: [u8]) -> Bool {
+  description.time.could_begin_with(text) or description.header.any(header => {
+    header.bytes.starts_with(text) or text.strip_suffix("\r") == header.bytes
+  })
+}
+
+// Returns the first place from which all the rest of `text` could be scraps.
+pub fn earliest_cut(description: Description, text: [u8]) -> Size {
+  longest = max(description.time.width, description.header.map(line => line.size + 1).max() else 0)
+  var cut = text.size
+  for at in reverse 0..text.size {
+    if cut - at > longest { break }
+
+    // The start of a scrap is a scrap too, so there's no need to try one that goes past `cut`.
+    if is_scrap(description, text[at..cut]) { cut = at }
+  }
+
+  cut
+}
+
+// The values at the start of a stump that are certainly whole. `size` is the bytes that they take,
+// with the separators between them.
+pub data WholeValues { count: Size, size: Size }
+
+// `text` begins where the value of the sensor numbered `first` does. Returns none if a record
+// couldn't go on like that.
+pub fn read_values(description: Description, first: Size, text: [u8]) -> WholeValues? {
+  var whole = WholeValues { count: 0, size: 0 }, at = 0
+  for index in first..description.sensors.size {
+    places = description.sensors[index].places
+    is_last = index == description.sensors.size - 1
+    (field, rest) = text[at..].cut(if is_last { '\r' } else { description.separator })
+    with_field = WholeValues { count: whole.count + 1, size: at + field.size }
+    if rest is none {
+      if values.is_certainly_whole(field, places, description.missing) { return with_field }
+      if values.could_begin_value(field, places, description.missing) { return whole }
+      return none
+    }
+
+    if not values.is_value(field, places, description.missing) { return none }
+    whole = with_field
+    at = whole.size + 1
+  }
+
+  if at == text.size { whole } else { none }
+}
+
+// Like `read_values`, where scraps may follow. It goes by the shortest stump that `text` could be,
+// since what's whole in that one is whole in them all.
+pub fn read_values_before_scraps(
+  description: Description,
+  first: Size,
+  text: [u8],
+) -> WholeValues? {
+  read_values(description, first, text[..earliest_cut(description, text)])
+}
