@@ -33,6 +33,12 @@ pub fn could_begin_value(text: [u8], places: Size, missing: [u8]) -> Bool {
     and are_digits(fraction)
 }
 
+// Whether a value could end with `text`, or be all of it.
+pub fn could_end_value(text: [u8], places: Size, missing: [u8]) -> Bool {
+  missing.ends_with(text) or is_number(text, places) or is_number(concat(["0", text]), places)
+    or (are_digits(text) and text.size <= places)
+}
+
 // Whether `text` is all of a number, even though nothing follows it to say so. An integer never is,
 // and nor is the start of a marker such as -99.999.
 pub fn is_certainly_whole(text: [u8], places: Size, missing: [u8]) -> Bool {

@@ -1,0 +1,138 @@
+// Finds where the records in a glued line begin. It counts every way that power cuts could have
+// made the line, and gives an answer only if there's just one. The order of the timestamps isn't
+// used, since a power cut may reset the logger's clock.
+import ./description { Description }
+import ./lines
+import ./stumps
+import ./values
+
+// In `one`, a stump lies between each two starts. Before the first there are only scraps, or the
+// remains of a line that zeros wrote over. From the last on there's a whole line, or nothing.
+pub type Division = one(starts: List<Size>) | several | impossible
+
+// The ways to divide what's left. If there's one, it goes on at the candidate numbered `next`.
+type Ways = zero | one(next: Size) | several
+
+fn Ways.plus(self, other: Ways) -> Ways {
+  match (self, other) {
+    (:zero, _) => other
+    (_, :zero) => self
+    else => :several
+  }
+}
+
+fn Ways.by_way_of(self, next: Size) -> Ways {
+  if self is :one(_) { :one(next) } else { self }
+}
+
+// A place where a record or a header may begin, or where the text ends with no newline.
+type Candidate { at: Size, is_final: Bool, ways: Ways }
+
+fn find_candidates(description: Description, text: [u8]) -> List<Candidate> {
+  var candidates = List<Candidate>()
+  for at in 0..=text.size {
+    rest = text[at..]
+    is_final = if rest.is_empty() {
+      not text.ends_with("\n")
+    } else {
+      lines.is_whole(description, rest)
+    }
+
+    if is_final or lines.leading_time(description, rest) is not none {
+      candidates.push(Candidate { at, is_final, ways: :zero })
+    }
+  }
+
+  candidates
+}
+
+// Counts the ways to end a stump whose values begin after the timestamp of the candidate numbered
+// `index`, with the sensor numbered `first`.
+fn ways_to_end(
+  description: Description,
+  text: [u8],
+  candidates: [Candidate],
+  index: Size,
+  first: Size,
+) -> Ways {
+  head_size = description.time.width + 1
+  from = candidates[index].at + head_size
+  var ways = Ways.zero
+  for next in index + 1..candidates.size {
+    candidate = candidates[next]
+    if candidate.at < from { continue }
+    if stumps.read_values_before_scraps(description, first, text[from..candidate.at]) is not none {
+      ways = ways.plus(candidate.ways.by_way_of(next))
+    }
+
+    // The stump can only go on if this timestamp may be one of its values.
+    if not candidate.is_final
+        and stumps.read_values(description, first, text[from..candidate.at + head_size]) is none {
+      break
+    }
+  }
+
+  ways
+}
+
+// After zeros, the text may begin anywhere in a line. So what looks like its first timestamp may
+// also be the end of a value.
+fn ways_to_begin_after_zeros(
+  description: Description,
+  text: [u8],
+  candidates: [Candidate],
+) -> Ways {
+  first = candidates.first() else return :zero
+  var ways = first.ways.by_way_of(0)
+  if first.is_final { return ways }
+
+  timestamp = text[first.at..first.at + description.time.width]
+  last_field = timestamp.cut_last(description.separator).1 else timestamp
+  for index in 0..description.sensors.size - 1 {
+    if values.could_end_value(last_field, description.sensors[index].places, description.missing) {
+      ways = ways.plus(ways_to_end(description, text, candidates, 0, first: index + 1))
+    }
+  }
+
+  ways
+}
+
+fn ways_to_begin(description: Description, text: [u8], candidates: [Candidate]) -> Ways {
+  var ways = Ways.zero
+  for index, candidate in candidates {
+    if stumps.earliest_cut(description, text[..candidate.at]) == 0 {
+      ways = ways.plus(candidate.ways.by_way_of(index))
+    }
+  }
+
+  ways
+}
+
+// `text` has no zeros in it, and no newline except at its end.
+pub fn divide(description: Description, text: [u8], follows_zeros: Bool) -> Division {
+  var candidates = find_candidates(description, text)
+  if follows_zeros and candidates.is_empty() { return :one([text.size]) }
+  for index in reverse 0..candidates.size {
+    candidates[index].ways = if candidates[index].is_final {
+      :one(candidates.size)
+    } else {
+      ways_to_end(description, text, candidates, index, first: 0)
+    }
+  }
+
+  var ways = if follows_zeros {
+    ways_to_begin_after_zeros(description, text, candidates)
+  } else {
+    ways_to_begin(description, text, candidates)
+  }
+
+  if ways is :zero { return :impossible }
+  if ways is :several { return :several }
+  var starts = List<Size>()
+  while ways is :one(next) and candidates.get(next) is some(candidate) {
+    starts.push(candidate.at)
+    ways = candidate.ways
+  }
+
+  :one(starts)
+}
