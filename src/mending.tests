@@ -1,0 +1,141 @@
+import ./samples { counters, counters_json, described, forest }
+
+// Returns the mended text, and each removal as its reason and its bytes.
+fn outcome(description: Description, text: Str) -> (Text, List<Text>) {
+  var mended = "", removals = List<Text>()
+  for line in with_endings(text) {
+    for piece in mend(description, line) {
+      mended += piece.kept.utf8_lossy() + piece.added
+      if piece.reason is some(reason) { removals.push("{reason} {piece.removed.utf8_lossy()}") }
+    }
+  }
+
+  (mended, removals)
+}
+
+fn with_endings(text: Str) -> List<Text> {
+  var found = text.split('\n').map(line => "{line}\n")
+  last = found.pop() else panic("a split has a part")
+  if last != "\n" { found.push(last.trim_suffix("\n")) }
+  found
+}
+
+const good = "2027-01-15T08:10,12.34,5.6,7\n"
+
+test "a glued line becomes two" {
+  expect outcome(forest(), "2027-01-15T08:00,12.34,5.{good}")
+    == ("2027-01-15T08:00,12.34,NA,NA\n{good}", ["cut_short ,5."])
+}
+
+test "a last line that only lacks its newline still loses its integer" {
+  expect outcome(forest(), "2027-01-15T08:00,12.34,5.6,7")
+    == ("2027-01-15T08:00,12.34,5.6,NA\n", ["cut_short ,7"])
+}
+
+test "the two sides of a zero-filled gap are never joined" {
+  expect outcome(forest(), "2027-01-15T08:00,12.\0\0\034,5.6,7\n")
+    == ("2027-01-15T08:00,NA,NA,NA\n", ["cut_short ,12.", "zeros \0\0\0", "headless 34,5.6,7\n"])
+}
+
+test "zeros, scraps and blank lines are removed" {
+  expect outcome(forest(), "\0\0{good}\r\n2027-01{good}time,a")
+    == (good + good, ["zeros \0\0", "blank \r\n", "scrap 2027-01", "scrap time,a"])
+}
+
+test "a line with two divisions, or none, is set aside whole" {
+  line = "1800000000,51800000600,71800001200,1,2\n"
+  expect outcome(counters(), "{line}oops\n") == ("", ["two_divisions {line}", "unreadable oops\n"])
+}
+
+test "a stump gets the log's own marker and line ending" {
+  description = described(
+    counters_json.replace(`"time":`, `"missing": "-9999", "line_ending": "crlf", "time":`)
+  )
+  expect outcome(description, "1800000000,5,6\r1800000600,7,8\r\n1800001200,").0
+    == "1800000000,5,6\r\n1800000600,7,8\r\n1800001200,-9999,-9999\r\n"
+}
+
+// What follows is a logger that knows what it meant to write, and loses power.
+
+type Small = Int where 0 <= it <= 40
+
+type Mishap =
+  | nothing
+  | cut(size: Small)
+  | cut_with_zeros(size: Small)
+  | zeros_over(from: Small, size: Small)
+  | cut_header(size: Small)
+
+data Attempt { first: u16, second: u16, third: u32, mishap: Mishap }
+
+table Logger | description: fn() -> Description | header: Str {
+  weather    | forest                           | "time,air,soil,rain\n"
+  counting   | counters                         | ""
+}
+
+fn Logger.fields(self, index: Int, attempt: Attempt) -> List<Text> {
+  match self {
+    :weather => [
+      "2027-01-15T{(index / 6).zero_pad(2)}:{index % 6}0",
+      "{attempt.first / 100}.{Int(attempt.first % 100).zero_pad(2)}",
+      "-{attempt.second / 10}.{attempt.second % 10}",
+      "{attempt.third}",
+    ]
+    :counting => ["{1_800_000_000 + index * 600}", "{attempt.third}", "{attempt.first}"]
+  }
+}
+
+fn Logger.write(self, line: Str, mishap: Mishap) -> Text {
+  match mishap {
+    :nothing => line
+    :cut(size) => line.first_bytes(size)
+    :cut_with_zeros(size) => "{line.first_bytes(size)}\0\0"
+    :zeros_over(from, size) => "{line.first_bytes(from)}\0{line[min(from + size, line.size)..]}"
+    :cut_header(size) => "{@header.first_bytes(size)}{line}"
+  }
+}
+
+test "whatever the power does, no reading is wrong, and a second repair changes nothing" (
+  logger: Logger,
+  attempts: List<Attempt>,
+) {
+  description = (logger.description)()
+  var log = "", meant = Map<Text, List<Text>>(), written_whole = List<Text>()
+  for index, attempt in attempts.first_items(100) {
+    fields = logger.fields(index, attempt)
+    line = "{fields.join(",")}\n"
+    meant[fields[0]] = fields
+    log += logger.write(line, attempt.mishap)
+    if attempt.mishap is :nothing { written_whole.push(line) }
+  }
+
+  (mended, removals) = outcome(description, log)
+  for line in mended.lines() {
+    if "{line}\n" == logger.header { continue }
+    fields = line.split(',').list()
+    truth = meant.get(fields[0]) else panic("a record was made up: {line}")
+    expect fields.size == truth.size
+    for index, field in fields { expect field == "NA" or field == truth[index] }
+  }
+
+  // A line that was written whole is still there, unless it was glued into an ambiguous one.
+  ambiguous = removals.filter(removal => removal.starts_with("two_divisions"))
+  for line in written_whole {
+    expect with_endings(mended).has(line) or ambiguous.any(removal => removal.ends_with(line))
+  }
+
+  if logger == :weather {
+    expect ambiguous.is_empty() and not removals.any(removal => removal.starts_with("unreadable"))
+  }
+
+  expect outcome(description, mended) == (mended, [])
+}
+
+test "any bytes at all are mended into whole lines" (noise: List<u8>, at: Small) {
+  cut = min(at, good.size)
+  line = concat([good[..cut], noise.filter(byte => byte != '\n'), good[cut..]])
+  for piece in mend(forest(), line[..line.find_or_end('\n')] + each("", "\n").bytes) {
+    output = concat([piece.kept, piece.added])
+    expect output.is_empty() or lines.is_whole(forest(), output)
+  }
+}
