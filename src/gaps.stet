@@ -1,0 +1,71 @@
+// Follows each sensor through a log's records, to find where it has no readings.
+import json { Json }
+import ./description { Description }
+import ./lines { Record }
+import ./timestamps { Seconds, show }
+
+// What has happened to a sensor since its last reading. `missed` counts the records that have no
+// value for it, and the records that were due and aren't there.
+pub data Silence is Json { since: Seconds? = none, missed: Size = 0, clock_went_back: Bool = false }
+
+fn Silence.is_gap(self) -> Bool { @missed > 0 or @clock_went_back }
+
+// `until` is the time of the reading that ended the gap, if one has.
+pub data Gap { silence: Silence, until: Seconds? }
+
+pub fn Gap.text(self) -> Text {
+  span = match (@silence.since, @until) {
+    (some(since), some(until)) => "between {show(since)} and {show(until)}"
+    (some(since), none) => "since {show(since)}"
+    (none, some(until)) => "before {show(until)}"
+    (none, none) => "and none read"
+  }
+
+  if @silence.clock_went_back {
+    "an unknown number missing {span} (the clock went back)"
+  } else {
+    "{@silence.missed} missing {span}"
+  }
+}
+
+// All that a later run needs, to go on from the same record.
+pub data Tracker is Json { last_time: Seconds?, silences: List<Silence> }
+
+pub fn Tracker.new(description: Description) -> Tracker {
+  Tracker { last_time: none, silences: List.filled(description.sensors.size, Silence {}) }
+}
+
+// Returns how many records were due between two that are `step` seconds apart. A record may be up
+// to half an interval late.
+fn records_skipped(step: Size, interval: Int) -> Size {
+  require interval >= 1
+  claim (result == 0) == (2 * step <= 3 * interval)
+
+  is_nearer_the_next = 2 * (step % interval) > interval
+  intervals = step / interval + if is_nearer_the_next { 1 } else { 0 }
+  max(intervals - 1, 0)
+}
+
+// Calls `found` with the number of the sensor and the gap, for each gap that this record ends.
+pub fn Tracker.add(edit self, record: Record, interval: Int, found: fn(Size, Gap)) {
+  step = record.time - (@last_time else record.time)
+  skipped = if step < 0 { 0 } else { records_skipped(step, interval) }
+  @last_time = record.time
+  for sensor, has_reading in record.has_reading {
+    edit silence = @silences[sensor]
+    silence.missed += skipped
+    if step < 0 { silence.clock_went_back = true }
+    if has_reading {
+      if silence.is_gap() { found(sensor, Gap { silence, until: record.time }) }
+      silence = Silence { since: record.time }
+    } else {
+      silence.missed += 1
+    }
+  }
+}
+
+// Returns the gap that the sensor is in at the last record, if it's in one.
+pub fn Tracker.open_gap(self, sensor: Size) -> Gap? {
+  silence = @silences[sensor]
+  if silence.is_gap() { Gap { silence, until: none } } else { none }
+}

@@ -1,0 +1,59 @@
+const start = 1_800_000_000
+
+// Returns the gaps of one sensor that's read every 600 seconds.
+fn gaps_in(records: [(Int, Bool)]) -> List<Gap> {
+  var tracker = Tracker { last_time: none, silences: [Silence {}] }, found = List<Gap>()
+  for (seconds, has_reading) in records {
+    record = Record { time: start + seconds, has_reading: [has_reading] }
+    tracker.add(record, 600, (_, gap) => found.push(gap))
+  }
+
+  if tracker.open_gap(0) is some(gap) { found.push(gap) }
+  found
+}
+
+fn texts(records: [(Int, Bool)]) -> List<Text> { gaps_in(records).map(gap => gap.text()) }
+
+test "a record that's up to half an interval late leaves no gap" {
+  expect texts([(0, true), (each(0, 1, 599, 600, 900), true)]).is_empty()
+  expect texts([(0, true), (901, true)])
+    == ["1 missing between 2027-01-15T08:00:00 and 2027-01-15T08:15:01"]
+}
+
+test "a missing value and the outage after it are one gap" {
+  expect texts([(0, true), (600, false), (3000, true)])
+    == ["4 missing between 2027-01-15T08:00:00 and 2027-01-15T08:50:00"]
+}
+
+test "a gap may be open at either end" {
+  expect texts([]).is_empty()
+  expect texts([(0, false), (600, false)]) == ["2 missing and none read"]
+  expect texts([(0, false), (600, true), (1200, false)])
+    == ["1 missing before 2027-01-15T08:10:00", "1 missing since 2027-01-15T08:10:00"]
+}
+
+test "a clock that goes back leaves a gap of unknown length" {
+  expect texts([(600, true), (0, true), (600, true)]) == [
+    "an unknown number missing between 2027-01-15T08:10:00 and 2027-01-15T08:00:00 (the clock went back)",
+  ]
+}
+
+type Slot = reading | no_value | no_record
+
+test "the gaps hold just the slots that have no reading" (middle: List<Slot>) {
+  slots = [Slot.reading] + middle + [Slot.reading]
+  var records = List<(Int, Bool)>(), missed = List<Int>()
+  for index, slot in slots {
+    if slot != :no_record { records.push((index * 600, slot == :reading)) }
+    if slot != :reading { missed.push(index) }
+  }
+
+  var listed = List<Int>()
+  for gap in gaps_in(records) {
+    (some(since), some(until)) = (gap.silence.since, gap.until) else panic("an open gap")
+    expect gap.silence.missed == (until - since) / 600 - 1 > 0
+    for index in (since - start) / 600 + 1..(until - start) / 600 { listed.push(index) }
+  }
+
+  expect listed == missed
+}
