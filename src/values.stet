@@ -35,7 +35,9 @@ pub fn could_begin_value(text: [u8], places: Size, missing: [u8]) -> Bool {
 
 // Whether a value could end with `text`, or be all of it.
 pub fn could_end_value(text: [u8], places: Size, missing: [u8]) -> Bool {
-  missing.ends_with(text) or is_number(text, places) or is_number(concat(["0", text]), places)
+  missing.ends_with(text)
+    or is_number(text, places)
+    or is_number(concat(["0", text]), places)
     or (are_digits(text) and text.size <= places)
 }
 
