@@ -1,0 +1,52 @@
+// The side file has a line of JSON for each repair, and below it one for each change that it made.
+// With those, the log's original bytes can be rebuilt from the repaired ones.
+import codec
+import json { Json }
+import ./mending { Reason }
+
+// Removed bytes, in the form that's easiest for a person to read.
+pub type Fragment = text(Text) | zeros(Size) | hex(Text)
+
+pub Fragment is Json
+
+pub fn Fragment.of(bytes: [u8]) -> Fragment {
+  claim result.bytes() == bytes
+
+  if bytes.size > 0 and bytes.all(byte => byte == 0) { return :zeros(bytes.size) }
+  if bytes.utf8() is some(text) { :text(text) } else { :hex(codec.hex(bytes)) }
+}
+
+pub fn Fragment.bytes(self) -> List<u8>? {
+  match self {
+    :text(text) => copy text.bytes
+    :zeros(count) => List.filled(count, u8(0))
+    :hex(digits) => codec.from_hex(digits)
+  }
+}
+
+pub fn Fragment.size(self) -> Size {
+  match self {
+    :text(text) => text.size
+    :zeros(count) => count
+    :hex(digits) => digits.size / 2
+  }
+}
+
+// At byte `offset` of the old log, `removed` gave way to `added`. That place is on `line` of the
+// new log, or just before it, counting from 1.
+pub data Change is Json { line: Size, offset: Size, reason: Reason, removed: Fragment, added: Text }
+
+pub data Heading is Json { old_size: Size, old_crc32: u32, new_size: Size, new_crc32: u32 }
+
+pub fn change_line(change: Change) -> Text {
+  // What's written reads back as the same change.
+  claim json.try_decode<Change>(result) == change
+
+  "{json.encode(change)}\n"
+}
+
+pub fn section(heading: Heading, changes: [Change]) -> Text {
+  var text = "{json.encode(heading)}\n"
+  for change in changes { text += change_line(change) }
+  text
+}
