@@ -7,7 +7,8 @@ import ./report
 
 // Mends a measurement log that power cuts have damaged.
 type Command =
-  | gaps(description: cli.File, log: cli.File)  // list each sensor's gaps in the whole log
+  | repair(description: cli.File, log: cli.File)  // repair the log, so that the logger can append
+  | gaps(description: cli.File, log: cli.File)    // list each sensor's gaps in the whole log
 
 Command is cli.Cli
 
@@ -18,6 +19,11 @@ fn load(path: Path) -> Description {
 
 fn run(command: Command) -> Text {
   match command {
+    :repair(description_file, log) => {
+      columns = load(description_file.path())
+      survey = repair.repair(columns, log.path())
+      report.summary(survey) + report.gap_list(columns, survey)
+    }
     :gaps(description_file, log) => {
       columns = load(description_file.path())
       report.gap_list(columns, repair.examine_all(columns, log.path()))

@@ -1,11 +1,30 @@
 // These tests run the real main on a simulated machine.
-import server/scenarios { CommandResult, read_file, run_command, write_file }
-import ./samples { forest_json }
+import crc
+import json
+import server/scenarios {
+  CommandResult, check_all_or_nothing, main_host, power_loss, read_file, read_file_bytes,
+  run_command, write_file,
+}
+import ./samples { counters_json, forest_json }
+import ./side_file { Change, Heading }
 
 const header = "time,air,soil,rain\n"
 const first = "2027-01-15T08:00,1.25,3.5,0\n"
 const later = "2027-01-15T08:40,1.50,3.7,4\n"
 const damaged = "{header}{first}2027-01-15T08:10,1.35,3.{later}\0\0\02027-01-15T08:50,1.75,3.8,1"
+
+const repaired = """
+  {header}{first}2027-01-15T08:10,1.35,NA,NA
+  {later}2027-01-15T08:50,1.75,3.8,NA
+
+  """
+
+const summary = """
+  line 3: cut short: 3 bytes removed
+  line 5: zeros: 3 bytes removed
+  line 5: cut short: 2 bytes removed
+
+  """
 
 const gap_list = """
   air: 2 missing between 2027-01-15T08:10:00 and 2027-01-15T08:40:00
@@ -42,5 +61,143 @@ test "gaps fails if there's no log" with scenarios {
   with_log("", () => {
     expect run_command("gaps forest.json data/x")
       == CommandResult { exit_code: 1, stderr: "logmend: \"data/x\": no such file or folder\n" }
+  })
+}
+
+const repair_command = "repair forest.json data/log"
+
+fn log_bytes() -> List<u8> { read_file_bytes("data/log") else panic("there's no log") }
+
+// Returns each file in the log's folder, with its contents.
+fn data_files() -> Map<Text, List<u8>> {
+  var files = main_host().edit_disk(disk => disk.files)
+  files.retain((name, _) => name.starts_with("data/"))
+  files
+}
+
+// Undoes the side file's repairs, last first, to get all that the logger wrote.
+fn original_bytes(side_path: Str = "data/log.removed") -> List<u8> {
+  var sections = List<(Heading, List<Change>)>(), log = log_bytes()
+  for line in (read_file(side_path) else "").lines() {
+    if json.try_decode<Heading>(line) is some(heading) {
+      sections.push((heading, []))
+    } else {
+      sections[sections.size - 1].1.push(json.decode<Change>(line))
+    }
+  }
+
+  for (heading, changes) in sections.reversed() {
+    expect crc.crc32(0, log[..heading.new_size]) == heading.new_crc32
+    for change in changes {
+      end = change.offset + change.added.size
+      expect log[change.offset..end] == change.added.bytes
+      removed = change.removed.bytes() else panic("bad hex")
+      log = concat([log[..change.offset], removed, log[end..]])
+    }
+
+    expect crc.crc32(0, log[..heading.old_size]) == heading.old_crc32
+  }
+
+  log
+}
+
+test "a repair mends the log, keeps what it removed and lists the gaps" with scenarios {
+  with_log(damaged, () => {
+    expect run_command(repair_command) == CommandResult { stdout: summary + gap_list }
+    expect read_file("data/log") == repaired
+    expect original_bytes() == damaged.bytes
+  })
+}
+
+test "a second repair changes nothing" with scenarios {
+  with_log(damaged, () => {
+    _ = run_command(repair_command)
+    before = data_files()
+    expect run_command(repair_command).stdout.starts_with("nothing to repair\n")
+    expect data_files() == before
+  })
+}
+
+test "a line with two divisions is set aside, and the logger may go on" with scenarios {
+  with_log("1800000000,1,2\n1800000600,51800001200,7", () => {
+    write_file("counters.json", counters_json)
+    expect run_command("repair counters.json data/log") == CommandResult {
+      stdout: "line 2: two divisions: 24 bytes set aside for a person\nwind: no gaps\nrain: no gaps\n",
+    }
+
+    expect read_file("data/log") == "1800000000,1,2\n"
+    expect (read_file("data/log.removed") else "").contains(`{"text":"1800000600,51800001200,7"}`)
+  })
+}
+
+type Write = line | part_of_line(size: u8) | zeros | noise(List<u8>) | restart
+
+test "over many restarts, every byte that was written can be rebuilt" (writes: List<Write>)
+    with scenarios {
+  with_log(header + first, () => {
+    var written = log_bytes()
+    for write in writes.first_items(12) + [Write.restart] {
+      bytes = match write {
+        :line => copy later.bytes
+        :part_of_line(size) => copy later.bytes[..Int(size) % later.size]
+        :zeros => List.filled(5, u8(0))
+        :noise(noise) => noise
+        :restart => List<u8>()
+      }
+
+      written.extend(bytes)
+      write_file("data/log", log_bytes() + bytes)
+      if write is :restart { expect run_command(repair_command).exit_code == 0 }
+    }
+
+    expect original_bytes() == written
+  })
+}
+
+test "a side file that a person left without a newline is still added to" with scenarios {
+  with_log(damaged, () => {
+    write_file("data/log.removed", "checked by Ann")
+    _ = run_command(repair_command)
+    expect (read_file("data/log.removed") else "").starts_with("checked by Ann\n\{")
+  })
+}
+
+test "whatever fails, no byte is lost, and the next run finishes the repair" with scenarios {
+  with_log("{first}2027-01", () => {
+    _ = run_command(repair_command)
+    write_file("data/log", first + damaged)
+    written = "{first}2027-01{damaged}"
+
+    result = simulate(() => run_command(repair_command))
+    if result.exit_code == 0 { expect read_file("data/log") == first + repaired }
+    if read_file("data/log") == first + damaged {
+      expect original_bytes() == written.bytes
+    } else {
+      expect read_file("data/log") == first + repaired
+      next = "data/log.removed.mend-next"
+      expect original_bytes(if read_file(next) is none { "data/log.removed" } else { next })
+        == written.bytes
+    }
+
+    expect run_command(repair_command).exit_code == 0
+    power_loss()
+    expect read_file("data/log") == first + repaired
+    expect original_bytes() == written.bytes
+    expect not data_files().keys().any(name => name.contains("mend-"))
+  })
+}
+
+test "the same files come of a repair that's cut off twice" with scenarios {
+  with_log(damaged, () => check_all_or_nothing(repair_command, reads: [
+    "gaps forest.json data/log",
+  ]))
+}
+
+test "a full disk leaves the log as it was, and no drafts" with scenarios {
+  with_log(damaged, () => {
+    room = each(0, repaired.size + 10)
+    main_host().edit_disk(disk => disk.free_bytes = room)
+    expect run_command(repair_command).exit_code == 1
+    expect read_file("data/log") == damaged and data_files().keys() == ["data/log"]
   })
 }

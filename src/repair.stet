@@ -1,22 +1,33 @@
-// Examines a log on disk.
+// Examines a log on disk, and repairs it.
 import file_details
 import io
 import streams
 import system
 import ./description { Description }
+import ./replacement
 import ./survey { Survey }
 
-fn read_into(edit survey: Survey, description: Description, file: io.File) {
+fn examine(description: Description, file: io.File) -> Survey {
+  var survey = Survey.new(description)
   var input = file.reader(), lines = streams.LineReader.new(system.no_limit)
-  while lines.next(() => input.next()) catch streams.LineTooLong(_) {
-    panic("lines have no limit")
-  } {
+  loop {
+    has_line = lines.next(() => input.next()) catch streams.LineTooLong(_) {
+      panic("lines have no limit")
+    }
+
+    if not has_line { return survey }
     survey.add(description, lines.line_with_ending())
   }
 }
 
 pub fn examine_all(description: Description, log: Path) -> Survey {
-  var survey = Survey.new(description)
-  read_into(edit survey, description, file_details.open_regular_file(log))
+  examine(description, file_details.open_regular_file(log))
+}
+
+pub fn repair(description: Description, log: Path) -> Survey {
+  replacement.settle(log)
+  file = file_details.open_regular_file(log)
+  survey = examine(description, file)
+  if not survey.changes.is_empty() { replacement.replace(log, file, survey) }
   survey
 }

@@ -12,3 +12,15 @@ pub fn gap_list(description: Description, survey: Survey) -> Text {
 
   text
 }
+
+pub fn summary(survey: Survey) -> Text {
+  if survey.changes.is_empty() { return "nothing to repair\n" }
+  var text = ""
+  for change in survey.changes {
+    action = if change.reason.needs_a_person { "set aside for a person" } else { "removed" }
+    size = change.removed.size().with_noun("byte", "bytes")
+    text += "line {change.line}: {change.reason.name.replace("_", " ")}: {size} {action}\n"
+  }
+
+  text
+}

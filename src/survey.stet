@@ -1,10 +1,28 @@
 // Goes through a log line by line, and works out what it will be once it's repaired.
+import crc
 import ./description { Description }
 import ./gaps { Gap, Tracker }
 import ./lines
-import ./mending
+import ./mending { Piece }
+import ./side_file { Change, Fragment, Heading }
 
-pub type Survey { tracker: Tracker, ended_gaps: List<List<Gap>> }
+// The first `size` bytes of a log.
+pub data Extent { size: Size = 0, crc32: u32 = 0 }
+
+pub fn Extent.add(edit self, bytes: [u8]) {
+  @size += bytes.size
+  @crc32 = crc.crc32(@crc32, bytes)
+}
+
+// `found` is the log as it is, and `repaired` is the log as it will be.
+pub type Survey {
+  pub readonly found: Extent = Extent {},
+  pub readonly repaired: Extent = Extent {},
+  pub readonly line_count: Size = 0,
+  pub readonly changes: List<Change> = [],
+  tracker: Tracker,
+  ended_gaps: List<List<Gap>>,
+}
 
 pub fn Survey.new(description: Description) -> Survey {
   Survey {
@@ -15,18 +33,31 @@ pub fn Survey.new(description: Description) -> Survey {
 
 // `line` is the log's next line, with its ending if it has one.
 pub fn Survey.add(edit self, description: Description, line: [u8]) {
-  for piece in mending.mend(description, line) {
-    if piece.reason is none {
-      @add_whole_line(description, piece.kept)
-    } else if piece.kept.size + piece.added.size > 0 {
-      @add_whole_line(description, concat([piece.kept, piece.added]))
-    }
-  }
+  for piece in mending.mend(description, line) { @add_piece(description, piece) }
+}
+
+fn Survey.add_piece(edit self, description: Description, piece: Piece) {
+  @found.add(piece.kept)
+  reason = piece.reason else return @add_whole_line(description, piece.kept)
+  @changes.push(Change {
+    line: @line_count + 1,
+    offset: @found.size,
+    reason,
+    removed: Fragment.of(piece.removed),
+    added: piece.added,
+  })
+
+  @found.add(piece.removed)
+
+  line = concat([piece.kept, piece.added])
+  if not line.is_empty() { @add_whole_line(description, line) }
 }
 
 fn Survey.add_whole_line(edit self, description: Description, line: [u8]) {
   // A whole line is one that the next repair will leave alone.
   parsed = lines.read(description, line) else panic("a repair leaves only whole lines")
+  @repaired.add(line)
+  @line_count += 1
   if parsed is :record(record) {
     @tracker.add(record, description.interval_seconds, (sensor, gap) => {
       @ended_gaps[sensor].push(gap)
@@ -34,9 +65,18 @@ fn Survey.add_whole_line(edit self, description: Description, line: [u8]) {
   }
 }
 
+pub fn Survey.heading(self) -> Heading {
+  Heading {
+    old_size: @found.size,
+    old_crc32: @found.crc32,
+    new_size: @repaired.size,
+    new_crc32: @repaired.crc32,
+  }
+}
+
 // Returns the sensor's gaps in the log's order, with the one that it's still in.
 pub fn Survey.gaps_of(self, sensor: Size) -> List<Gap> {
-  var found = @ended_gaps[sensor]
-  if @tracker.open_gap(sensor) is some(gap) { found.push(gap) }
-  found
+  var gaps = @ended_gaps[sensor]
+  if @tracker.open_gap(sensor) is some(gap) { gaps.push(gap) }
+  gaps
 }
