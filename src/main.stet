@@ -3,6 +3,7 @@ import io
 import system
 import ./description { Description }
 import ./repair
+import ./replacement
 import ./report
 
 // Mends a measurement log that power cuts have damaged.
@@ -21,7 +22,8 @@ fn run(command: Command) -> Text {
   match command {
     :repair(description_file, log) => {
       columns = load(description_file.path())
-      survey = repair.repair(columns, log.path())
+      survey = repair.repair(columns, "{log.setting().parent_folder()}", log.path())
+        else return "there's no log yet\n"
       report.summary(survey) + report.gap_list(columns, survey)
     }
     :gaps(description_file, log) => {
@@ -40,6 +42,7 @@ fn main() -> u8 {
   output = run(command) catch e {
     return match e {
       description.Invalid(invalid) => complain(2, "the description can't be used: {invalid.why}")
+      replacement.Refusal(refusal) => complain(1, refusal.message)
       io.Error(error) => complain(1, "{error}")
     }
   }

@@ -1,9 +1,11 @@
 // These tests run the real main on a simulated machine.
 import crc
+import file_details
 import json
+import sim
 import server/scenarios {
-  CommandResult, check_all_or_nothing, main_host, power_loss, read_file, read_file_bytes,
-  run_command, write_file,
+  CommandResult, check_all_or_nothing, check_concurrent, main_host, power_loss, read_file,
+  read_file_bytes, run_command, write_file,
 }
 import ./samples { counters_json, forest_json }
 import ./side_file { Change, Heading }
@@ -199,5 +201,50 @@ test "a full disk leaves the log as it was, and no drafts" with scenarios {
     main_host().edit_disk(disk => disk.free_bytes = room)
     expect run_command(repair_command).exit_code == 1
     expect read_file("data/log") == damaged and data_files().keys() == ["data/log"]
+  })
+}
+
+test "the logger may start if it has no log yet, but not if it has no folder" with scenarios {
+  with_log("", () => {
+    expect run_command("repair forest.json data/new")
+      == CommandResult { stdout: "there's no log yet\n" }
+    expect data_files().keys() == ["data/log"]
+    expect run_command("repair forest.json unmounted/log").exit_code == 1
+  })
+}
+
+test "a draft is kept if the log is gone" with scenarios {
+  with_log("", () => {
+    write_file("data/lost.mend-draft", repaired)
+    expect run_command("repair forest.json data/lost").stderr.contains("may be the only copy")
+    expect read_file("data/lost.mend-draft") == repaired
+  })
+}
+
+test "two commands at once act as if one ran after the other" with scenarios {
+  other = each(repair_command, "gaps forest.json data/log")
+  with_log(damaged, () => {
+    if each(true, false) {
+      check_concurrent(repair_command, other)
+    } else {
+      check_concurrent(other, repair_command)
+    }
+  })
+}
+
+test "a line that's appended at any point of a repair isn't lost" with scenarios {
+  with_log(damaged, () => {
+    operation = each(1..=120)
+    (result, appended) = sim.pause_at_file_operation(
+      operation,
+      1m,
+      () => run_command(repair_command),
+      _ => main_host().run_function(() => file_details.append("data/log", later, 0o644)),
+    )
+
+    if operation == 120 { expect appended is none }  // So no operation was left out.
+    expect result.exit_code == 0 or result.stderr.contains("another program is writing")
+    expect run_command(repair_command).exit_code == 0
+    expect original_bytes() == concat([damaged, if appended is none { "" } else { later }])
   })
 }

@@ -24,10 +24,12 @@ pub fn examine_all(description: Description, log: Path) -> Survey {
   examine(description, file_details.open_regular_file(log))
 }
 
-pub fn repair(description: Description, log: Path) -> Survey {
+// `folder` is the one that holds the log. Returns none if the logger has yet to create the log.
+pub fn repair(description: Description, folder: Path, log: Path) -> Survey? {
+  _turn = replacement.take_turn(folder)
   replacement.settle(log)
-  file = file_details.open_regular_file(log)
-  survey = examine(description, file)
-  if not survey.changes.is_empty() { replacement.replace(log, file, survey) }
+  opened = try replacement.open(log)
+  survey = examine(description, opened.file)
+  if not survey.changes.is_empty() { replacement.replace(log, opened, survey) }
   survey
 }

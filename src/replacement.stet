@@ -3,9 +3,16 @@
 // The log's draft is written first, and then the next side file. Renaming the draft over the log
 // commits both. So after a crash, a next side file is to be dropped if the draft is still there,
 // and put in place if it isn't.
+import file_details
 import io
 import ./side_file
 import ./survey { Extent, Survey }
+
+pub table Refusal | message: Str {
+  being_written   | "another program is writing to the log, so stop it and try again"
+  symbolic_link   | "the log is a symbolic link, so name the file that it leads to"
+  only_draft_left | "the log is gone, and its .mend-draft file may be the only copy"
+}
 
 fn log_draft(log: Path) -> Path { "{log}.mend-draft" }
 
@@ -15,11 +22,37 @@ fn side_draft(log: Path) -> Path { "{log}.removed.mend-draft" }
 
 fn next_side(log: Path) -> Path { "{log}.removed.mend-next" }
 
+// Waits for other repairs. The lock is on the folder, since one on the log would stay with the file
+// that's replaced.
+pub fn take_turn(folder: Path) -> io.Lock { io.lock("{folder}/") }
+
+// `stat` is from before the file was read.
+pub type OpenLog { pub readonly file: io.File, stat: io.Stat }
+
+// Returns none if there's no log.
+pub fn open(log: Path) -> OpenLog? {
+  if (try io.stat_no_follow(log)).kind is :link { fail Refusal.symbolic_link }
+  file = file_details.open_regular_file(log)
+  stat = file.stat()
+  opened = OpenLog { file, stat }
+  check_undisturbed(log, opened)
+  opened
+}
+
+// Linux can't always tell whether a file is open for writing, and then only a change gives it away.
+fn check_undisturbed(log: Path, opened: OpenLog) {
+  if io.is_open_for_writing(log) == true or io.stat_no_follow(log) != opened.stat {
+    fail Refusal.being_written
+  }
+}
+
 // Finishes a repair that was committed, and undoes one that wasn't.
 pub fn settle(log: Path) {
   io.sync_parent(log)  // The last run may have ended between a rename and its sync.
   if io.exists(side_draft(log)) { io.remove(side_draft(log)) }
   if io.exists(log_draft(log)) {
+    // On FAT, a power cut during a rename can lose the name that it was replacing.
+    if not io.exists(log) { fail Refusal.only_draft_left }
     io.remove(next_side(log))
     io.remove(log_draft(log))
   } else if io.exists(next_side(log)) {
@@ -77,20 +110,37 @@ fn write_next_side(log: Path, survey: Survey) {
   io.rename(side_draft(log), next_side(log))
 }
 
-fn commit(log: Path, old_log: io.File, survey: Survey) {
-  // The log is never replaced until its new version and the removed fragments are on the disk.
-  claim before rename_over_log(_) { write_log_draft returned _ and write_next_side returned _ }
+fn commit(log: Path, old_log: OpenLog, survey: Survey) {
+  // The log is never replaced until its new version and the removed fragments are written, and it
+  // has been checked for a writer.
+  claim before rename_over_log(_) {
+    write_log_draft returned _ and write_next_side returned _ and check_undisturbed returned _
+  }
 
-  write_log_draft(log, old_log, survey)
+  write_log_draft(log, old_log.file, survey)
   write_next_side(log, survey)
+  check_undisturbed(log, old_log)
   rename_over_log(log)
 }
 
 fn rename_over_log(log: Path) { io.rename(log_draft(log), log) }
 
+// No check can rule out an append in the instant before the rename, which goes to the old file.
+fn rescue_late_bytes(log: Path, old_log: OpenLog) {
+  var late = List<u8>()
+  old_log.file.read_with(at: old_log.stat.size, chunk => late.extend(chunk))
+  if late.is_empty() { return }
+  file_details.append(log, late, mode: 0o600)
+  io.sync(log)
+  fail Refusal.being_written
+}
+
 // `old_log` is the file that was surveyed. The caller has settled any earlier repair.
-pub fn replace(log: Path, old_log: io.File, survey: Survey) {
-  commit(log, old_log, survey) catch e {
+pub fn replace(log: Path, old_log: OpenLog, survey: Survey) {
+  {
+    commit(log, old_log, survey)
+    rescue_late_bytes(log, old_log)
+  } catch e {
     // The drafts may be what filled the disk. If they can't be removed now, the next run tries.
     settle(log) catch _ {}
     fail e

@@ -2,7 +2,61 @@
 # Tries the built program, $PROGRAM, on real files. It runs in an empty folder.
 set -eu
 
+# Runs a command, saves what it prints in the files out and err, and checks its exit code.
+expect_exit() {
+  expected_code=$1
+  shift
+  code=0
+  "$@" > out 2> err || code=$?
+  if [ "$code" != "$expected_code" ]; then
+    echo "$*: expected exit code $expected_code, but got $code: $(cat err)"
+    exit 1
+  fi
+}
+
 echo '{"time": "unix", "interval_seconds": 600, "sensors": [{"name": "air", "places": 2}]}' > air.json
-printf '1800000000,1.25\n1800000600,1.31800001200,1.45\n' > log
-"$PROGRAM" gaps air.json log > out
+printf '1800000000,1.25\n1800000600,1.31800001200,1.45\n' > damaged
+printf '1800000000,1.25\n1800000600,NA\n1800001200,1.45\n' > repaired
+
+echo "the gaps are listed"
+expect_exit 0 "$PROGRAM" gaps air.json damaged
 echo 'air: 1 missing between 2027-01-15T08:00:00 and 2027-01-15T08:20:00' | diff - out
+
+echo "a log that's open for writing is left alone"
+cp damaged log
+exec 3>> log
+expect_exit 1 "$PROGRAM" repair air.json log 3>&-
+exec 3>&-
+grep -q 'another program is writing' err
+cmp damaged log
+
+echo "a link, a pipe and a folder are refused"
+ln -s log link
+mkfifo pipe
+mkdir folder
+for name in link pipe folder; do expect_exit 1 "$PROGRAM" repair air.json $name; done
+cmp damaged log
+
+echo "the log keeps its mode and owner, and the side file gets them too"
+chmod 640 log
+if [ "$(id -u)" = 0 ]; then chown 1234:1234 log; fi
+permissions=$(stat -c '%a %u %g' log)
+expect_exit 0 "$PROGRAM" repair air.json "$PWD/log"
+cmp repaired log
+for name in log log.removed; do [ "$(stat -c '%a %u %g' $name)" = "$permissions" ]; done
+
+echo "a second repair touches nothing"
+stat -c '%n %i %s %y' log* > before
+expect_exit 0 "$PROGRAM" repair air.json log
+stat -c '%n %i %s %y' log* | diff before -
+
+echo "repairs that start together keep each fragment once"
+cp damaged raced
+pids=
+for _ in 1 2 3 4 5 6; do
+  "$PROGRAM" repair air.json raced > /dev/null &
+  pids="$pids $!"
+done
+for pid in $pids; do wait "$pid"; done
+cmp repaired raced
+cmp log.removed raced.removed
