@@ -1,4 +1,5 @@
 // The description of a log's columns, which its owner writes in JSON.
+import crc
 import json { Json }
 import ./timestamps
 
@@ -35,6 +36,7 @@ pub type Description {
   pub readonly missing: Text,
   pub readonly line_ending: LineEnding,
   pub readonly header: List<LineText>,
+  pub readonly crc32: u32,  // of the JSON, to tell when it has changed
 } where sensors.size > 0
 
 pub data Invalid { why: Text }
@@ -63,5 +65,6 @@ pub fn Description.parse(source: [u8]) -> Description {
     missing: written.missing,
     line_ending: written.line_ending,
     header: written.header,
+    crc32: crc.crc32(0, source),
   }
 }

@@ -22,6 +22,7 @@ const repaired = """
   """
 
 const summary = """
+  examined 129 bytes from offset 0
   line 3: cut short: 3 bytes removed
   line 5: zeros: 3 bytes removed
   line 5: cut short: 2 bytes removed
@@ -115,7 +116,8 @@ test "a second repair changes nothing" with scenarios {
   with_log(damaged, () => {
     _ = run_command(repair_command)
     before = data_files()
-    expect run_command(repair_command).stdout.starts_with("nothing to repair\n")
+    expect run_command(repair_command).stdout
+      .starts_with("examined 0 bytes from offset 132\nnothing to repair\n")
     expect data_files() == before
   })
 }
@@ -124,7 +126,7 @@ test "a line with two divisions is set aside, and the logger may go on" with sce
   with_log("1800000000,1,2\n1800000600,51800001200,7", () => {
     write_file("counters.json", counters_json)
     expect run_command("repair counters.json data/log") == CommandResult {
-      stdout: "line 2: two divisions: 24 bytes set aside for a person\nwind: no gaps\nrain: no gaps\n",
+      stdout: "examined 39 bytes from offset 0\nline 2: two divisions: 24 bytes set aside for a person\nwind: no gaps\nrain: no gaps\n",
     }
 
     expect read_file("data/log") == "1800000000,1,2\n"
@@ -246,5 +248,36 @@ test "a line that's appended at any point of a repair isn't lost" with scenarios
     expect result.exit_code == 0 or result.stderr.contains("another program is writing")
     expect run_command(repair_command).exit_code == 0
     expect original_bytes() == concat([damaged, if appended is none { "" } else { later }])
+  })
+}
+
+test "a repair starts at the verified position, and ends the gaps that were open" with scenarios {
+  with_log(damaged, () => {
+    _ = run_command(repair_command)
+    write_file("data/log", "{repaired}2027-01-15T09:00,1.80,3.9,2\n2027")
+    expect run_command(repair_command).stdout == """
+      examined 32 bytes from offset 132
+      line 7: scrap: 4 bytes removed
+      air: no new gaps
+      soil: no new gaps
+      rain: 1 missing between 2027-01-15T08:40:00 and 2027-01-15T09:00:00
+
+      """
+  })
+}
+
+test "the whole log is examined if the checkpoint no longer holds" with scenarios {
+  with_log(damaged, () => {
+    _ = run_command(repair_command)
+    (path, contents) = each(
+      ("data/log", Text(first)),
+      ("data/log", repaired.replace("1.25", "\0\0\0\0")),
+      ("data/log.verified", "\0\0"),
+      ("forest.json", forest_json.replace("600", "60")),
+    )
+    write_file(path, contents)
+    expect run_command(repair_command).stdout.contains(" bytes from offset 0\n")
+    expect not log_bytes().has(0)
+    expect run_command(repair_command).stdout.starts_with("examined 0 bytes")
   })
 }

@@ -3,13 +3,33 @@ import file_details
 import io
 import streams
 import system
+import ./checkpoints { Checkpoint, Extent }
 import ./description { Description }
 import ./replacement
 import ./survey { Survey }
 
-fn examine(description: Description, file: io.File) -> Survey {
-  var survey = Survey.new(description)
-  var input = file.reader(), lines = streams.LineReader.new(system.no_limit)
+fn load_checkpoint(description: Description, log: Path) -> Checkpoint? {
+  saved = io.read(replacement.checkpoint_file(log)) catch io.Error { reason: :missing, .. } {
+    return none
+  }
+
+  Checkpoint.decode(description, saved)
+}
+
+// The log may have been rotated, edited or damaged since the checkpoint was saved.
+fn starting_point(description: Description, file: io.File, saved: Checkpoint?) -> Checkpoint {
+  if saved is some(checkpoint) {
+    var extent = Extent {}
+    file.read_with(max_bytes: checkpoint.extent.size, chunk => extent.add(chunk))
+    if extent == checkpoint.extent { return checkpoint }
+  }
+
+  Checkpoint.at_start(description)
+}
+
+fn examine(description: Description, file: io.File, saved: Checkpoint?) -> Survey {
+  var survey = Survey.new(starting_point(description, file, saved))
+  var input = file.reader(at: survey.start), lines = streams.LineReader.new(system.no_limit)
   loop {
     has_line = lines.next(() => input.next()) catch streams.LineTooLong(_) {
       panic("lines have no limit")
@@ -21,7 +41,7 @@ fn examine(description: Description, file: io.File) -> Survey {
 }
 
 pub fn examine_all(description: Description, log: Path) -> Survey {
-  examine(description, file_details.open_regular_file(log))
+  examine(description, file_details.open_regular_file(log), none)
 }
 
 // `folder` is the one that holds the log. Returns none if the logger has yet to create the log.
@@ -29,7 +49,12 @@ pub fn repair(description: Description, folder: Path, log: Path) -> Survey? {
   _turn = replacement.take_turn(folder)
   replacement.settle(log)
   opened = try replacement.open(log)
-  survey = examine(description, opened.file)
+  saved = load_checkpoint(description, log)
+  survey = examine(description, opened.file, saved)
   if not survey.changes.is_empty() { replacement.replace(log, opened, survey) }
+  if survey.repaired.extent.size > survey.start {
+    replacement.save_checkpoint(log, survey.repaired.encode(description))
+  }
+
   survey
 }

@@ -5,8 +5,9 @@
 // and put in place if it isn't.
 import file_details
 import io
+import ./checkpoints { Extent }
 import ./side_file
-import ./survey { Extent, Survey }
+import ./survey { Survey }
 
 pub table Refusal | message: Str {
   being_written   | "another program is writing to the log, so stop it and try again"
@@ -21,6 +22,10 @@ fn side(log: Path) -> Path { "{log}.removed" }
 fn side_draft(log: Path) -> Path { "{log}.removed.mend-draft" }
 
 fn next_side(log: Path) -> Path { "{log}.removed.mend-next" }
+
+pub fn checkpoint_file(log: Path) -> Path { "{log}.verified" }
+
+fn checkpoint_draft(log: Path) -> Path { "{log}.verified.mend-draft" }
 
 // Waits for other repairs. The lock is on the folder, since one on the log would stay with the file
 // that's replaced.
@@ -49,6 +54,7 @@ fn check_undisturbed(log: Path, opened: OpenLog) {
 // Finishes a repair that was committed, and undoes one that wasn't.
 pub fn settle(log: Path) {
   io.sync_parent(log)  // The last run may have ended between a rename and its sync.
+  if io.exists(checkpoint_draft(log)) { io.remove(checkpoint_draft(log)) }
   if io.exists(side_draft(log)) { io.remove(side_draft(log)) }
   if io.exists(log_draft(log)) {
     // On FAT, a power cut during a rename can lose the name that it was replacing.
@@ -72,7 +78,7 @@ fn write_log_draft(log: Path, old_log: io.File, survey: Survey) {
     }
 
     copy_range(old_log, at, survey.found.size, edit written, add)
-    if written != survey.repaired { fail old_log.error(:changed) }
+    if written != survey.repaired.extent { fail old_log.error(:changed) }
   })
 
   io.sync_parent(log)  // A crash mustn't leave the next side file without the draft.
@@ -147,4 +153,10 @@ pub fn replace(log: Path, old_log: OpenLog, survey: Survey) {
   }
 
   settle(log)
+}
+
+// It gets the log's owner, so that a repair by root doesn't lock out the logger's own user.
+pub fn save_checkpoint(log: Path, encoded: Str) {
+  io.stage(log, encoded, at: checkpoint_draft(log))
+  io.rename(checkpoint_draft(log), checkpoint_file(log))
 }

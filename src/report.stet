@@ -3,10 +3,11 @@ import ./description { Description }
 import ./survey { Survey }
 
 pub fn gap_list(description: Description, survey: Survey) -> Text {
+  no_gaps = if survey.start == 0 { "no gaps" } else { "no new gaps" }
   var text = ""
   for index, sensor in description.sensors {
     gaps = survey.gaps_of(index)
-    if gaps.is_empty() { text += "{sensor.name}: no gaps\n" }
+    if gaps.is_empty() { text += "{sensor.name}: {no_gaps}\n" }
     for gap in gaps { text += "{sensor.name}: {gap.text()}\n" }
   }
 
@@ -14,8 +15,9 @@ pub fn gap_list(description: Description, survey: Survey) -> Text {
 }
 
 pub fn summary(survey: Survey) -> Text {
-  if survey.changes.is_empty() { return "nothing to repair\n" }
-  var text = ""
+  examined = (survey.found.size - survey.start).with_noun("byte", "bytes")
+  var text = "examined {examined} from offset {survey.start}\n"
+  if survey.changes.is_empty() { text += "nothing to repair\n" }
   for change in survey.changes {
     action = if change.reason.needs_a_person { "set aside for a person" } else { "removed" }
     size = change.removed.size().with_noun("byte", "bytes")

@@ -1,33 +1,27 @@
 // Goes through a log line by line, and works out what it will be once it's repaired.
-import crc
+import ./checkpoints { Checkpoint, Extent }
 import ./description { Description }
-import ./gaps { Gap, Tracker }
+import ./gaps { Gap }
 import ./lines
 import ./mending { Piece }
 import ./side_file { Change, Fragment, Heading }
 
-// The first `size` bytes of a log.
-pub data Extent { size: Size = 0, crc32: u32 = 0 }
-
-pub fn Extent.add(edit self, bytes: [u8]) {
-  @size += bytes.size
-  @crc32 = crc.crc32(@crc32, bytes)
-}
-
-// `found` is the log as it is, and `repaired` is the log as it will be.
+// `found` is the log as it is, and `repaired` is the log as it will be. Both include the part
+// before `start`, which isn't examined.
 pub type Survey {
-  pub readonly found: Extent = Extent {},
-  pub readonly repaired: Extent = Extent {},
-  pub readonly line_count: Size = 0,
+  pub readonly start: Size,
+  pub readonly found: Extent,
+  pub readonly repaired: Checkpoint,
   pub readonly changes: List<Change> = [],
-  tracker: Tracker,
   ended_gaps: List<List<Gap>>,
 }
 
-pub fn Survey.new(description: Description) -> Survey {
+pub fn Survey.new(from: Checkpoint) -> Survey {
   Survey {
-    tracker: Tracker.new(description),
-    ended_gaps: List.filled(description.sensors.size, List<Gap>()),
+    start: from.extent.size,
+    found: from.extent,
+    repaired: from,
+    ended_gaps: List.filled(from.tracker.silences.size, List<Gap>()),
   }
 }
 
@@ -40,7 +34,7 @@ fn Survey.add_piece(edit self, description: Description, piece: Piece) {
   @found.add(piece.kept)
   reason = piece.reason else return @add_whole_line(description, piece.kept)
   @changes.push(Change {
-    line: @line_count + 1,
+    line: @repaired.line_count + 1,
     offset: @found.size,
     reason,
     removed: Fragment.of(piece.removed),
@@ -56,10 +50,10 @@ fn Survey.add_piece(edit self, description: Description, piece: Piece) {
 fn Survey.add_whole_line(edit self, description: Description, line: [u8]) {
   // A whole line is one that the next repair will leave alone.
   parsed = lines.read(description, line) else panic("a repair leaves only whole lines")
-  @repaired.add(line)
-  @line_count += 1
+  @repaired.extent.add(line)
+  @repaired.line_count += 1
   if parsed is :record(record) {
-    @tracker.add(record, description.interval_seconds, (sensor, gap) => {
+    @repaired.tracker.add(record, description.interval_seconds, (sensor, gap) => {
       @ended_gaps[sensor].push(gap)
     })
   }
@@ -69,14 +63,14 @@ pub fn Survey.heading(self) -> Heading {
   Heading {
     old_size: @found.size,
     old_crc32: @found.crc32,
-    new_size: @repaired.size,
-    new_crc32: @repaired.crc32,
+    new_size: @repaired.extent.size,
+    new_crc32: @repaired.extent.crc32,
   }
 }
 
 // Returns the sensor's gaps in the log's order, with the one that it's still in.
 pub fn Survey.gaps_of(self, sensor: Size) -> List<Gap> {
   var gaps = @ended_gaps[sensor]
-  if @tracker.open_gap(sensor) is some(gap) { gaps.push(gap) }
+  if @repaired.tracker.open_gap(sensor) is some(gap) { gaps.push(gap) }
   gaps
 }

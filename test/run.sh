@@ -37,13 +37,13 @@ mkdir folder
 for name in link pipe folder; do expect_exit 1 "$PROGRAM" repair air.json $name; done
 cmp damaged log
 
-echo "the log keeps its mode and owner, and the side file gets them too"
+echo "the log keeps its mode and owner, and the files beside it get them too"
 chmod 640 log
 if [ "$(id -u)" = 0 ]; then chown 1234:1234 log; fi
 permissions=$(stat -c '%a %u %g' log)
 expect_exit 0 "$PROGRAM" repair air.json "$PWD/log"
 cmp repaired log
-for name in log log.removed; do [ "$(stat -c '%a %u %g' $name)" = "$permissions" ]; done
+for name in log log.removed log.verified; do [ "$(stat -c '%a %u %g' $name)" = "$permissions" ]; done
 
 echo "a second repair touches nothing"
 stat -c '%n %i %s %y' log* > before

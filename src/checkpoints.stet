@@ -1,0 +1,39 @@
+// How much of a log has been verified, so that the next repair can start there. A checkpoint only
+// saves time, so one that's in any doubt is dropped and the whole log is examined.
+import crc
+import json { Json }
+import ./description { Description }
+import ./gaps { Tracker }
+
+// The first `size` bytes of a log.
+pub data Extent { size: Size = 0, crc32: u32 = 0 }
+
+pub fn Extent.add(edit self, bytes: [u8]) {
+  @size += bytes.size
+  @crc32 = crc.crc32(@crc32, bytes)
+}
+
+// The extent holds only whole lines.
+pub data Checkpoint is Json { extent: Extent, line_count: Size, tracker: Tracker }
+
+pub fn Checkpoint.at_start(description: Description) -> Checkpoint {
+  Checkpoint { extent: Extent {}, line_count: 0, tracker: Tracker.new(description) }
+}
+
+// The seal breaks if the file is damaged, or if the description changes.
+data Sealed { checkpoint: Checkpoint, seal: u32 }
+
+Sealed is Json { is_saved = true }
+
+fn seal_of(description: Description, checkpoint: Checkpoint) -> u32 {
+  crc.crc32(description.crc32, json.encode(checkpoint))
+}
+
+pub fn Checkpoint.encode(self, description: Description) -> Text {
+  "{json.encode(Sealed { checkpoint: self, seal: seal_of(description, self) })}\n"
+}
+
+pub fn Checkpoint.decode(description: Description, saved: [u8]) -> Checkpoint? {
+  sealed = json.decode_saved<Sealed>(saved) catch _ { return none }
+  if sealed.seal == seal_of(description, sealed.checkpoint) { sealed.checkpoint } else { none }
+}
