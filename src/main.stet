@@ -8,10 +8,16 @@ import ./report
 
 // Mends a measurement log that power cuts have damaged.
 type Command =
-  | repair(description: cli.File, log: cli.File)  // repair the log, so that the logger can append
-  | gaps(description: cli.File, log: cli.File)    // list each sensor's gaps in the whole log
+  | repair(description: cli.File, log: cli.File, RepairOptions)  // make the log safe to append to
+  | gaps(description: cli.File, log: cli.File)  // list each sensor's gaps in the whole log
+
+data RepairOptions {
+  dry_run: Bool,  // say what a repair would do, and change nothing
+  force: Bool,    // go ahead even if most lines don't fit the description
+}
 
 Command is cli.Cli
+RepairOptions is cli.Cli
 
 fn load(path: Path) -> Description {
   source = io.read(path) catch e { fail description.Invalid { why: "{e}" } }
@@ -19,12 +25,23 @@ fn load(path: Path) -> Description {
 }
 
 fn run(command: Command) -> Text {
+  // Listing the gaps and a dry run change no file.
+  claim never uses files except [files.read, repair.repair]
+  claim before repair.repair(_, _, _, _) {
+    command is :repair(_, _, options) and not options.dry_run
+  }
+
   match command {
-    :repair(description_file, log) => {
+    :repair(description_file, log, options) if options.dry_run => {
       columns = load(description_file.path())
-      survey = repair.repair(columns, "{log.setting().parent_folder()}", log.path())
-        else return "there's no log yet\n"
-      report.summary(survey) + report.gap_list(columns, survey)
+      "dry run: nothing was changed\n" + report.full(columns, repair.preview(columns, log.path()))
+    }
+    :repair(description_file, log, options) => {
+      columns = load(description_file.path())
+      folder: Path = "{log.setting().parent_folder()}"
+      survey =
+        repair.repair(columns, folder, log.path(), options.force) else return "there's no log yet\n"
+      report.full(columns, survey)
     }
     :gaps(description_file, log) => {
       columns = load(description_file.path())

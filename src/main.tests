@@ -139,6 +139,7 @@ type Write = line | part_of_line(size: u8) | zeros | noise(List<u8>) | restart
 test "over many restarts, every byte that was written can be rebuilt" (writes: List<Write>)
     with scenarios {
   with_log(header + first, () => {
+    _ = run_command(repair_command)  // From here on, the description is trusted.
     var written = log_bytes()
     for write in writes.first_items(12) + [Write.restart] {
       bytes = match write {
@@ -279,5 +280,37 @@ test "the whole log is examined if the checkpoint no longer holds" with scenario
     expect run_command(repair_command).stdout.contains(" bytes from offset 0\n")
     expect not log_bytes().has(0)
     expect run_command(repair_command).stdout.starts_with("examined 0 bytes")
+  })
+}
+
+test "a dry run gives the same report, and changes nothing" with scenarios {
+  with_log(damaged, () => {
+    before = data_files()
+    expect run_command("{repair_command} --dry-run")
+      == CommandResult { stdout: "dry run: nothing was changed\n{summary}{gap_list}" }
+    expect data_files() == before
+  })
+}
+
+test "the wrong description doesn't empty the log, unless it's forced to" with scenarios {
+  with_log(repaired, () => {
+    if each(true, false) { _ = run_command(repair_command) }
+    write_file("forest.json", forest_json.replace(`"places": 2`, `"places": 3`))
+    before = data_files()
+    result = run_command(repair_command)
+    expect result.exit_code == 1 and result.stderr.contains("most lines don't fit")
+    expect data_files() == before
+
+    expect run_command("{repair_command} --force").exit_code == 0
+    expect read_file("data/log") == header and original_bytes() == repaired.bytes
+  })
+}
+
+test "garbage doesn't stop a repair once the description has fitted the log" with scenarios {
+  with_log(first, () => {
+    _ = run_command(repair_command)
+    write_file("data/log", "{first}a\nb\nc\n")
+    expect run_command(repair_command).exit_code == 0
+    expect read_file("data/log") == first
   })
 }

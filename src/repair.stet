@@ -40,17 +40,27 @@ fn examine(description: Description, file: io.File, saved: Checkpoint?) -> Surve
   }
 }
 
-pub fn examine_all(description: Description, log: Path) -> Survey {
+pub fn examine_all(description: Description, log: Path) -> Survey uses files.read, Stdin {
   examine(description, file_details.open_regular_file(log), none)
 }
 
+pub fn preview(description: Description, log: Path) -> Survey uses files.read, Stdin {
+  examine(description, file_details.open_regular_file(log), load_checkpoint(description, log))
+}
+
 // `folder` is the one that holds the log. Returns none if the logger has yet to create the log.
-pub fn repair(description: Description, folder: Path, log: Path) -> Survey? {
+pub fn repair(description: Description, folder: Path, log: Path, force: Bool) -> Survey? {
   _turn = replacement.take_turn(folder)
   replacement.settle(log)
   opened = try replacement.open(log)
   saved = load_checkpoint(description, log)
   survey = examine(description, opened.file, saved)
+
+  // Once a description has fitted this log, garbage in it mustn't keep the logger from starting.
+  if saved is none and survey.is_mostly_unreadable() and not force {
+    fail replacement.Refusal.wrong_description
+  }
+
   if not survey.changes.is_empty() { replacement.replace(log, opened, survey) }
   if survey.repaired.extent.size > survey.start {
     replacement.save_checkpoint(log, survey.repaired.encode(description))

@@ -9,10 +9,11 @@ import ./checkpoints { Extent }
 import ./side_file
 import ./survey { Survey }
 
-pub table Refusal | message: Str {
-  being_written   | "another program is writing to the log, so stop it and try again"
-  symbolic_link   | "the log is a symbolic link, so name the file that it leads to"
-  only_draft_left | "the log is gone, and its .mend-draft file may be the only copy"
+pub table Refusal   | message: Str {
+  being_written     | "another program is writing to the log, so stop it and try again"
+  symbolic_link     | "the log is a symbolic link, so name the file that it leads to"
+  wrong_description | "most lines don't fit the description, so correct it, or pass --force"
+  only_draft_left   | "the log is gone, and its .mend-draft file may be the only copy"
 }
 
 fn log_draft(log: Path) -> Path { "{log}.mend-draft" }

@@ -14,7 +14,7 @@ pub fn gap_list(description: Description, survey: Survey) -> Text {
   text
 }
 
-pub fn summary(survey: Survey) -> Text {
+fn summary(survey: Survey) -> Text {
   examined = (survey.found.size - survey.start).with_noun("byte", "bytes")
   var text = "examined {examined} from offset {survey.start}\n"
   if survey.changes.is_empty() { text += "nothing to repair\n" }
@@ -25,4 +25,8 @@ pub fn summary(survey: Survey) -> Text {
   }
 
   text
+}
+
+pub fn full(description: Description, survey: Survey) -> Text {
+  summary(survey) + gap_list(description, survey)
 }

@@ -59,6 +59,11 @@ fn Survey.add_whole_line(edit self, description: Description, line: [u8]) {
   }
 }
 
+// This suggests that the description is at fault, and not the log.
+pub fn Survey.is_mostly_unreadable(self) -> Bool {
+  @changes.count(change => change.reason == :unreadable) > @repaired.line_count
+}
+
 pub fn Survey.heading(self) -> Heading {
   Heading {
     old_size: @found.size,
