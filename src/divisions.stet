@@ -65,11 +65,10 @@ fn ways_to_end(
       ways = ways.plus(candidate.ways.by_way_of(next))
     }
 
-    // The stump can only go on if this timestamp may be one of its values.
-    if not candidate.is_final
-        and stumps.read_values(description, first, text[from..candidate.at + head_size]) is none {
-      break
-    }
+    // The stump can only go on if this timestamp may be part of it, or of its scraps.
+    if candidate.is_final { continue }
+    through_timestamp = text[from..candidate.at + head_size]
+    if stumps.read_values_before_scraps(description, first, through_timestamp) is none { break }
   }
 
   ways
@@ -85,6 +84,10 @@ fn ways_to_begin_after_zeros(
   first = candidates.first() else return :zero
   var ways = first.ways.by_way_of(0)
   if first.is_final { return ways }
+
+  // It isn't a timestamp either if its separator comes from a scrap, as of the header "1,2,3".
+  head = text[first.at..first.at + description.time.width + 1]
+  if stumps.earliest_cut(description, head) < head.size { return :several }
 
   timestamp = text[first.at..first.at + description.time.width]
   last_field = timestamp.cut_last(description.separator).1 else timestamp

@@ -1,4 +1,4 @@
-import ./samples { counters, forest }
+import ./samples { counters, described, forest }
 
 test "a glued line divides at its timestamps" {
   text = "2027-01-15T08:00,12.32027-01-15T08:10,12.34,5.6,72027-01-15T08:20,12.34,5.6,7\n"
@@ -30,6 +30,14 @@ test "after zeros, the text may begin in the middle of a line" {
   expect divide(forest(), "2027-01-15T08:00,12.3", true) == :one([0, 21])
   expect divide(counters(), "1800000000,7", true) == :several
   expect divide(counters(), "1800000000,7,", true) == :one([0, 13])
+}
+
+test "a cut number and a scrap of a header don't pass for a timestamp" {
+  channels = described(
+    `{"time": "unix", "interval_seconds": 60, "header": ["0,1"], "sensors": [{"name": "1", "places": 2}]}`
+  )
+  expect divide(channels, "1800000000,1800000060,1800000120,1.25\n", false) == :several
+  expect divide(channels, "1800000060,1800000120,1.25\n", true) == :several
 }
 
 // What follows is a slow model for `counters`, which tries a power cut after every byte.
