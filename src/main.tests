@@ -314,3 +314,16 @@ test "garbage doesn't stop a repair once the description has fitted the log" wit
     expect read_file("data/log") == first
   })
 }
+
+test "a user who would take over the log is refused" with scenarios {
+  with_log(damaged, () => {
+    main_host().run_function(() => {
+      file_details.chown("data/log", 1000, 1000)
+      file_details.chmod("data", 0o777)
+    })
+
+    main_host().edit_disk(disk => disk.user = 1001)
+    expect run_command(repair_command).stderr.contains("run as its owner")
+    expect read_file("data/log") == damaged and data_files().keys() == ["data/log"]
+  })
+}

@@ -13,6 +13,7 @@ pub table Refusal   | message: Str {
   being_written     | "another program is writing to the log, so stop it and try again"
   symbolic_link     | "the log is a symbolic link, so name the file that it leads to"
   wrong_description | "most lines don't fit the description, so correct it, or pass --force"
+  not_the_owner     | "the log's owner and permissions can't be kept, so run as its owner or as root"
   only_draft_left   | "the log is gone, and its .mend-draft file may be the only copy"
 }
 
@@ -98,6 +99,15 @@ fn copy_range(
   })
 }
 
+// Otherwise the logger might be unable to append to the new log.
+fn check_permissions_kept(log: Path, old_log: io.File) {
+  was = file_details.metadata_of(old_log)
+  draft = file_details.metadata_of(io.open(log_draft(log)))
+  if (draft.user, draft.group, draft.mode & 0o777) != (was.user, was.group, was.mode & 0o777) {
+    fail Refusal.not_the_owner
+  }
+}
+
 // A new side file gets the log's permissions, since it holds the same data.
 fn write_next_side(log: Path, survey: Survey) {
   earlier: io.File? = io.open(side(log)) catch io.Error { reason: :missing, .. } { none }
@@ -125,6 +135,7 @@ fn commit(log: Path, old_log: OpenLog, survey: Survey) {
   }
 
   write_log_draft(log, old_log.file, survey)
+  check_permissions_kept(log, old_log.file)
   write_next_side(log, survey)
   check_undisturbed(log, old_log)
   rename_over_log(log)
