@@ -327,3 +327,14 @@ test "a user who would take over the log is refused" with scenarios {
     expect read_file("data/log") == damaged and data_files().keys() == ["data/log"]
   })
 }
+
+test "a checkpoint that can't be read doesn't keep the logger from starting" with scenarios {
+  with_log(damaged, () => {
+    write_file("data/log.verified", "")
+    main_host().run_function(() => file_details.chmod("data/log.verified", 0))
+    result = run_command(repair_command)
+    expect result.exit_code == 0 and result.stderr.contains("examining the whole log")
+    expect read_file("data/log") == repaired
+    expect run_command(repair_command).stdout.starts_with("examined 0 bytes")
+  })
+}

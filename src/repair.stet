@@ -9,7 +9,8 @@ import ./replacement
 import ./survey { Survey }
 
 fn load_checkpoint(description: Description, log: Path) -> Checkpoint? {
-  saved = io.read(replacement.checkpoint_file(log)) catch io.Error { reason: :missing, .. } {
+  saved = io.read(replacement.checkpoint_file(log)) catch e {
+    if e.reason is not :missing { Log.line("logmend: examining the whole log: {e}") }
     return none
   }
 
@@ -40,11 +41,11 @@ fn examine(description: Description, file: io.File, saved: Checkpoint?) -> Surve
   }
 }
 
-pub fn examine_all(description: Description, log: Path) -> Survey uses files.read, Stdin {
+pub fn examine_all(description: Description, log: Path) -> Survey {
   examine(description, file_details.open_regular_file(log), none)
 }
 
-pub fn preview(description: Description, log: Path) -> Survey uses files.read, Stdin {
+pub fn preview(description: Description, log: Path) -> Survey {
   examine(description, file_details.open_regular_file(log), load_checkpoint(description, log))
 }
 
