@@ -6,6 +6,9 @@ import ./repair
 import ./replacement
 import ./report
 
+// The log is only replaced by the function that first saves its fragments.
+claim never uses replacement.rename_over_log except [replacement.commit]
+
 // Mends a measurement log that power cuts have damaged.
 type Command =
   | repair(description: cli.File, log: cli.File, RepairOptions)  // make the log safe to append to

@@ -237,7 +237,7 @@ test "two commands at once act as if one ran after the other" with scenarios {
 
 test "a line that's appended at any point of a repair isn't lost" with scenarios {
   with_log(damaged, () => {
-    operation = each(1..=120)
+    operation = each(1..=160)
     (result, appended) = sim.pause_at_file_operation(
       operation,
       1m,
@@ -245,7 +245,7 @@ test "a line that's appended at any point of a repair isn't lost" with scenarios
       _ => main_host().run_function(() => file_details.append("data/log", later, 0o644)),
     )
 
-    if operation == 120 { expect appended is none }  // So no operation was left out.
+    if operation == 160 { expect appended is none }  // So no operation was left out.
     expect result.exit_code == 0 or result.stderr.contains("another program is writing")
     expect run_command(repair_command).exit_code == 0
     expect original_bytes() == concat([damaged, if appended is none { "" } else { later }])

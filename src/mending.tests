@@ -131,6 +131,24 @@ test "whatever the power does, no reading is wrong, and a second repair changes 
   expect outcome(description, mended) == (mended, [])
 }
 
+test "after two power cuts at any two bytes, each value is right or missing" {
+  line = "2027-01-15T08:00,20.19,2.2,2027\r\n"
+  for first_cut in 0..line.size {
+    for second_cut in 0..good.size {
+      (mended, _) = outcome(forest(), "{line[..first_cut]}{good[..second_cut]}{good}")
+      records = mended.lines()
+      expect records.last() == good.trim()
+      expect records.size == 1 + [first_cut, second_cut].count(cut => cut > 16)
+      for record in records {
+        truth = (if record.starts_with(line[..16]) { line } else { good }).trim().split(',').list()
+        for index, field in record.split(',').list() {
+          expect field == "NA" or field == truth[index]
+        }
+      }
+    }
+  }
+}
+
 test "any bytes at all are mended into whole lines" (noise: List<u8>, at: Small) {
   cut = min(at, good.size)
   line = concat([good[..cut], noise.filter(byte => byte != '\n'), good[cut..]])

@@ -70,6 +70,8 @@ pub fn settle(log: Path) {
 
 // Copies the old log with the survey's changes. Fails if that isn't what the survey expected.
 fn write_log_draft(log: Path, old_log: io.File, survey: Survey) {
+  claim if succeeds { io.stage_with returned _ and io.sync_parent returned _ }
+
   var written = Extent {}, at = 0
   io.stage_with(log, at: log_draft(log), add => {
     for change in survey.changes {
@@ -110,7 +112,14 @@ fn check_permissions_kept(log: Path, old_log: io.File) {
 
 // A new side file gets the log's permissions, since it holds the same data.
 fn write_next_side(log: Path, survey: Survey) {
-  earlier: io.File? = io.open(side(log)) catch io.Error { reason: :missing, .. } { none }
+  claim if succeeds { io.stage_with returned _ and io.rename returned _ }
+
+  earlier: io.File? = file_details.open_regular_file(
+    side(log)
+  ) catch io.Error { reason: :missing, .. } {
+    none
+  }
+
   io.stage_with(if earlier is none { log } else { side(log) }, at: side_draft(log), add => {
     var ends_with_newline = true
     if earlier is some(file) {
