@@ -9,7 +9,7 @@
 - **When do two divisions differ?** Decided: when they disagree about where a record begins. If they
   only disagree about where a number was cut, that number is marked missing.
 - **Does a line that's set aside keep the logger from starting?** Decided: no, since nobody may
-  visit for months. The line moves to the side file, the report counts it, and the exit code is 0.
+  visit for months. The line moves to the side file, the report lists it, and the exit code is 0.
 - **Does the logger ever end a stump itself?** Assumed not. If it wrote a newline when it started, a
   cut-off integer in the last column would look like a whole one.
 
@@ -21,3 +21,20 @@
 5. If the power fails during a repair, I have the old log or the new one, and the next run finishes.
 6. The log is never replaced under a logger that's seen to be writing to it.
 7. Every reading that a sensor missed is in its list of gaps.
+
+## Other rules
+- A timestamp's year is from 1970 to 2099. A Unix time has ten digits, and begins with 1 or 2. A
+  line with any other time is unreadable.
+- Timestamps needn't be in order, and their order never decides a division.
+- A stump with a whole timestamp and a separator stays as a record, even if every value is missing.
+- A line that ends with a newline but lacks a field or a decimal place is set aside, not finished.
+- Zeros divide a line for certain, so only the part that's in doubt on one side is set aside.
+- A whole line may end with LF or CR LF, whatever the description says.
+- A record may be up to half an interval late before one counts as missing. A clock that goes back
+  is a gap of unknown length. No time zone is applied, so the start of summer time shows as a gap.
+- The verified part is still read for its checksum. If it or the description has changed, the whole
+  log is examined.
+- A repair is refused if unreadable lines outnumber the others, but only until the description has
+  once fitted that log.
+- A log that's a symbolic link is refused. Other hard links to a log keep its old contents.
+- Repairs of logs in one folder wait for each other.
