@@ -34,7 +34,9 @@
   is a gap of unknown length. No time zone is applied, so the start of summer time shows as a gap.
 - The verified part is still read for its checksum. If it or the description has changed, the whole
   log is examined.
+- A checkpoint that can't be read or saved gives a warning, and never changes the exit code by
+  itself.
 - A repair is refused if unreadable lines outnumber the others, but only until the description has
-  once fitted that log.
+  once fitted that log. The checkpoint is what remembers that.
 - A log that's a symbolic link is refused. Other hard links to a log keep its old contents.
 - Repairs of logs in one folder wait for each other.

@@ -338,3 +338,27 @@ test "a checkpoint that can't be read doesn't keep the logger from starting" wit
     expect run_command(repair_command).stdout.starts_with("examined 0 bytes")
   })
 }
+
+test "a folder in the checkpoint's way only costs time, and no draft is left" with scenarios {
+  (log, in_the_way) =
+    (each(repaired, damaged), each("data/log.verified/notes", "data/log.verified.mend-draft/notes"))
+  with_log(log, () => {
+    write_file(in_the_way, "mine")
+    for _ in 0..2 {
+      result = run_command(repair_command)
+      expect result.exit_code == 0 and result.stderr.contains("the verified position wasn't saved")
+      expect result.stdout.contains(" bytes from offset 0\n") and result.stdout.ends_with(gap_list)
+      expect read_file("data/log") == repaired and original_bytes() == log.bytes
+      expect data_files().keys().filter(name => name.contains("verified")) == [in_the_way]
+    }
+  })
+}
+
+test "a sound log on a full disk lets the logger start" with scenarios {
+  with_log(repaired, () => {
+    main_host().edit_disk(disk => disk.free_bytes = 0)
+    result = run_command(repair_command)
+    expect result.exit_code == 0 and result.stderr.contains("the verified position wasn't saved")
+    expect read_file("data/log") == repaired and data_files().keys() == ["data/log"]
+  })
+}

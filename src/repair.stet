@@ -8,8 +8,9 @@ import ./description { Description }
 import ./replacement
 import ./survey { Survey }
 
+// Anything may have the checkpoint's name, and opening a pipe would wait for a writer forever.
 fn load_checkpoint(description: Description, log: Path) -> Checkpoint? {
-  saved = io.read(replacement.checkpoint_file(log)) catch e {
+  saved = file_details.open_regular_file(replacement.checkpoint_file(log)).read_all() catch e {
     if e.reason is not :missing { Log.line("logmend: examining the whole log: {e}") }
     return none
   }
@@ -64,7 +65,10 @@ pub fn repair(description: Description, folder: Path, log: Path, force: Bool) ->
 
   if not survey.changes.is_empty() { replacement.replace(log, opened, survey) }
   if survey.repaired.extent.size > survey.start {
-    replacement.save_checkpoint(log, survey.repaired.encode(description))
+    // The log is sound by now, so the logger may start with or without a checkpoint.
+    replacement.save_checkpoint(log, survey.repaired.encode(description)) catch e {
+      Log.line("logmend: the verified position wasn't saved: {e}")
+    }
   }
 
   survey

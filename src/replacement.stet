@@ -56,7 +56,6 @@ fn check_undisturbed(log: Path, opened: OpenLog) {
 // Finishes a repair that was committed, and undoes one that wasn't.
 pub fn settle(log: Path) {
   io.sync_parent(log)  // The last run may have ended between a rename and its sync.
-  if io.exists(checkpoint_draft(log)) { io.remove(checkpoint_draft(log)) }
   if io.exists(side_draft(log)) { io.remove(side_draft(log)) }
   if io.exists(log_draft(log)) {
     // On FAT, a power cut during a rename can lose the name that it was replacing.
@@ -178,6 +177,11 @@ pub fn replace(log: Path, old_log: OpenLog, survey: Survey) {
 
 // It gets the log's owner, so that a repair by root doesn't lock out the logger's own user.
 pub fn save_checkpoint(log: Path, encoded: Str) {
-  io.stage(log, encoded, at: checkpoint_draft(log))
-  io.rename(checkpoint_draft(log), checkpoint_file(log))
+  draft = checkpoint_draft(log)
+  if io.exists(draft) { io.remove(draft) }  // A crash left it.
+  io.stage(log, encoded, at: draft)
+  io.rename(draft, checkpoint_file(log)) catch e {
+    io.remove(draft) catch _ {}
+    fail e
+  }
 }

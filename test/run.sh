@@ -60,3 +60,22 @@ done
 for pid in $pids; do wait "$pid"; done
 cmp repaired raced
 cmp log.removed raced.removed
+
+echo "a pipe or a folder in place of the checkpoint doesn't keep the logger from starting"
+for make in mkfifo mkdir; do
+  cp damaged $make
+  $make $make.verified
+  expect_exit 0 timeout 20 "$PROGRAM" repair air.json $make --dry-run
+  expect_exit 0 timeout 20 "$PROGRAM" repair air.json $make
+  grep -q 'examining the whole log' err
+  cmp repaired $make
+  [ ! -e $make.verified.mend-draft ]
+done
+[ -f mkfifo.verified ]
+
+echo "a pipe in place of the side file is refused"
+cp damaged piped
+mkfifo piped.removed
+expect_exit 1 timeout 20 "$PROGRAM" repair air.json piped
+cmp damaged piped
+[ "$(echo piped*)" = "piped piped.removed" ]
