@@ -9,6 +9,16 @@ import ./report
 // The log is only replaced by the function that first saves its fragments.
 claim never uses replacement.rename_over_log except [replacement.commit]
 
+// Nothing else changes a file, but for these.
+claim never uses files except [
+  files.read,
+  replacement.take_turn,
+  replacement.settle,
+  replacement.commit,
+  replacement.rescue_late_bytes,
+  replacement.save_checkpoint,
+]
+
 // Mends a measurement log that power cuts have damaged.
 type Command =
   | repair(description: cli.File, log: cli.File, RepairOptions)  // make the log safe to append to

@@ -1,6 +1,7 @@
 // These tests run the real main on a simulated machine.
 import crc
 import file_details
+import io
 import json
 import sim
 import server/scenarios {
@@ -249,6 +250,28 @@ test "a line that's appended at any point of a repair isn't lost" with scenarios
     expect result.exit_code == 0 or result.stderr.contains("another program is writing")
     expect run_command(repair_command).exit_code == 0
     expect original_bytes() == concat([damaged, if appended is none { "" } else { later }])
+  })
+}
+
+test "a logger that opens the log while the drafts are written keeps its file" with scenarios {
+  with_log(damaged, () => {
+    operation = each(1..=160)
+    (result, opened) = sim.pause_at_file_operation(
+      operation,
+      1m,
+      () => run_command(repair_command),
+      _ => {
+        is_too_late =
+          read_file("data/log.removed.mend-next") is not none or read_file("data/log") == repaired
+        (main_host().run_function(() => io.open_to_write("data/log")), is_too_late)
+      },
+    )
+
+    if operation == 160 { expect opened is none }  // So no operation was left out.
+    if opened is some((_, false)) {
+      expect result.exit_code == 1 and result.stderr.contains("another program is writing")
+      expect read_file("data/log") == damaged and data_files().keys() == ["data/log"]
+    }
   })
 }
 

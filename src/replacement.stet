@@ -48,6 +48,15 @@ pub fn open(log: Path) -> OpenLog? {
 
 // Linux can't always tell whether a file is open for writing, and then only a change gives it away.
 fn check_undisturbed(log: Path, opened: OpenLog) {
+  // It only passes if no writer was seen, and the log's name leads to the same, unchanged file.
+  claim if succeeds {
+    any io.is_open_for_writing(path) returned is_open { path == log and is_open != true }
+  }
+
+  claim if succeeds {
+    any io.stat_no_follow(path) returned stat { path == log and stat == opened.stat }
+  }
+
   if io.is_open_for_writing(log) == true or io.stat_no_follow(log) != opened.stat {
     fail Refusal.being_written
   }
@@ -141,6 +150,26 @@ fn commit(log: Path, old_log: OpenLog, survey: Survey) {
   claim before rename_over_log(_) {
     write_log_draft returned _ and write_next_side returned _ and check_undisturbed returned _
   }
+
+  // That check is of the log that was surveyed. It comes after the drafts, which may take minutes,
+  // and nothing else touches a file between it and the rename.
+  claim before check_undisturbed(path, opened) {
+    path == log
+      and opened.stat == old_log.stat
+      and write_log_draft returned _
+      and write_next_side returned _
+  }
+
+  claim before write_log_draft(_, _, _) { check_undisturbed never called }
+  claim before check_permissions_kept(_, _) { check_undisturbed never called }
+  claim before write_next_side(_, _) { check_undisturbed never called }
+  claim never uses files except [
+    write_log_draft,
+    check_permissions_kept,
+    write_next_side,
+    check_undisturbed,
+    rename_over_log,
+  ]
 
   write_log_draft(log, old_log.file, survey)
   check_permissions_kept(log, old_log.file)
