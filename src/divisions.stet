@@ -75,7 +75,32 @@ fn ways_to_end(
 }
 
 // After zeros, the text may begin anywhere in a line. So what looks like its first timestamp may
-// also be the end of a value.
+// also be the end of a value. Returns the sensors whose values could then come next.
+fn sensors_after(description: Description, timestamp: [u8]) -> List<Size> {
+  last_field = timestamp.cut_last(description.separator).1 else timestamp
+  var sensors = List<Size>()
+  for next in 1..description.sensors.size {
+    places = description.sensors[next - 1].places
+    if values.could_end_value(last_field, places, description.missing) { sensors.push(next) }
+  }
+
+  sensors
+}
+
+// Whether all of `text` could be the end of one record, though it seems to have a timestamp.
+fn could_end_record(description: Description, text: [u8], first: Candidate) -> Bool {
+  if first.is_final { return false }
+  from = first.at + description.time.width + 1
+  fields =
+    (lines.without_ending(text[from..]) else return false).split(description.separator).list()
+  sensors_after(description, text[first.at..from - 1]).any(next => {
+    sensors = description.sensors[next..]
+    sensors.size == fields.size and every index, field in fields {
+      values.is_value(field, sensors[index].places, description.missing)
+    }
+  })
+}
+
 fn ways_to_begin_after_zeros(
   description: Description,
   text: [u8],
@@ -89,12 +114,8 @@ fn ways_to_begin_after_zeros(
   head = text[first.at..first.at + description.time.width + 1]
   if stumps.earliest_cut(description, head) < head.size { return :several }
 
-  timestamp = text[first.at..first.at + description.time.width]
-  last_field = timestamp.cut_last(description.separator).1 else timestamp
-  for index in 0..description.sensors.size - 1 {
-    if values.could_end_value(last_field, description.sensors[index].places, description.missing) {
-      ways = ways.plus(ways_to_end(description, text, candidates, 0, first: index + 1))
-    }
+  for sensor in sensors_after(description, head[..description.time.width]) {
+    ways = ways.plus(ways_to_end(description, text, candidates, 0, first: sensor))
   }
 
   ways
@@ -127,6 +148,10 @@ pub fn divide(description: Description, text: [u8], follows_zeros: Bool) -> Divi
     ways_to_begin_after_zeros(description, text, candidates)
   } else {
     ways_to_begin(description, text, candidates)
+  }
+
+  if follows_zeros and could_end_record(description, text, candidates[0]) {
+    return if ways is :zero { :one([text.size]) } else { :several }
   }
 
   if ways is :zero { return :impossible }

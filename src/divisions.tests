@@ -1,4 +1,4 @@
-import ./samples { counters, described, forest }
+import ./samples { counters, counters_json, described, forest }
 
 test "a glued line divides at its timestamps" {
   text = "2027-01-15T08:00,12.32027-01-15T08:10,12.34,5.6,72027-01-15T08:20,12.34,5.6,7\n"
@@ -30,6 +30,15 @@ test "after zeros, the text may begin in the middle of a line" {
   expect divide(forest(), "2027-01-15T08:00,12.3", true) == :one([0, 21])
   expect divide(counters(), "1800000000,7", true) == :several
   expect divide(counters(), "1800000000,7,", true) == :one([0, 13])
+}
+
+test "after zeros, a count that looks like a timestamp may run on to the end of its line" {
+  expect divide(counters(), "800000000,1800000600,7\n", true) == :one([23])
+  expect divide(counters(), "1800000600,7x\n", true) == :impossible
+
+  // Here that's one way, and a stump with a header after it is another.
+  numbered = described(counters_json.replace(`"time":`, `"header": ["0"], "time":`))
+  expect divide(numbered, "1800000600,70\n", true) == :several
 }
 
 test "a cut number and a scrap of a header don't pass for a timestamp" {

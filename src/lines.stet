@@ -29,11 +29,16 @@ fn read_record(description: Description, text: [u8]) -> Record? {
   Record { time, has_reading }
 }
 
-// Returns none unless `line` is a whole line, with its ending. That may be LF or CR LF, whichever
-// the logger writes, since a person may have edited the log.
-pub fn read(description: Description, line: [u8]) -> Line? {
+// Returns none unless `line` has an ending. That may be LF or CR LF, whichever the logger writes,
+// since a person may have edited the log.
+pub fn without_ending(line: [u8]) -> [u8]? {
   before_newline = try line.strip_suffix("\n")
-  text = before_newline.strip_suffix("\r") else before_newline
+  before_newline.strip_suffix("\r") else before_newline
+}
+
+// Returns none unless `line` is a whole line, with its ending.
+pub fn read(description: Description, line: [u8]) -> Line? {
+  text = try without_ending(line)
   if description.header.any(header => header.bytes == text) { return :header }
   :record(try read_record(description, text))
 }

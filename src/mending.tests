@@ -1,3 +1,4 @@
+import ./loggers { Logger, Marker, TimeStyle, with_places }
 import ./samples { counters, counters_json, described, forest }
 
 // Returns the mended text, and each removal as its reason and its bytes.
@@ -62,73 +63,89 @@ type Small = Int where 0 <= it <= 40
 type Mishap =
   | nothing
   | cut(size: Small)
+  | cut_near_end(size: Small)
   | cut_with_zeros(size: Small)
   | zeros_over(from: Small, size: Small)
   | cut_header(size: Small)
 
-data Attempt { first: u16, second: u16, third: u32, mishap: Mishap }
+type Reading = missing | number(u32) | negative(u16)
 
-table Logger | description: fn() -> Description | header: Str {
-  weather    | forest                           | "time,air,soil,rain\n"
-  counting   | counters                         | ""
-}
+// Readings that repeat the clock's digits are the likeliest to be taken for a timestamp.
+type Readings = drawn([Reading; 6]) | like_the_clock
 
-fn Logger.fields(self, index: Int, attempt: Attempt) -> List<Text> {
-  match self {
-    :weather => [
-      "2027-01-15T{(index / 6).zero_pad(2)}:{index % 6}0",
-      "{attempt.first / 100}.{Int(attempt.first % 100).zero_pad(2)}",
-      "-{attempt.second / 10}.{attempt.second % 10}",
-      "{attempt.third}",
-    ]
-    :counting => ["{1_800_000_000 + index * 600}", "{attempt.third}", "{attempt.first}"]
+data Attempt { readings: Readings, mishap: Mishap }
+
+fn values_of(logger: Logger, timestamp: Str, readings: Readings) -> List<Text> {
+  clock = timestamp.split_in(ascii_set("-T:./, ")).list()
+  var values = List<Text>()
+  for column, places in logger.places() {
+    values.push(match readings {
+      :like_the_clock => with_places(clock[column % clock.size], places)
+      :drawn(drawn) => match drawn[column] {
+        :missing => Text(logger.marker.text)
+        :number(number) => with_places("{number}", places)
+        :negative(number) => "-{with_places("{number}", places)}"
+      }
+    })
   }
+
+  values
 }
 
-fn Logger.write(self, line: Str, mishap: Mishap) -> Text {
+fn as_written(logger: Logger, line: Str, mishap: Mishap) -> Text {
   match mishap {
     :nothing => line
     :cut(size) => line.first_bytes(size)
+    :cut_near_end(size) => line.first_bytes(max(line.size - 1 - size % 8, 0))
     :cut_with_zeros(size) => "{line.first_bytes(size)}\0\0"
     :zeros_over(from, size) => "{line.first_bytes(from)}\0{line[min(from + size, line.size)..]}"
-    :cut_header(size) => "{@header.first_bytes(size)}{line}"
+    :cut_header(size) => "{logger.header_line().first_bytes(size)}{line}"
   }
 }
 
-test "whatever the power does, no reading is wrong, and a second repair changes nothing" (
-  logger: Logger,
-  attempts: List<Attempt>,
-) {
-  description = (logger.description)()
-  var log = "", meant = Map<Text, List<Text>>(), written_whole = List<Text>()
-  for index, attempt in attempts.first_items(100) {
-    fields = logger.fields(index, attempt)
-    line = "{fields.join(",")}\n"
-    meant[fields[0]] = fields
-    log += logger.write(line, attempt.mishap)
-    if attempt.mishap is :nothing { written_whole.push(line) }
-  }
-
+// Checks what a repair makes of `log`. `meant` has the values for each timestamp.
+fn check_mended(logger: Logger, description: Description, log: Str, meant: Map<Text, List<Text>>) {
   (mended, removals) = outcome(description, log)
+  width = logger.timestamp(0).size
   for line in mended.lines() {
-    if "{line}\n" == logger.header { continue }
-    fields = line.split(',').list()
-    truth = meant.get(fields[0]) else panic("a record was made up: {line}")
-    expect fields.size == truth.size
-    for index, field in fields { expect field == "NA" or field == truth[index] }
+    if line + logger.ending.text == logger.header_line() { continue }
+    truth = meant.get(line[..width]) else panic("a record was made up: {line}")
+    values = line[width + 1..].split(logger.separator.text[0]).list()
+    expect values.size == truth.size
+    for index, value in values { expect value == logger.marker.text or value == truth[index] }
   }
 
   // A line that was written whole is still there, unless it was glued into an ambiguous one.
   ambiguous = removals.filter(removal => removal.starts_with("two_divisions"))
-  for line in written_whole {
+  for timestamp, values in meant {
+    line = logger.line(timestamp, values)
+    if not log.contains(line) { continue }
     expect with_endings(mended).has(line) or ambiguous.any(removal => removal.ends_with(line))
   }
 
-  if logger == :weather {
-    expect ambiguous.is_empty() and not removals.any(removal => removal.starts_with("unreadable"))
+  // Power cuts never make a line unreadable. Nor is one in doubt, if no number can pass for a time
+  // and no header can finish one.
+  expect not removals.any(removal => removal.starts_with("unreadable"))
+  if logger.time is :iso | :day_first | :two_fields and logger.header is :no_header | :names {
+    expect ambiguous.is_empty()
   }
 
   expect outcome(description, mended) == (mended, [])
+}
+
+test "whatever the power does, no reading is wrong, and a second repair changes nothing" (
+  drawn: Logger,
+  attempts: List<Attempt>,
+) {
+  logger = Logger { ..drawn, time: each(TimeStyle.all), marker: each(Marker.all) }
+  var log = "", meant = Map<Text, List<Text>>()
+  for index, attempt in attempts.first_items(100) {
+    timestamp = logger.timestamp(index)
+    meant[timestamp] = values_of(logger, timestamp, attempt.readings)
+    log += as_written(logger, logger.line(timestamp, meant[timestamp]), attempt.mishap)
+  }
+
+  check_mended(logger, logger.description(), log, meant)
 }
 
 test "after two power cuts at any two bytes, each value is right or missing" {
