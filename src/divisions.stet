@@ -61,9 +61,16 @@ fn ways_to_end(
   for next in index + 1..candidates.size {
     candidate = candidates[next]
     if candidate.at < from { continue }
+
+    // Each candidate has a separator, so past a record's worth there are only scraps. Those are
+    // slow to read again and again, and there's no need to for a candidate that leads nowhere.
+    if candidate.ways is :zero and next - index > description.sensors.size { continue }
     if stumps.read_values_before_scraps(description, first, text[from..candidate.at]) is not none {
       ways = ways.plus(candidate.ways.by_way_of(next))
     }
+
+    // More ways can't change that, and a long line may have a great many.
+    if ways is :several { break }
 
     // The stump can only go on if this timestamp may be part of it, or of its scraps.
     if candidate.is_final { continue }
@@ -124,9 +131,12 @@ fn ways_to_begin_after_zeros(
 fn ways_to_begin(description: Description, text: [u8], candidates: [Candidate]) -> Ways {
   var ways = Ways.zero
   for index, candidate in candidates {
+    if candidate.ways is :zero { continue }
     if stumps.earliest_cut(description, text[..candidate.at]) == 0 {
       ways = ways.plus(candidate.ways.by_way_of(index))
     }
+
+    if ways is :several { break }
   }
 
   ways

@@ -17,13 +17,14 @@ def read(path):
         return file.read()
 
 
-def start_with(log, time_pattern, places):
+def start_with(log, time_pattern, places, header=()):
     for name in os.listdir("."):
         if name.startswith("log"):
             os.remove(name)
     sensors = [{"name": f"sensor{i}", "places": count} for i, count in enumerate(places)]
     with open("description.json", "w") as file:
-        json.dump({"time": time_pattern, "interval_seconds": 60, "sensors": sensors}, file)
+        description = {"time": time_pattern, "interval_seconds": 60, "sensors": sensors}
+        json.dump({**description, "header": header}, file)
     with open("log", "wb") as file:
         file.write(log)
 
@@ -102,6 +103,15 @@ def very_long_lines():
         start_with(log, "unix", [0, 0])
         repair(title)
         assert read("log") == expected and original() == log
+
+    # With a header that begins with the separator, every byte of these could be a scrap.
+    for title, log in [
+        ("200,000 stumps that may be scraps", b"1800000000,1" * 200_000),
+        ("10,000 of those and garbage", b"1800000000,1" * 10_000 + b"x"),
+    ]:
+        start_with(log, "unix", [0, 0], header=[",wind,rain"])
+        repair(title)
+        assert read("log") == b"" and original() == log
 
 
 years_of_readings()
