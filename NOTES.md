@@ -1,6 +1,10 @@
 # Notes
 
 ## Open questions about the spec
+- **May a header look like the end of a record?** With two integer columns and the header `1,2`, the
+  stump `1800000000,5` and that header make the good line `1800000000,51,2`. No program can tell, so
+  rules 1 and 4 conflict. An empty header line can do the same. Decided: the line is kept, since
+  refusing the description would only keep the logger from starting. Put a letter in each header.
 - **Which columns can a log have?** Decided: a timestamp of fixed width first, and then one number
   for each sensor. Text columns, padded numbers and exponents aren't supported.
 - **Is a number whole if it has all its decimal places?** Not always. After two power cuts in a
@@ -29,6 +33,8 @@
 - A stump with a whole timestamp and a separator stays as a record, even if every value is missing.
 - A line that ends with a newline but lacks a field or a decimal place is set aside, not finished.
 - Zeros divide a line for certain, so only the part that's in doubt on one side is set aside.
+- After zeros, a stump is set aside if its timestamp could be the end of a value, or if its first
+  separator could belong to a scrap, even where a closer look might settle it.
 - A whole line may end with LF or CR LF, whatever the description says.
 - A record may be up to half an interval late before one counts as missing. A clock that goes back
   is a gap of unknown length. No time zone is applied, so the start of summer time shows as a gap.

@@ -1,3 +1,5 @@
+import ./description { LineEnding }
+import ./loggers { Logger, TimeStyle, with_places }
 import ./samples { counters, counters_json, described, forest }
 
 test "a glued line divides at its timestamps" {
@@ -104,4 +106,196 @@ test "the divisions are those that the model finds" (tokens: List<Token>) {
   }
 
   expect divide(counters(), text, false) == expected
+}
+
+// What follows is a slow model for any logger. It tries a power cut after every byte, and finds
+// what could begin a line by trying to finish it.
+
+data Model { logger: Logger, width: Size, headers: List<Text>, records: List<Text> }
+
+// `records` have a digit or a marker to fit beside any other, to finish or to begin a text with.
+fn Model.new(logger: Logger) -> Model {
+  times: List<Text> = if logger.time == :unix {
+    ["1000000000"]
+  } else {
+    [logger.calendar_time([1970, 1, 1, 0, 0]), logger.calendar_time([2010, 10, 10, 10, 10])]
+  }
+
+  numbers = logger.places().map(places => with_places("10", places))
+  markers = logger.places().map(_ => Text(logger.marker.text))
+  records = times.flat_map(time => [logger.line(time, numbers), logger.line(time, markers)].list())
+  headers = LineEnding.all.map(ending => Logger { ..logger, ending }.header_line())
+  Model { logger, width: times[0].size, headers, records }
+}
+
+fn are_digits(text: Str) -> Bool { text != "" and text.bytes.all(byte => '0' <= byte <= '9') }
+
+fn Model.is_time(self, text: Str) -> Bool {
+  if text.size != @width { return false }
+  if @logger.time == :unix { return are_digits(text) and text[0] is '1' | '2' }
+  pattern = @logger.pattern()
+  var shape = copy pattern
+  for (token, low, high) in [
+    ("YYYY", 1970, 2099),
+    ("MM", 1, 12),
+    ("DD", 1, 31),
+    ("hh", 0, 23),
+    ("mm", 0, 59),
+    ("ss", 0, 59),
+  ] {
+    at = pattern.find_bytes(token) else continue
+    digits = text[at..at + token.size]
+    if not (are_digits(digits) and digits.to_int() is some(number) and low <= number <= high) {
+      return false
+    }
+
+    shape = shape.replace(token, digits)
+  }
+
+  shape == text
+}
+
+fn Model.is_value(self, text: Str, places: Size) -> Bool {
+  unsigned = text.trim_prefix("-")
+  digits = unsigned.replace(".", "")
+  text == @logger.marker.text or (are_digits(digits) and with_places(digits, places) == unsigned)
+}
+
+fn Model.could_begin_value(self, text: Str, places: Size) -> Bool {
+  @logger.marker.text.starts_with(text)
+    or ["", "0", "00", ".0", ".00", "0.0", "0.00"].any(ending => @is_value(text + ending, places))
+}
+
+// Whether `text` is a record without its newline, or else any start of one if `is_cut`.
+fn Model.is_record(self, text: Str, is_cut: Bool) -> Bool {
+  if text.size <= @width {
+    return is_cut and @records.any(record => @is_time(text + record[text.size..@width]))
+  }
+
+  separator = @logger.separator.text[0]
+  if text[@width] != separator or not @is_time(text[..@width]) { return false }
+  places = @logger.places()
+  fields = text[@width + 1..].trim_suffix("\r").split(separator).list()
+  is_open = is_cut and not text.ends_with("\r")
+  if fields.size > places.size or (fields.size < places.size and not is_open) { return false }
+  every index, field in fields {
+    if is_open and index == fields.size - 1 {
+      @could_begin_value(field, places[index])
+    } else {
+      @is_value(field, places[index])
+    }
+  }
+}
+
+// Whether `text` is a whole line or a start of one.
+fn Model.could_begin_line(self, text: Str) -> Bool {
+  if @headers.any(header => header.starts_with(text)) { return true }
+  if text.strip_suffix("\n") is some(line) {
+    @is_record(line, false)
+  } else {
+    @is_record(text, true)
+  }
+}
+
+// Returns each list of places where records, or a last whole line, could begin. It stops at two.
+fn Model.divisions(self, text: Str, follows_zeros: Bool) -> List<List<Size>> {
+  var from = List.filled(text.size + 1, List<List<Size>>())
+  from[text.size] = [[text.size]]
+  for start in reverse 0..text.size {
+    for end in start + 1..=text.size {
+      part = text[start..end]
+      if not @could_begin_line(part) { break }
+      if part.ends_with("\n") {
+        from[start].push_unique([start])
+      } else {
+        first: List<Size> = if part.size > @width and @is_record(part, true) { [start] } else { [] }
+        for rest in copy from[end].first_items(2) { from[start].push_unique(first + rest) }
+      }
+    }
+  }
+
+  var found = copy from[0]
+  if not follows_zeros { return found }
+
+  // The zeros may have taken any start of a line.
+  for line in @records + @headers {
+    for lost in 1..line.size {
+      for end in 1..=text.size {
+        if not @could_begin_line(line[..lost] + text[..end]) { break }
+        for rest in from[end] { found.push_unique(rest) }
+      }
+    }
+  }
+
+  found
+}
+
+// After zeros, the program doesn't trust the first timestamp of a stump if a scrap could have left
+// its separator, and it doesn't look any further.
+fn Model.doubts_first_timestamp(self, text: Str) -> Bool {
+  for end in @width + 1..=text.size {
+    start = end - @width - 1
+    if not @is_record(text[start..end], true) { continue }
+    if text.ends_with("\n") and @could_begin_line(text[start..]) { return false }
+    return any from in start + 1..end { @could_begin_line(text[from..end]) }
+  }
+
+  false
+}
+
+type Bit = timestamp | clock_digits | digit | value | marker | separator | header | carriage_return
+
+// Part of a line: the first `size` bytes of a bit, or all of it.
+data Scrawl { bit: Bit, size: Cut? }
+
+type Cut = Int where 1 <= it <= 16
+
+fn Scrawl.text(self, logger: Logger) -> Text {
+  separator = logger.separator.text
+  whole: Text = match @bit {
+    :timestamp => logger.timestamp(61) + separator
+    :clock_digits => logger.timestamp(61).last_bytes(@size else 10)
+    :digit => "7"
+    :value => with_places("12", logger.places()[0]) + separator
+    :marker => logger.marker.text + separator
+    :separator => separator
+    :header => logger.header_line().trim_suffix("\n")
+    :carriage_return => "\r"
+  }
+
+  whole.first_bytes(@size else whole.size)
+}
+
+test "for any logger, a division is the only one that the model finds" (
+  drawn: Logger,
+  scrawls: List<Scrawl>,
+  has_start: Bool,
+  end: u8,
+) {
+  logger = Logger { ..drawn, time: each(TimeStyle.all) }
+  model = Model.new(logger)
+  start = if has_start { logger.timestamp(0) + logger.separator.text } else { "" }
+  ends: List<Text> = ["", logger.ending.text, logger.header_line(), model.records[0]]
+  text = start + scrawls.first_items(6).map(scrawl => scrawl.text(logger)).join("") + ends[end % 4]
+
+  // After zeros, the program asks if the first timestamp's last field could be a value. It doesn't
+  // read what comes before that, so it may set aside a line that the model can divide.
+  may_be_wary = match logger.time {
+    :five_fields | :five_day_first => true
+    :unix | :digits => not has_start
+    :iso | :day_first | :two_fields => false
+  }
+
+  follows_zeros = each(false, true)
+  found = divide(logger.description(), text, follows_zeros)
+  match model.divisions(text, follows_zeros) {
+    _ if follows_zeros and model.doubts_first_timestamp(text) => expect found == :several
+
+    // After zeros, anything before the first record is headless, even if no line could end so.
+    [] => expect follows_zeros or found == :impossible
+
+    [starts] if follows_zeros and may_be_wary => expect found == :one(starts) or found == :several
+    [starts] => expect found == :one(starts)
+    else => expect found == :several
+  }
 }
