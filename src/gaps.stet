@@ -46,6 +46,21 @@ fn records_skipped(step: Size, interval: Int) -> Size {
   max(intervals - 1, 0)
 }
 
+// Of the records that are due `slots` intervals apart, all those between are counted, as long as
+// each of the two is less than half an interval late.
+pub proof fn every_skipped_record_is_counted(
+  step: Size,
+  interval: Int,
+  slots: Size,
+  first_late: Size,
+  second_late: Size,
+) {
+  require interval >= 1, slots >= 1, 2 * first_late < interval, 2 * second_late < interval
+  require step == slots * interval - first_late + second_late
+
+  claim records_skipped(step, interval) == slots - 1
+}
+
 // Calls `found` with the number of the sensor and the gap, for each gap that this record ends.
 pub fn Tracker.add(edit self, record: Record, interval: Int, found: fn(Size, Gap)) {
   step = record.time - (@last_time else record.time)

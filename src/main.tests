@@ -385,3 +385,41 @@ test "a sound log on a full disk lets the logger start" with scenarios {
     expect read_file("data/log") == repaired and data_files().keys() == ["data/log"]
   })
 }
+
+type Event = record(has_air: Bool) | outage | cut(size: u8) | clock_reset | restart
+type Events = List<Event> where it.size <= 16
+
+// Returns the report's lines for the gaps that have ended, or else for those that are still open.
+fn gap_lines(report: Str, are_open: Bool) -> List<Text> {
+  report.lines()
+    .filter(line => line.contains(" missing "))
+    .filter(line => (line.contains(" since ") or line.contains("none read")) == are_open)
+    .map(line => Text(line))
+}
+
+test "over many restarts, the reports list the same gaps as the whole log does" (events: Events)
+    with scenarios {
+  with_log(header, () => {
+    var minute = 0, ended = List<Text>(), verified = 0
+    for event in events + [Event.restart] {
+      minute = if event is :clock_reset { 0 } else { minute + 10 }
+      air = if event is :record(false) { "NA" } else { "1.25" }
+      line = "2027-01-15T{(minute / 60).zero_pad(2)}:{(minute % 60).zero_pad(2)},{air},3.5,7\n"
+      match event {
+        :record(_) => write_file("data/log", concat([log_bytes(), line]))
+        :cut(size) => write_file("data/log", concat([log_bytes(), line[..Int(size) % line.size]]))
+        :outage | :clock_reset => {}
+        :restart => {
+          report = run_command(repair_command).stdout
+          expect report.contains(" from offset {verified}\n")
+          verified = log_bytes().size
+          ended.append(gap_lines(report, are_open: false))
+
+          whole = run_command("gaps forest.json data/log").stdout
+          expect ended.sorted() == gap_lines(whole, are_open: false).sorted()
+          expect gap_lines(report, are_open: true) == gap_lines(whole, are_open: true)
+        }
+      }
+    }
+  })
+}

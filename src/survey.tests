@@ -1,0 +1,83 @@
+import ./gaps { Silence }
+import ./samples { forest }
+import ./timestamps { show }
+
+const start = 1_800_000_000
+
+type Minutes = Int where 0 <= it < 5  // Less than half of the forest's interval.
+
+// What became of a record that was due.
+type Slot = written(has_reading: [Bool; 3], late: Minutes) | lost
+
+type Slots = List<Slot> where it.size <= 40
+
+fn time_of(index: Int, slot: Slot) -> Int {
+  start + index * 600 + if slot is :written(_, late) { late * 60 } else { 0 }
+}
+
+fn lines_of(slots: [Slot]) -> List<Text> {
+  var written = List<Text>()
+  for index, slot in slots {
+    :written(has_reading, _) = slot else continue
+    var line = Text(show(time_of(index, slot)).trim_suffix(":00"))
+    for sensor, value in ["1.25", "3.5", "0"] {
+      line += if has_reading[sensor] { ",{value}" } else { ",NA" }
+    }
+
+    written.push("{line}\n")
+  }
+
+  written
+}
+
+// Each run of slots without a reading is a gap, from the log's first record to its last.
+fn model_gaps(slots: [Slot], sensor: Size) -> List<Gap> {
+  first = slots.find_where(slot => slot != :lost) else return []
+  last = slots.find_last_where(slot => slot != :lost) else return []
+  var found = List<Gap>(), silence = Silence {}
+  for index in first..=last {
+    if slots[index] is :written(has_reading, _) and has_reading[sensor] {
+      time = time_of(index, slots[index])
+      if silence.missed > 0 { found.push(Gap { silence, until: time }) }
+      silence = Silence { since: time }
+    } else {
+      silence.missed += 1
+    }
+  }
+
+  if silence.missed > 0 { found.push(Gap { silence, until: none }) }
+  found
+}
+
+fn surveyed(from: Checkpoint, log: [Text]) -> Survey {
+  description = forest()
+  var survey = Survey.new(from)
+  for line in log { survey.add(description, line) }
+  survey
+}
+
+test "each sensor's gaps hold just the readings that it missed, though records are late" (
+  slots: Slots,
+) {
+  survey = surveyed(Checkpoint.at_start(forest()), lines_of(slots))
+  expect survey.changes.is_empty()
+  for sensor in 0..3 { expect survey.gaps_of(sensor) == model_gaps(slots, sensor) }
+}
+
+test "going on from a checkpoint at any line gives what the whole log gives" (
+  slots: Slots,
+  after_a_clock_reset: Slots,
+) {
+  log = lines_of(slots) + lines_of(after_a_clock_reset.first_items(4))
+  whole = surveyed(Checkpoint.at_start(forest()), log)
+  for stop in 0..=log.size {
+    before = surveyed(Checkpoint.at_start(forest()), log[..stop])
+    saved = Checkpoint.decode(forest(), before.repaired.encode(forest())) else panic("a bad seal")
+    after = surveyed(saved, log[stop..])
+    expect after.repaired == whole.repaired
+    for sensor in 0..3 {
+      ended = before.gaps_of(sensor).filter(gap => gap.until is not none)
+      expect ended + after.gaps_of(sensor) == whole.gaps_of(sensor)
+    }
+  }
+}
