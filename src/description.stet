@@ -38,6 +38,9 @@ pub type Description {
   pub readonly header: List<LineText>,
   pub readonly crc32: u32,  // of the JSON, to tell when it has changed
 } where sensors.size > 0
+  // No value holds the separator or a line's ending.
+  claim @separator < 128 and @separator is not ('0'..='9' | '.' | '-' | '+' | '\n' | '\r')
+  claim every byte in @missing.bytes { byte != @separator and byte != '\r' and byte != '\n' }
 
 pub data Invalid { why: Text }
 

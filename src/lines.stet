@@ -8,6 +8,13 @@ pub data Record { time: Seconds, has_reading: List<Bool> }
 
 pub type Line = header | record(Record)
 
+// Whether `fields` are values of the sensors from the one numbered `first` on.
+pub spec fn are_values(description: Description, first: Int, fields: [[u8]]) -> Bool {
+  0 <= first <= description.sensors.size - fields.size and every index, field in fields {
+    values.spells_value(field, description.sensors[first + index].places, description.missing.bytes)
+  }
+}
+
 // Returns the time, if `text` begins as a record does: with a timestamp and a separator.
 pub fn leading_time(description: Description, text: [u8]) -> Seconds? {
   width = description.time.width

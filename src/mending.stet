@@ -25,6 +25,15 @@ pub spec fn original(pieces: [Piece]) -> [u8] {
   pieces.flat_map(piece => piece.kept + piece.removed)
 }
 
+// Whether a stump keeps only its timestamp, and values that are certainly whole.
+spec fn keeps_whole_values(description: Description, piece: Piece) -> Bool {
+  stump = piece.kept + piece.removed
+  from = description.time.width + 1
+  from <= stump.size
+    and (piece.kept.size == from - 1
+      or stumps.are_whole(description, 0, stump[from..], piece.kept.size - from))
+}
+
 fn keep(line: [u8]) -> Piece {
   Piece { kept: line, removed: line[line.size..], added: "", reason: none }
 }
@@ -35,7 +44,8 @@ fn remove(text: [u8], reason: Reason) -> Piece {
 
 // Keeps a stump's timestamp and whole values, and marks the others missing.
 fn finish(description: Description, stump: [u8]) -> Piece {
-  claim result.kept + result.removed == stump and result.reason is not none
+  claim result.kept + result.removed == stump and result.reason == :cut_short
+  claim keeps_whole_values(description, result)
 
   width = description.time.width
   whole = stumps.read_values_before_scraps(description, 0, stump[width + 1..])
@@ -48,6 +58,9 @@ fn finish(description: Description, stump: [u8]) -> Piece {
 
 fn mend_text(description: Description, text: [u8], follows_zeros: Bool) -> List<Piece> {
   claim original(result) == text
+  claim every piece in result {
+    piece.reason != :cut_short or keeps_whole_values(description, piece)
+  }
 
   if text == "\n".bytes or text == "\r\n".bytes { return [remove(text, :blank)] }
   starts = match divisions.divide(description, text, follows_zeros) {
@@ -76,6 +89,11 @@ fn mend_text(description: Description, text: [u8], follows_zeros: Bool) -> List<
 pub fn mend(description: Description, line: [u8]) -> List<Piece> {
   // Each byte is kept or removed, once and in order.
   claim original(result) == line
+
+  // A value stays in a stump only if something ends it, or it has all its decimal places.
+  claim every piece in result {
+    piece.reason != :cut_short or keeps_whole_values(description, piece)
+  }
 
   // A good line is left alone.
   claim if lines.is_whole(description, line) {

@@ -1,7 +1,10 @@
 // A stump is the start of a record, which a power cut ended. If the logger then lost power again
 // before it had written a timestamp and a separator, or during a header, it left a scrap. Nothing
 // marks where a stump ends and its scraps begin, so 12.32 may be 12.3 and the 2 of 2027.
+part proofs/stumps
+
 import ./description { Description }
+import ./lines
 import ./values
 
 fn is_scrap(description: Description, text: [u8]) -> Bool {
@@ -28,15 +31,44 @@ pub fn earliest_cut(description: Description, text: [u8]) -> Size {
 // with the separators between them.
 pub data WholeValues { count: Size, size: Size }
 
+// Whether the first `size` bytes of `text` are values, of which the last has its separator or the
+// line's ending after it, or else has all its decimal places.
+pub spec fn are_whole(description: Description, first: Int, text: [u8], size: Int) -> Bool {
+  if not (0 <= size <= text.size) { return false }
+  fields = text[..size].parts(description.separator)
+  if fields.size == 0 or not lines.are_values(description, first, fields) { return false }
+  sensor = first + fields.size - 1
+  end = if sensor == description.sensors.size - 1 { '\r' } else { description.separator }
+  places = description.sensors[sensor].places
+  text.get(size) == end
+    or values.has_every_place(fields[fields.size - 1], places, description.missing.bytes)
+}
+
+pub spec fn WholeValues.are_in(self, description: Description, first: Int, text: [u8]) -> Bool {
+  if @count == 0 { return @size == 0 }
+  are_whole(description, first, text, @size)
+    and text[..@size].parts(description.separator).size == @count
+}
+
 // `text` begins where the value of the sensor numbered `first` does. Returns none if a record
 // couldn't go on like that.
 pub fn read_values(description: Description, first: Size, text: [u8]) -> WholeValues? {
+  claim if result is some(found) { found.are_in(description, first, text) }
+
   var whole = WholeValues { count: 0, size: 0 }, at = 0
   for index in first..description.sensors.size {
+    invariant whole.count == index - first and at <= text.size
+    invariant at == if whole.count == 0 { 0 } else { whole.size + 1 }
+    invariant whole.are_in(description, first, text)
+    invariant whole.count == 0
+      or index == description.sensors.size
+      or text[whole.size] == description.separator
+
     places = description.sensors[index].places
     is_last = index == description.sensors.size - 1
     (field, rest) = text[at..].cut(if is_last { '\r' } else { description.separator })
     with_field = WholeValues { count: whole.count + 1, size: at + field.size }
+    proof one_more_value(description, first, text, whole, at, field)
     if rest is none {
       if values.is_certainly_whole(field, places, description.missing) { return with_field }
       if values.could_begin_value(field, places, description.missing) { return whole }
@@ -58,5 +90,7 @@ pub fn read_values_before_scraps(
   first: Size,
   text: [u8],
 ) -> WholeValues? {
+  claim if result is some(found) { found.are_in(description, first, text) }
+
   read_values(description, first, text[..earliest_cut(description, text)])
 }

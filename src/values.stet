@@ -1,6 +1,24 @@
 // The values in a sensor's column. A value is a number with a fixed count of decimal places, or
 // else the log's marker for a missing one.
 
+// For claims: perhaps a sign, then digits, with a point before the last `places` of them.
+pub spec fn spells_number(text: [u8], places: Int) -> Bool {
+  start = if text.size > 0 and text[0] is '-' | '+' { 1 } else { 0 }
+  point = if places == 0 { text.size } else { text.size - places - 1 }
+  start < point and every at in start..text.size {
+    if at == point { text[at] == '.' } else { '0' <= text[at] <= '9' }
+  }
+}
+
+pub spec fn spells_value(text: [u8], places: Int, missing: [u8]) -> Bool {
+  text == missing or spells_number(text, places)
+}
+
+// Whether no longer value begins with this one.
+pub spec fn has_every_place(text: [u8], places: Int, missing: [u8]) -> Bool {
+  places > 0 and spells_number(text, places) and not text.is_prefix_of(missing)
+}
+
 fn are_digits(text: [u8]) -> Bool { text.all(byte => byte.is_digit()) }
 
 fn without_sign(text: [u8]) -> [u8] {
@@ -8,6 +26,8 @@ fn without_sign(text: [u8]) -> [u8] {
 }
 
 pub fn is_number(text: [u8], places: Size) -> Bool {
+  claim result == spells_number(text, places)
+
   digits = without_sign(text)
   if places == 0 { return digits.size > 0 and are_digits(digits) }
   point = digits.size - places - 1
@@ -18,6 +38,8 @@ pub fn is_number(text: [u8], places: Size) -> Bool {
 }
 
 pub fn is_value(text: [u8], places: Size, missing: [u8]) -> Bool {
+  claim result == spells_value(text, places, missing)
+
   text == missing or is_number(text, places)
 }
 
@@ -44,6 +66,8 @@ pub fn could_end_value(text: [u8], places: Size, missing: [u8]) -> Bool {
 // Whether `text` is all of a number, even though nothing follows it to say so. An integer never is,
 // and nor is the start of a marker such as -99.999.
 pub fn is_certainly_whole(text: [u8], places: Size, missing: [u8]) -> Bool {
+  claim result == has_every_place(text, places, missing)
+
   places > 0 and is_number(text, places) and not missing.starts_with(text)
 }
 
