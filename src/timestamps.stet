@@ -1,4 +1,6 @@
 // Timestamps of a fixed width, written to a pattern such as "YYYY-MM-DD hh:mm:ss".
+part proofs/timestamps
+
 import time
 
 // A time on the logger's clock, in seconds since 1970. No time zone is applied to it.
@@ -18,12 +20,35 @@ table Field | token: Str | width: Int | low: Int      | high: Int {
 
 type Part = literal(u8) | field(Field)
 
+spec fn Part.width(self) -> Int {
+  if self is :field(field) { field.width } else { 1 }
+}
+
 pub type Format { parts: List<Part>, pub readonly width: Size }
+  claim @width == @parts.sum(part => part.width())
+
+// Whether `text` is these parts, each in its range.
+spec fn spell(parts: [Part], text: [u8]) -> Bool {
+  part = parts.first() else return text.is_empty()
+  if text.size < part.width() { return false }
+  is_spelled = match part {
+    :literal(byte) => text[0] == byte
+    :field(field) =>
+      text[..field.width].parse_digits(10) is some(number) and field.low <= number <= field.high
+  }
+
+  is_spelled and spell(parts[1..], text[part.width()..])
+}
+
+// For claims: whether a logger could have written `text` as a timestamp.
+pub spec fn Format.spells(self, text: [u8]) -> Bool { text.size == @width and spell(@parts, text) }
 
 // Returns none unless the pattern tells the time to the minute or better, and names no field twice.
 pub fn Format.parse(pattern: Str) -> Format? {
   var parts = List<Part>(), fields = List<Field>(), width = 0, at = 0
   while at < pattern.size {
+    invariant width == parts.sum(part => part.width())
+
     if Field.all.first_where(each => pattern.bytes[at..].starts_with(each.token)) is some(field) {
       parts.push(:field(field))
       fields.push(field)
@@ -48,10 +73,15 @@ pub fn Format.parse(pattern: Str) -> Format? {
 
 // Returns none unless all of `text` is one timestamp, of a day that exists.
 pub fn Format.read(self, text: [u8]) -> Seconds? {
+  claim if result is not none { @spells(text) }
+
   if text.size != @width { return none }
   var year = 0, month = 0, day = 0, hour = 0, minute = 0, second = 0, at = 0
   var unix: Int? = none
-  for part in @parts {
+  for index, part in @parts {
+    invariant at + @parts[index..].sum(each => each.width()) == text.size and 0 <= at <= text.size
+    invariant if spell(@parts[index..], text[at..]) { spell(@parts, text) }
+
     match part {
       :literal(byte) => {
         if text[at] != byte { return none }
@@ -82,8 +112,19 @@ pub fn Format.read(self, text: [u8]) -> Seconds? {
 // Whether a timestamp could begin with `text`, or be all of it. Each field is judged by its range
 // alone, so this errs toward yes, as for the 30th of February.
 pub fn Format.could_begin_with(self, text: [u8]) -> Bool {
+  claim every timestamp: List<u8> {
+    if @spells(timestamp) and text.is_prefix_of(timestamp) { result }
+  }
+
   var rest = text
-  for part in @parts {
+  for index, part in @parts {
+    invariant rest.size <= text.size and rest == text[text.size - rest.size..]
+    invariant every timestamp: List<u8> {
+      if @spells(timestamp) and text.is_prefix_of(timestamp) and not rest.is_empty() {
+        spell(@parts[index..], timestamp[text.size - rest.size..])
+      }
+    }
+
     if rest.is_empty() { return true }
     match part {
       :literal(byte) => {
@@ -92,6 +133,17 @@ pub fn Format.could_begin_with(self, text: [u8]) -> Bool {
       }
       :field(field) => {
         digits = rest.first_items(field.width)
+        spec at = text.size - rest.size
+        prove every timestamp: List<u8> {
+          if @spells(timestamp) and text.is_prefix_of(timestamp) {
+            digits.parse_digits(10) is some(start)
+              and field.low / 10.power(field.width - digits.size) <= start
+              and start <= field.high / 10.power(field.width - digits.size)
+          }
+        } by {
+          start_is_in_range(field, timestamp[at..at + field.width], digits)
+        }
+
         number = digits.parse_digits(10) else return false
         scale = 10.pow(field.width - digits.size)
         if not (field.low / scale <= number <= field.high / scale) { return false }
