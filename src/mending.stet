@@ -25,13 +25,16 @@ pub spec fn original(pieces: [Piece]) -> [u8] {
   pieces.flat_map(piece => piece.kept + piece.removed)
 }
 
-// Whether a stump keeps only its timestamp, and values that are certainly whole.
+// Whether a stump keeps only its timestamp, and values that are certainly whole. They have to pass
+// the tests for that, and also be what the logger meant, wherever it lost power.
 spec fn keeps_whole_values(description: Description, piece: Piece) -> Bool {
   stump = piece.kept + piece.removed
   from = description.time.width + 1
-  from <= stump.size
-    and (piece.kept.size == from - 1
-      or stumps.are_whole(description, 0, stump[from..], piece.kept.size - from))
+  if stump.size < from { return false }
+  size = piece.kept.size - from
+  size == -1
+    or (stumps.are_whole(description, 0, stump[from..], size)
+      and stumps.were_meant(description, stump[from..], size))
 }
 
 fn keep(line: [u8]) -> Piece {
@@ -90,7 +93,7 @@ pub fn mend(description: Description, line: [u8]) -> List<Piece> {
   // Each byte is kept or removed, once and in order.
   claim original(result) == line
 
-  // A value stays in a stump only if something ends it, or it has all its decimal places.
+  // No part of a number stays in a stump, unless it's all of the number.
   claim every piece in result {
     piece.reason != :cut_short or keeps_whole_values(description, piece)
   }

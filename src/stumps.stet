@@ -7,7 +7,24 @@ import ./description { Description }
 import ./lines
 import ./values
 
+// Whether `text` is some start of a timestamp, or of a header up to its newline.
+spec fn could_be_scrap(description: Description, text: [u8]) -> Bool {
+  (any timestamp: List<u8> {
+    description.time.spells(timestamp) and text.is_prefix_of(timestamp)
+  }) or any header in description.header { text.is_prefix_of(header.bytes + ['\r']) }
+}
+
+// Whether all of `text` from `cut` on could be scraps, one after another. Any start of a scrap is
+// one too, so that's when each of those bytes could end one.
+pub spec fn are_scraps_from(description: Description, text: [u8], cut: Int) -> Bool {
+  0 <= cut <= text.size and every end in cut + 1..=text.size {
+    any from in cut..end { could_be_scrap(description, text[from..end]) }
+  }
+}
+
 fn is_scrap(description: Description, text: [u8]) -> Bool {
+  claim if could_be_scrap(description, text) { result }
+
   description.time.could_begin_with(text) or description.header.any(header => {
     header.bytes.starts_with(text) or text.strip_suffix("\r") == header.bytes
   })
@@ -15,15 +32,24 @@ fn is_scrap(description: Description, text: [u8]) -> Bool {
 
 // Returns the first place from which all the rest of `text` could be scraps.
 pub fn earliest_cut(description: Description, text: [u8]) -> Size {
+  // No stump could have ended any earlier.
+  claim result <= text.size
+  claim every cut in 0..result { not are_scraps_from(description, text, cut) }
+
   longest = max(description.time.width, description.header.map(line => line.size + 1).max() else 0)
+  prove every header in description.header { header.size < longest }
   var cut = text.size
   for at in reverse 0..text.size {
+    invariant at <= cut <= text.size
+    invariant every from in at..cut { not could_be_scrap(description, text[from..cut]) }
+
     if cut - at > longest { break }
 
     // The start of a scrap is a scrap too, so there's no need to try one that goes past `cut`.
     if is_scrap(description, text[at..cut]) { cut = at }
   }
 
+  prove every from in 0..cut { not could_be_scrap(description, text[from..cut]) }
   cut
 }
 
@@ -48,6 +74,44 @@ pub spec fn WholeValues.are_in(self, description: Description, first: Int, text:
   if @count == 0 { return @size == 0 }
   are_whole(description, first, text, @size)
     and text[..@size].parts(description.separator).size == @count
+}
+
+// Whether a logger that meant to write the values in `meant` could have left `text`, by losing
+// power after `cut` bytes and then leaving any number of scraps.
+pub spec fn could_leave(description: Description, meant: [u8], cut: Int, text: [u8]) -> Bool {
+  lines.are_values(description, 0, meant.parts(description.separator))
+    and are_scraps_from(description, text, cut)
+    and text[..cut].is_prefix_of(meant + ['\r'])
+}
+
+// That covers a cut at any byte, with any start of the next line's timestamp after it.
+pub proof fn any_cut_is_covered(description: Description, meant: [u8], cut: Size, time: [u8]) {
+  require lines.are_values(description, 0, meant.parts(description.separator)), cut <= meant.size
+  require description.time.read(time) is not none
+
+  claim every size in 0..=time.size {
+    could_leave(description, meant, cut, meant[..cut] + time[..size])
+  } by {
+    spec text = meant[..cut] + time[..size]
+    prove every end in cut + 1..=text.size { could_be_scrap(description, text[cut..end]) }
+  }
+}
+
+// Whether `kept` is the first few values in `meant`, with no byte of them missing or added.
+pub spec fn are_first_values(description: Description, kept: [u8], meant: [u8]) -> Bool {
+  kept == meant or (kept + [description.separator]).is_prefix_of(meant)
+}
+
+// Whatever the logger meant to write, if it could have left `text` then the first `size` bytes are
+// values that it meant.
+pub spec fn were_meant(description: Description, text: [u8], size: Int) -> Bool {
+  0 <= size <= text.size and every meant: List<u8> {
+    every cut in 0..=text.size {
+      if could_leave(description, meant, cut, text) {
+        are_first_values(description, text[..size], meant)
+      }
+    }
+  }
 }
 
 // `text` begins where the value of the sensor numbered `first` does. Returns none if a record
@@ -91,6 +155,21 @@ pub fn read_values_before_scraps(
   text: [u8],
 ) -> WholeValues? {
   claim if result is some(found) { found.are_in(description, first, text) }
+  claim if first == 0 and result is some(found) and found.count > 0 {
+    were_meant(description, text, found.size)
+  }
 
-  read_values(description, first, text[..earliest_cut(description, text)])
+  shortest = text[..earliest_cut(description, text)]
+  whole = try read_values(description, first, shortest)
+  prove every meant: List<u8> {
+    every cut in 0..=text.size {
+      if first == 0 and whole.count > 0 and could_leave(description, meant, cut, text) {
+        are_first_values(description, text[..whole.size], meant)
+      }
+    }
+  } by {
+    whole_values_were_meant(description, meant, shortest, whole.size)
+  }
+
+  whole
 }

@@ -34,3 +34,90 @@ proof fn one_more_value(
     }
   }
 }
+
+// Values hold no carriage return.
+proof fn values_have_no_return(description: Description, text: [u8]) {
+  require lines.are_values(description, 0, text.parts(description.separator))
+
+  claim not text.has('\r')
+
+  prove every field in text.parts(description.separator) { not field.has('\r') }
+
+  parts_have_every_byte(text, description.separator, '\r')
+}
+
+proof fn parts_have_every_byte(text: [u8], separator: u8, byte: u8) {
+  require byte != separator and every part in text.parts(separator) { not part.has(byte) }
+  decreases text.size
+
+  claim not text.has(byte)
+
+  if text.cut(separator).1 is some(rest) {
+    spec head = text.cut(separator).0
+    prove text == head + [separator] + rest
+    parts_join(head, separator, rest)
+    parts_have_every_byte(rest, separator, byte)
+  } else {
+    parts_one(text, separator)
+  }
+}
+
+// More bytes go on the end of the last part, up to their first separator.
+proof fn last_part_goes_on(text: [u8], more: [u8], separator: u8) {
+  decreases text.size
+
+  spec before = text.parts(separator)
+  spec after = (text + more).parts(separator)
+  claim 1 <= before.size <= after.size
+    and after[before.size - 1] == before[before.size - 1] + more.cut(separator).0
+
+  if text.cut(separator).1 is some(rest) {
+    spec head = text.cut(separator).0
+    prove text == head + [separator] + rest
+    prove text + more == head + [separator] + (rest + more)
+    parts_join(head, separator, rest)
+    parts_join(head, separator, rest + more)
+    last_part_goes_on(rest, more, separator)
+  } else if more.cut(separator).1 is some(rest) {
+    spec head = text + more.cut(separator).0
+    prove text + more == head + [separator] + rest
+    parts_one(text, separator)
+    parts_join(head, separator, rest)
+  } else {
+    parts_one(text, separator)
+    parts_one(text + more, separator)
+  }
+}
+
+proof fn nothing_follows_every_place(start: [u8], rest: [u8], places: Size, missing: [u8]) {
+  require values.spells_value(start + rest, places, missing)
+
+  claim if values.has_every_place(start, places, missing) { rest.is_empty() }
+
+  if values.has_every_place(start, places, missing) {
+    prove start + rest != missing
+    prove start[start.size - places - 1] == '.'
+    prove (start + rest)[start.size - places - 1] == '.'
+  }
+}
+
+// The values that are whole in a start of a record are that record's own.
+proof fn whole_values_were_meant(description: Description, meant: [u8], text: [u8], size: Int) {
+  require lines.are_values(description, 0, meant.parts(description.separator))
+  require text.is_prefix_of(meant + ['\r']) and are_whole(description, 0, text, size)
+
+  claim are_first_values(description, text[..size], meant)
+
+  values_have_no_return(description, meant)
+  values_have_no_return(description, text[..size])
+  prove size <= meant.size and meant == text[..size] + meant[size..]
+  last_part_goes_on(text[..size], meant[size..], description.separator)
+  spec sensor = text[..size].parts(description.separator).size - 1
+  spec places = description.sensors[sensor].places
+  spec kept = text[..size].parts(description.separator)[sensor]
+  spec lost = meant[size..].cut(description.separator).0
+  prove meant.parts(description.separator)[sensor] == kept + lost
+  prove values.spells_value(kept + lost, places, description.missing.bytes)
+  nothing_follows_every_place(kept, lost, places, description.missing.bytes)
+  prove size == meant.size or meant[size] == description.separator
+}
