@@ -1,6 +1,8 @@
 // Finds where the records in a glued line begin. It counts every way that power cuts could have
 // made the line, and gives an answer only if there's just one. The order of the timestamps isn't
 // used, since a power cut may reset the logger's clock.
+part proofs/divisions
+
 import ./description { Description }
 import ./lines
 import ./stumps
@@ -9,6 +11,19 @@ import ./values
 // In `one`, a stump lies between each two starts. Before the first there are only scraps, or the
 // remains of a line that zeros wrote over. From the last on there's a whole line, or nothing.
 pub type Division = one(starts: List<Size>) | several | impossible
+
+// Whether a timestamp, a separator and then a start of the values lie between `from` and `to`.
+pub spec fn is_stump(description: Description, text: [u8], from: Int, to: Int) -> Bool {
+  values_at = from + description.time.width + 1
+  0 <= from
+    and values_at <= to <= text.size
+    and lines.begins_record(description, text[from..])
+    and stumps.read_values_before_scraps(description, 0, text[values_at..to]) is not none
+}
+
+pub spec fn ends_in_whole_line(description: Description, text: [u8], from: Int) -> Bool {
+  0 <= from <= text.size and (from == text.size or lines.spells_line(description, text[from..]))
+}
 
 // The ways to divide what's left. If there's one, it goes on at the candidate numbered `next`.
 type Ways = zero | one(next: Size) | several
@@ -29,6 +44,8 @@ fn Ways.by_way_of(self, next: Size) -> Ways {
 type Candidate { at: Size, is_final: Bool, ways: Ways }
 
 fn find_candidates(description: Description, text: [u8]) -> List<Candidate> {
+  claim are_placed(description, text, result)
+
   var candidates = List<Candidate>()
   for at in 0..=text.size {
     rest = text[at..]
@@ -55,10 +72,24 @@ fn ways_to_end(
   index: Size,
   first: Size,
 ) -> Ways {
+  claim leads_on(candidates, result)
+  claim if first == 0
+      and are_placed(description, text, candidates)
+      and not candidates[index].is_final {
+    is_linked(description, text, candidates, index, result)
+  }
+
   head_size = description.time.width + 1
   from = candidates[index].at + head_size
   var ways = Ways.zero
   for next in index + 1..candidates.size {
+    invariant leads_on(candidates, ways)
+    invariant if first == 0
+        and are_placed(description, text, candidates)
+        and not candidates[index].is_final {
+      is_linked(description, text, candidates, index, ways)
+    }
+
     candidate = candidates[next]
     if candidate.at < from { continue }
 
@@ -113,6 +144,8 @@ fn ways_to_begin_after_zeros(
   text: [u8],
   candidates: [Candidate],
 ) -> Ways {
+  claim leads_on(candidates, result)
+
   first = candidates.first() else return :zero
   var ways = first.ways.by_way_of(0)
   if first.is_final { return ways }
@@ -129,6 +162,8 @@ fn ways_to_begin_after_zeros(
 }
 
 fn ways_to_begin(description: Description, text: [u8], candidates: [Candidate]) -> Ways {
+  claim leads_on(candidates, result)
+
   var ways = Ways.zero
   for index, candidate in candidates {
     if candidate.ways is :zero { continue }
@@ -144,9 +179,20 @@ fn ways_to_begin(description: Description, text: [u8], candidates: [Candidate]) 
 
 // `text` has no zeros in it, and no newline except at its end.
 pub fn divide(description: Description, text: [u8], follows_zeros: Bool) -> Division {
+  claim if result is :one(starts) {
+    starts.size > 0
+      and ends_in_whole_line(description, text, starts[starts.size - 1])
+      and every i in 1..starts.size { is_stump(description, text, starts[i - 1], starts[i]) }
+  }
+
   var candidates = find_candidates(description, text)
   if follows_zeros and candidates.is_empty() { return :one([text.size]) }
   for index in reverse 0..candidates.size {
+    invariant are_placed(description, text, candidates)
+    invariant every i in index..candidates.size {
+      is_linked(description, text, candidates, i, candidates[i].ways)
+    }
+
     candidates[index].ways = if candidates[index].is_final {
       :one(candidates.size)
     } else {
@@ -168,6 +214,16 @@ pub fn divide(description: Description, text: [u8], follows_zeros: Bool) -> Divi
   if ways is :several { return :several }
   var starts = List<Size>()
   while ways is :one(next) and candidates.get(next) is some(candidate) {
+    invariant every i in 1..starts.size { is_stump(description, text, starts[i - 1], starts[i]) }
+    invariant ways is :one(to)
+      and if to < candidates.size {
+        candidates[to].ways is :one(_)
+          and (starts.is_empty()
+            or is_stump(description, text, starts[starts.size - 1], candidates[to].at))
+      } else {
+        starts.size > 0 and ends_in_whole_line(description, text, starts[starts.size - 1])
+      }
+
     starts.push(candidate.at)
     ways = candidate.ways
   }

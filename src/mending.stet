@@ -1,4 +1,6 @@
 // Mends one line of a log, by cutting it into pieces and deciding what becomes of each.
+part proofs/mending
+
 import json { Json }
 import ./description { Description }
 import ./divisions
@@ -37,6 +39,28 @@ spec fn keeps_whole_values(description: Description, piece: Piece) -> Bool {
       and stumps.were_meant(description, stump[from..], size))
 }
 
+// Whether a piece leaves a whole line or nothing, and adds no reading.
+pub spec fn is_mended(description: Description, piece: Piece) -> Bool {
+  match piece.reason {
+    none =>
+      lines.spells_line(description, piece.kept) and piece.removed.is_empty() and piece.added == ""
+    some(:cut_short) => lines.spells_line(description, piece.kept + piece.added.bytes)
+      and any count in 0..=description.sensors.size {
+        piece.added.bytes == ending(description, count)
+      }
+    else => piece.kept.is_empty() and piece.added == ""
+  }
+}
+
+// The marker for each of the last `count` sensors, and then the line's ending.
+spec fn ending(description: Description, count: Int) -> [u8] {
+  markers(description, count) + description.line_ending.text.bytes
+}
+
+spec fn markers(description: Description, count: Int) -> [u8] {
+  ([description.separator] + description.missing.bytes).repeat(max(count, 0))
+}
+
 fn keep(line: [u8]) -> Piece {
   Piece { kept: line, removed: line[line.size..], added: "", reason: none }
 }
@@ -49,6 +73,7 @@ fn remove(text: [u8], reason: Reason) -> Piece {
 fn finish(description: Description, stump: [u8]) -> Piece {
   claim result.kept + result.removed == stump and result.reason == :cut_short
   claim keeps_whole_values(description, result)
+  claim if lines.begins_record(description, stump) { is_mended(description, result) }
 
   width = description.time.width
   whole = stumps.read_values_before_scraps(description, 0, stump[width + 1..])
@@ -56,11 +81,20 @@ fn finish(description: Description, stump: [u8]) -> Piece {
   size = if whole.count == 0 { width } else { width + 1 + whole.size }
   marker = "{Char(description.separator)}{description.missing}"
   added = marker.repeat(description.sensors.size - whole.count) + description.line_ending.text
+  prove marker.bytes == [description.separator] + description.missing.bytes
+  prove added.bytes == ending(description, description.sensors.size - whole.count)
+  prove if lines.begins_record(description, stump) {
+    lines.spells_line(description, stump[..size] + added.bytes)
+  } by {
+    finishing_makes_a_line(description, stump, whole, size)
+  }
+
   Piece { kept: stump[..size], removed: stump[size..], added, reason: :cut_short }
 }
 
 fn mend_text(description: Description, text: [u8], follows_zeros: Bool) -> List<Piece> {
   claim original(result) == text
+  claim every piece in result { is_mended(description, piece) }
   claim every piece in result {
     piece.reason != :cut_short or keeps_whole_values(description, piece)
   }
@@ -77,7 +111,8 @@ fn mend_text(description: Description, text: [u8], follows_zeros: Bool) -> List<
     pieces.push(remove(text[..at], if follows_zeros { :headless } else { :scrap }))
   }
 
-  for next in starts[1..] {
+  for index, next in starts[1..] {
+    invariant at == starts[index]
     invariant original(pieces) == text[..at]
 
     pieces.push(finish(description, text[at..next]))
@@ -98,8 +133,11 @@ pub fn mend(description: Description, line: [u8]) -> List<Piece> {
     piece.reason != :cut_short or keeps_whole_values(description, piece)
   }
 
+  // Only whole lines are left, with nothing added to them but markers and an ending.
+  claim every piece in result { is_mended(description, piece) }
+
   // A good line is left alone.
-  claim if lines.is_whole(description, line) {
+  claim if lines.spells_line(description, line) {
     result.size == 1
       and result[0].kept == line
       and result[0].added == ""

@@ -31,6 +31,8 @@ pub fn Survey.add(edit self, description: Description, line: [u8]) {
 }
 
 fn Survey.add_piece(edit self, description: Description, piece: Piece) {
+  proved require mending.is_mended(description, piece)
+
   @found.add(piece.kept)
   reason = piece.reason else return @add_whole_line(description, piece.kept)
   @changes.push(Change {
@@ -49,6 +51,8 @@ fn Survey.add_piece(edit self, description: Description, piece: Piece) {
 
 fn Survey.add_whole_line(edit self, description: Description, line: [u8]) {
   // A whole line is one that the next repair will leave alone.
+  proved require lines.spells_line(description, line)
+
   parsed = lines.read(description, line) else panic("a repair leaves only whole lines")
   @repaired.extent.add(line)
   @repaired.line_count += 1

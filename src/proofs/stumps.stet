@@ -36,7 +36,7 @@ proof fn one_more_value(
 }
 
 // Values hold no carriage return.
-proof fn values_have_no_return(description: Description, text: [u8]) {
+pub proof fn values_have_no_return(description: Description, text: [u8]) {
   require lines.are_values(description, 0, text.parts(description.separator))
 
   claim not text.has('\r')

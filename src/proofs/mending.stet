@@ -1,0 +1,78 @@
+// Lemmas about finishing a stump.
+part of mending
+
+// Each marker adds a field, and a record that ends in one doesn't end in a carriage return.
+proof fn markers_are_fields(description: Description, text: [u8], count: Int) {
+  require count >= 0
+  decreases count
+
+  spec before = text.parts(description.separator)
+  spec after = (text + markers(description, count)).parts(description.separator)
+  claim after.size == before.size + count
+  claim every i, field in after {
+    field == if i < before.size { before[i] } else { description.missing.bytes }
+  }
+
+  if count > 0 {
+    spec fewer = text + markers(description, count - 1)
+    markers_are_fields(description, text, count - 1)
+    prove text + markers(description, count)
+      == fewer + [description.separator] + description.missing.bytes
+    parts_join(fewer, description.separator, description.missing.bytes)
+  }
+}
+
+proof fn first_marker(description: Description, count: Int) {
+  require count >= 1
+  decreases count
+
+  claim markers(description, count)
+    == [description.separator] + description.missing.bytes + markers(description, count - 1)
+
+  if count > 1 { first_marker(description, count - 1) }
+}
+
+proof fn finishing_makes_a_line(
+  description: Description,
+  stump: [u8],
+  whole: stumps.WholeValues,
+  size: Int,
+) {
+  spec width = description.time.width
+
+  require lines.begins_record(description, stump)
+  require whole.are_in(description, 0, stump[width + 1..])
+  require size == if whole.count == 0 { width } else { width + 1 + whole.size }
+
+  spec count = description.sensors.size - whole.count
+  claim lines.spells_line(description, stump[..size] + ending(description, count))
+
+  spec record = stump[..size] + markers(description, count)
+  if whole.count == 0 {
+    first_marker(description, count)
+    prove markers(description, count)
+      == [description.separator] + description.missing.bytes + markers(description, count - 1)
+    prove record[width + 1..] == description.missing.bytes + markers(description, count - 1)
+    parts_one(description.missing.bytes, description.separator)
+    markers_are_fields(description, description.missing.bytes, count - 1)
+  } else {
+    prove record[width + 1..] == stump[width + 1..][..whole.size] + markers(description, count)
+    markers_are_fields(description, stump[width + 1..][..whole.size], count)
+  }
+
+  prove record[..width] == stump[..width] and record[width] == description.separator
+  prove lines.spells_record(description, record)
+  stumps.values_have_no_return(description, record[width + 1..])
+  prove record.last() != '\r'
+  prove stump[..size] + ending(description, count) == record + description.line_ending.text.bytes
+  a_record_and_an_ending(description, record, description.line_ending.text.bytes)
+}
+
+proof fn a_record_and_an_ending(description: Description, record: [u8], end: [u8]) {
+  require lines.spells_record(description, record) and record.last() != '\r'
+  require end == ['\n'] or end == ['\r', '\n']
+
+  claim lines.spells_line(description, record + end)
+
+  prove (record + end)[..record.size] == record
+}
