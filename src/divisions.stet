@@ -72,23 +72,17 @@ fn ways_to_end(
   index: Size,
   first: Size,
 ) -> Ways {
+  proved require are_placed(description, text, candidates)
+  proved require index < candidates.size and not candidates[index].is_final
   claim leads_on(candidates, result)
-  claim if first == 0
-      and are_placed(description, text, candidates)
-      and not candidates[index].is_final {
-    is_linked(description, text, candidates, index, result)
-  }
+  claim if first == 0 { is_linked(description, text, candidates, index, result) }
 
   head_size = description.time.width + 1
   from = candidates[index].at + head_size
   var ways = Ways.zero
   for next in index + 1..candidates.size {
     invariant leads_on(candidates, ways)
-    invariant if first == 0
-        and are_placed(description, text, candidates)
-        and not candidates[index].is_final {
-      is_linked(description, text, candidates, index, ways)
-    }
+    invariant if first == 0 { is_linked(description, text, candidates, index, ways) }
 
     candidate = candidates[next]
     if candidate.at < from { continue }
@@ -144,6 +138,7 @@ fn ways_to_begin_after_zeros(
   text: [u8],
   candidates: [Candidate],
 ) -> Ways {
+  proved require are_placed(description, text, candidates)
   claim leads_on(candidates, result)
 
   first = candidates.first() else return :zero
@@ -162,6 +157,7 @@ fn ways_to_begin_after_zeros(
 }
 
 fn ways_to_begin(description: Description, text: [u8], candidates: [Candidate]) -> Ways {
+  proved require are_placed(description, text, candidates)
   claim leads_on(candidates, result)
 
   var ways = Ways.zero

@@ -71,9 +71,10 @@ fn remove(text: [u8], reason: Reason) -> Piece {
 
 // Keeps a stump's timestamp and whole values, and marks the others missing.
 fn finish(description: Description, stump: [u8]) -> Piece {
+  proved require divisions.is_stump(description, stump, 0, stump.size)
   claim result.kept + result.removed == stump and result.reason == :cut_short
   claim keeps_whole_values(description, result)
-  claim if lines.begins_record(description, stump) { is_mended(description, result) }
+  claim is_mended(description, result)
 
   width = description.time.width
   whole = stumps.read_values_before_scraps(description, 0, stump[width + 1..])
@@ -83,11 +84,7 @@ fn finish(description: Description, stump: [u8]) -> Piece {
   added = marker.repeat(description.sensors.size - whole.count) + description.line_ending.text
   prove marker.bytes == [description.separator] + description.missing.bytes
   prove added.bytes == ending(description, description.sensors.size - whole.count)
-  prove if lines.begins_record(description, stump) {
-    lines.spells_line(description, stump[..size] + added.bytes)
-  } by {
-    finishing_makes_a_line(description, stump, whole, size)
-  }
+  proof finishing_makes_a_line(description, stump, whole, size)
 
   Piece { kept: stump[..size], removed: stump[size..], added, reason: :cut_short }
 }
@@ -125,6 +122,10 @@ fn mend_text(description: Description, text: [u8], follows_zeros: Bool) -> List<
 
 // `line` runs up to and including a newline, or else to the end of the log.
 pub fn mend(description: Description, line: [u8]) -> List<Piece> {
+  // No line, however damaged, keeps the logger from starting by a panic or an endless loop.
+  claim never panics
+  claim terminates
+
   // Each byte is kept or removed, once and in order.
   claim original(result) == line
 

@@ -26,6 +26,7 @@ spec fn Part.width(self) -> Int {
 
 pub type Format { parts: List<Part>, pub readonly width: Size }
   claim @width == @parts.sum(part => part.width())
+  claim @parts.has(:field(:year)) or @parts.has(:field(:unix))
 
 // Whether `text` is these parts, each in its range.
 spec fn spell(parts: [Part], text: [u8]) -> Bool {
@@ -48,6 +49,7 @@ pub fn Format.parse(pattern: Str) -> Format? {
   var parts = List<Part>(), fields = List<Field>(), width = 0, at = 0
   while at < pattern.size {
     invariant width == parts.sum(part => part.width())
+    invariant every field in fields { parts.has(:field(field)) }
 
     if Field.all.first_where(each => pattern.bytes[at..].starts_with(each.token)) is some(field) {
       parts.push(:field(field))
@@ -73,6 +75,7 @@ pub fn Format.parse(pattern: Str) -> Format? {
 
 // Returns none unless all of `text` is one timestamp, of a day that exists.
 pub fn Format.read(self, text: [u8]) -> Seconds? {
+  claim never panics
   claim if result is not none { @spells(text) }
 
   if text.size != @width { return none }
@@ -81,6 +84,10 @@ pub fn Format.read(self, text: [u8]) -> Seconds? {
   for index, part in @parts {
     invariant at + @parts[index..].sum(each => each.width()) == text.size and 0 <= at <= text.size
     invariant if spell(@parts[index..], text[at..]) { spell(@parts, text) }
+    invariant 1970 <= year <= 2099 or not @parts[..index].has(:field(:year))
+    invariant unix is not none or not @parts[..index].has(:field(:unix))
+    invariant 0 <= hour <= 23 and 0 <= minute <= 59 and 0 <= second <= 59
+    invariant if unix is some(seconds) { 0 <= seconds <= 2_999_999_999 }
 
     match part {
       :literal(byte) => {
