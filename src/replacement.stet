@@ -80,16 +80,14 @@ pub fn settle(log: Path) {
 fn write_log_draft(log: Path, old_log: io.File, survey: Survey) {
   claim if succeeds { io.stage_with returned _ and io.sync_parent returned _ }
 
-  var written = Extent {}, at = 0
+  var written = Extent {}
   io.stage_with(log, at: log_draft(log), add => {
-    for change in survey.changes {
-      copy_range(old_log, at, change.offset, edit written, add)
-      add(change.added)
-      written.add(change.added)
-      at = change.offset + change.removed.size()
+    for stretch in survey.stretches() {
+      copy_range(old_log, stretch.from, stretch.to, edit written, add)
+      add(stretch.added)
+      written.add(stretch.added)
     }
 
-    copy_range(old_log, at, survey.found.size, edit written, add)
     if written != survey.repaired.extent { fail old_log.error(:changed) }
   })
 

@@ -10,7 +10,7 @@ pub type Fragment = text(Text) | zeros(Size) | hex(Text)
 pub Fragment is Json
 
 pub fn Fragment.of(bytes: [u8]) -> Fragment {
-  claim result.bytes() == bytes
+  claim result.bytes() == bytes and result.exact_size() == bytes.size
 
   if bytes.size > 0 and bytes.all(byte => byte == 0) { return :zeros(bytes.size) }
   if bytes.utf8() is some(text) { :text(text) } else { :hex(codec.hex(bytes)) }
@@ -21,6 +21,15 @@ pub fn Fragment.bytes(self) -> List<u8>? {
     :text(text) => copy text.bytes
     :zeros(count) => List.filled(count, u8(0))
     :hex(digits) => codec.from_hex(digits)
+  }
+}
+
+// For claims: `size`, as a spec function.
+pub spec fn Fragment.exact_size(self) -> Int {
+  match self {
+    :text(text) => text.size
+    :zeros(count) => count
+    :hex(digits) => digits.size / 2
   }
 }
 

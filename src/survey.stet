@@ -7,16 +7,43 @@ import ./mending { Piece }
 import ./side_file { Change, Fragment, Heading }
 
 // `found` is the log as it is, and `repaired` is the log as it will be. Both include the part
-// before `start`, which isn't examined.
+// before `start`, which isn't examined. For the proofs, `old_bytes` and `new_bytes` are what they
+// hold from `start` on.
 pub type Survey {
   pub readonly start: Size,
   pub readonly found: Extent,
   pub readonly repaired: Checkpoint,
   pub readonly changes: List<Change> = [],
   ended_gaps: List<List<Gap>>,
+  old_bytes: ProofOnly<List<u8>> = proof_only([]),
+  new_bytes: ProofOnly<List<u8>> = proof_only([]),
+}
+  claim @found.size == @start + @old_bytes.size
+  claim @repaired.extent.size == @start + @new_bytes.size
+  // Each change holds the very bytes that the old log has at its offset.
+  claim every change in @changes {
+    @start <= change.offset <= end_of(change) <= @found.size
+      and change.removed.bytes() == @old_bytes[change.offset - @start..end_of(change) - @start]
+  }
+  // No byte is removed twice.
+  claim every i in 1..@changes.size { end_of(@changes[i - 1]) <= @changes[i].offset }
+  // Every other byte is in the new log.
+  claim @new_bytes == with_changes(@old_bytes, @start, @changes)
+
+spec fn end_of(change: Change) -> Int { change.offset + change.removed.exact_size() }
+
+// Returns `bytes`, which begin at offset `start`, with what each change adds in place of what it
+// removes.
+spec fn with_changes(bytes: [u8], start: Int, changes: [Change]) -> [u8] {
+  last = changes.last() else return bytes
+  (from, to) = (last.offset - start, end_of(last) - start)
+  if not (0 <= from <= to <= bytes.size) { return [] }
+  with_changes(bytes[..from], start, changes[..changes.size - 1]) + last.added.bytes + bytes[to..]
 }
 
 pub fn Survey.new(from: Checkpoint) -> Survey {
+  claim result.old_bytes.is_empty() and result.start == from.extent.size
+
   Survey {
     start: from.extent.size,
     found: from.extent,
@@ -27,14 +54,28 @@ pub fn Survey.new(from: Checkpoint) -> Survey {
 
 // `line` is the log's next line, with its ending if it has one.
 pub fn Survey.add(edit self, description: Description, line: [u8]) {
-  for piece in mending.mend(description, line) { @add_piece(description, piece) }
+  claim @old_bytes == old @old_bytes + line and @start == old @start
+
+  pieces = mending.mend(description, line)
+  for index, piece in pieces {
+    invariant @old_bytes == old @old_bytes + mending.original(pieces[..index])
+    invariant @start == old @start
+
+    @add_piece(description, piece)
+  }
 }
 
 fn Survey.add_piece(edit self, description: Description, piece: Piece) {
   proved require mending.is_mended(description, piece)
+  claim @old_bytes == old @old_bytes + piece.kept + piece.removed and @start == old @start
+  claim @new_bytes == old @new_bytes + piece.kept + piece.added.bytes
 
+  proof unchanged_bytes_stay(@old_bytes, piece.kept, @start, @changes)
+  @old_bytes = proof_only(@old_bytes + piece.kept + piece.removed)
+  @new_bytes = proof_only(@new_bytes + piece.kept + piece.added.bytes)
   @found.add(piece.kept)
-  reason = piece.reason else return @add_whole_line(description, piece.kept)
+  reason = piece.reason
+    else return add_whole_line(edit @repaired, edit @ended_gaps, description, piece.kept)
   @changes.push(Change {
     line: @repaired.line_count + 1,
     offset: @found.size,
@@ -46,21 +87,78 @@ fn Survey.add_piece(edit self, description: Description, piece: Piece) {
   @found.add(piece.removed)
 
   line = concat([piece.kept, piece.added])
-  if not line.is_empty() { @add_whole_line(description, line) }
+  if not line.is_empty() {
+    add_whole_line(edit @repaired, edit @ended_gaps, description, line)
+  }
 }
 
-fn Survey.add_whole_line(edit self, description: Description, line: [u8]) {
+fn add_whole_line(
+  edit repaired: Checkpoint,
+  edit ended_gaps: List<List<Gap>>,
+  description: Description,
+  line: [u8],
+) {
   // A whole line is one that the next repair will leave alone.
   proved require lines.spells_line(description, line)
+  claim repaired.extent.size == old repaired.extent.size + line.size
 
   parsed = lines.read(description, line) else panic("a repair leaves only whole lines")
-  @repaired.extent.add(line)
-  @repaired.line_count += 1
+  repaired.extent.add(line)
+  repaired.line_count += 1
   if parsed is :record(record) {
-    @repaired.tracker.add(record, description.interval_seconds, (sensor, gap) => {
-      @ended_gaps[sensor].push(gap)
+    repaired.tracker.add(record, description.interval_seconds, (sensor, gap) => {
+      ended_gaps[sensor].push(gap)
     })
   }
+}
+
+proof fn unchanged_bytes_stay(bytes: [u8], more: [u8], start: Int, changes: [Change]) {
+  require every change in changes {
+    start <= change.offset <= end_of(change) <= start + bytes.size
+  }
+
+  claim with_changes(bytes + more, start, changes) == with_changes(bytes, start, changes) + more
+}
+
+// Part of the new log: the old one's bytes in a range, and then `added`.
+pub data Stretch { from: Size, to: Size, added: Str }
+
+spec fn copied(log: [u8], stretches: [Stretch]) -> [u8] {
+  stretches.flat_map(stretch => (log.slice(stretch.from, stretch.to) else []) + stretch.added.bytes)
+}
+
+// Returns the stretches that the new log is made of, in order.
+pub fn Survey.stretches(self) -> List<Stretch> {
+  claim every stretch in result { stretch.from <= stretch.to <= @found.size }
+
+  // Copying them gives the verified part as it is, and then the mended lines.
+  claim every verified: List<u8> {
+    if verified.size == @start {
+      copied(verified + @old_bytes, result) == verified + @new_bytes
+    }
+  }
+
+  var stretches = List<Stretch>(), at = 0
+  for index, change in @changes {
+    invariant at == if index == 0 { 0 } else { end_of(@changes[index - 1]) }
+    invariant every stretch in stretches { stretch.from <= stretch.to <= @found.size }
+    invariant every verified: List<u8> {
+      if verified.size == @start {
+        copied(verified + @old_bytes, stretches)
+          == if index == 0 {
+            []
+          } else {
+            verified + with_changes(@old_bytes[..at - @start], @start, @changes[..index])
+          }
+      }
+    }
+
+    stretches.push(Stretch { from: at, to: change.offset, added: change.added })
+    at = change.offset + change.removed.size()
+  }
+
+  stretches.push(Stretch { from: at, to: @found.size, added: "" })
+  stretches
 }
 
 // This suggests that the description is at fault, and not the log.
