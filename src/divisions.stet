@@ -81,9 +81,6 @@ fn ways_to_end(
   from = candidates[index].at + head_size
   var ways = Ways.zero
   for next in index + 1..candidates.size {
-    invariant leads_on(candidates, ways)
-    invariant if first == 0 { is_linked(description, text, candidates, index, ways) }
-
     candidate = candidates[next]
     if candidate.at < from { continue }
 

@@ -82,8 +82,6 @@ fn finish(description: Description, stump: [u8]) -> Piece {
   size = if whole.count == 0 { width } else { width + 1 + whole.size }
   marker = "{Char(description.separator)}{description.missing}"
   added = marker.repeat(description.sensors.size - whole.count) + description.line_ending.text
-  prove marker.bytes == [description.separator] + description.missing.bytes
-  prove added.bytes == ending(description, description.sensors.size - whole.count)
   proof finishing_makes_a_line(description, stump, whole, size)
 
   Piece { kept: stump[..size], removed: stump[size..], added, reason: :cut_short }

@@ -37,10 +37,9 @@ pub fn earliest_cut(description: Description, text: [u8]) -> Size {
   claim every cut in 0..result { not are_scraps_from(description, text, cut) }
 
   longest = max(description.time.width, description.header.map(line => line.size + 1).max() else 0)
-  prove every header in description.header { header.size < longest }
   var cut = text.size
   for at in reverse 0..text.size {
-    invariant at <= cut <= text.size
+    // No scrap that's been tried ends at `cut`, and a run of scraps from before it would need one.
     invariant every from in at..cut { not could_be_scrap(description, text[from..cut]) }
 
     if cut - at > longest { break }
@@ -91,9 +90,6 @@ pub proof fn any_cut_is_covered(description: Description, meant: [u8], cut: Size
 
   claim every size in 0..=time.size {
     could_leave(description, meant, cut, meant[..cut] + time[..size])
-  } by {
-    spec text = meant[..cut] + time[..size]
-    prove every end in cut + 1..=text.size { could_be_scrap(description, text[cut..end]) }
   }
 }
 
@@ -123,10 +119,6 @@ pub fn read_values(description: Description, first: Size, text: [u8]) -> WholeVa
   for index in first..description.sensors.size {
     invariant whole.count == index - first and at <= text.size
     invariant at == if whole.count == 0 { 0 } else { whole.size + 1 }
-    invariant whole.are_in(description, first, text)
-    invariant whole.count == 0
-      or index == description.sensors.size
-      or text[whole.size] == description.separator
 
     places = description.sensors[index].places
     is_last = index == description.sensors.size - 1

@@ -59,7 +59,6 @@ pub fn Survey.add(edit self, description: Description, line: [u8]) {
   pieces = mending.mend(description, line)
   for index, piece in pieces {
     invariant @old_bytes == old @old_bytes + mending.original(pieces[..index])
-    invariant @start == old @start
 
     @add_piece(description, piece)
   }
@@ -141,7 +140,6 @@ pub fn Survey.stretches(self) -> List<Stretch> {
   var stretches = List<Stretch>(), at = 0
   for index, change in @changes {
     invariant at == if index == 0 { 0 } else { end_of(@changes[index - 1]) }
-    invariant every stretch in stretches { stretch.from <= stretch.to <= @found.size }
     invariant every verified: List<u8> {
       if verified.size == @start {
         copied(verified + @old_bytes, stretches)

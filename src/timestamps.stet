@@ -48,7 +48,6 @@ pub spec fn Format.spells(self, text: [u8]) -> Bool { text.size == @width and sp
 pub fn Format.parse(pattern: Str) -> Format? {
   var parts = List<Part>(), fields = List<Field>(), width = 0, at = 0
   while at < pattern.size {
-    invariant width == parts.sum(part => part.width())
     invariant every field in fields { parts.has(:field(field)) }
 
     if Field.all.first_where(each => pattern.bytes[at..].starts_with(each.token)) is some(field) {
@@ -87,7 +86,6 @@ pub fn Format.read(self, text: [u8]) -> Seconds? {
     invariant 1970 <= year <= 2099 or not @parts[..index].has(:field(:year))
     invariant unix is not none or not @parts[..index].has(:field(:unix))
     invariant 0 <= hour <= 23 and 0 <= minute <= 59 and 0 <= second <= 59
-    invariant if unix is some(seconds) { 0 <= seconds <= 2_999_999_999 }
 
     match part {
       :literal(byte) => {
@@ -125,7 +123,6 @@ pub fn Format.could_begin_with(self, text: [u8]) -> Bool {
 
   var rest = text
   for index, part in @parts {
-    invariant rest.size <= text.size and rest == text[text.size - rest.size..]
     invariant every timestamp: List<u8> {
       if @spells(timestamp) and text.is_prefix_of(timestamp) and not rest.is_empty() {
         spell(@parts[index..], timestamp[text.size - rest.size..])

@@ -1,7 +1,7 @@
 // Lemmas about finishing a stump.
 part of mending
 
-// Each marker adds a field, and a record that ends in one doesn't end in a carriage return.
+// Each marker adds a field.
 proof fn markers_are_fields(description: Description, text: [u8], count: Int) {
   require count >= 0
   decreases count
@@ -50,29 +50,11 @@ proof fn finishing_makes_a_line(
   spec record = stump[..size] + markers(description, count)
   if whole.count == 0 {
     first_marker(description, count)
-    prove markers(description, count)
-      == [description.separator] + description.missing.bytes + markers(description, count - 1)
-    prove record[width + 1..] == description.missing.bytes + markers(description, count - 1)
-    parts_one(description.missing.bytes, description.separator)
     markers_are_fields(description, description.missing.bytes, count - 1)
   } else {
-    prove record[width + 1..] == stump[width + 1..][..whole.size] + markers(description, count)
     markers_are_fields(description, stump[width + 1..][..whole.size], count)
   }
 
-  prove record[..width] == stump[..width] and record[width] == description.separator
-  prove lines.spells_record(description, record)
+  // So the line's ending is read as just what was added.
   stumps.values_have_no_return(description, record[width + 1..])
-  prove record.last() != '\r'
-  prove stump[..size] + ending(description, count) == record + description.line_ending.text.bytes
-  a_record_and_an_ending(description, record, description.line_ending.text.bytes)
-}
-
-proof fn a_record_and_an_ending(description: Description, record: [u8], end: [u8]) {
-  require lines.spells_record(description, record) and record.last() != '\r'
-  require end == ['\n'] or end == ['\r', '\n']
-
-  claim lines.spells_line(description, record + end)
-
-  prove (record + end)[..record.size] == record
 }

@@ -24,14 +24,8 @@ proof fn one_more_value(
       and lines.are_values(description, first, fields)
   }
 
-  if values.spells_value(field, places, description.missing.bytes) {
-    prove not field.has(description.separator)
-    if whole.count == 0 {
-      parts_one(field, description.separator)
-    } else {
-      prove text[..at + field.size] == text[..whole.size] + [description.separator] + field
-      parts_join(text[..whole.size], description.separator, field)
-    }
+  if whole.count > 0 {
+    prove text[..at + field.size] == text[..whole.size] + [description.separator] + field
   }
 }
 
@@ -40,8 +34,6 @@ pub proof fn values_have_no_return(description: Description, text: [u8]) {
   require lines.are_values(description, 0, text.parts(description.separator))
 
   claim not text.has('\r')
-
-  prove every field in text.parts(description.separator) { not field.has('\r') }
 
   parts_have_every_byte(text, description.separator, '\r')
 }
@@ -52,14 +44,7 @@ proof fn parts_have_every_byte(text: [u8], separator: u8, byte: u8) {
 
   claim not text.has(byte)
 
-  if text.cut(separator).1 is some(rest) {
-    spec head = text.cut(separator).0
-    prove text == head + [separator] + rest
-    parts_join(head, separator, rest)
-    parts_have_every_byte(rest, separator, byte)
-  } else {
-    parts_one(text, separator)
-  }
+  if text.cut(separator).1 is some(rest) { parts_have_every_byte(rest, separator, byte) }
 }
 
 // More bytes go on the end of the last part, up to their first separator.
@@ -71,22 +56,7 @@ proof fn last_part_goes_on(text: [u8], more: [u8], separator: u8) {
   claim 1 <= before.size <= after.size
     and after[before.size - 1] == before[before.size - 1] + more.cut(separator).0
 
-  if text.cut(separator).1 is some(rest) {
-    spec head = text.cut(separator).0
-    prove text == head + [separator] + rest
-    prove text + more == head + [separator] + (rest + more)
-    parts_join(head, separator, rest)
-    parts_join(head, separator, rest + more)
-    last_part_goes_on(rest, more, separator)
-  } else if more.cut(separator).1 is some(rest) {
-    spec head = text + more.cut(separator).0
-    prove text + more == head + [separator] + rest
-    parts_one(text, separator)
-    parts_join(head, separator, rest)
-  } else {
-    parts_one(text, separator)
-    parts_one(text + more, separator)
-  }
+  if text.cut(separator).1 is some(rest) { last_part_goes_on(rest, more, separator) }
 }
 
 proof fn nothing_follows_every_place(start: [u8], rest: [u8], places: Size, missing: [u8]) {
@@ -94,11 +64,7 @@ proof fn nothing_follows_every_place(start: [u8], rest: [u8], places: Size, miss
 
   claim if values.has_every_place(start, places, missing) { rest.is_empty() }
 
-  if values.has_every_place(start, places, missing) {
-    prove start + rest != missing
-    prove start[start.size - places - 1] == '.'
-    prove (start + rest)[start.size - places - 1] == '.'
-  }
+  if values.has_every_place(start, places, missing) { prove start[start.size - places - 1] == '.' }
 }
 
 // The values that are whole in a start of a record are that record's own.
@@ -108,16 +74,10 @@ proof fn whole_values_were_meant(description: Description, meant: [u8], text: [u
 
   claim are_first_values(description, text[..size], meant)
 
-  values_have_no_return(description, meant)
-  values_have_no_return(description, text[..size])
-  prove size <= meant.size and meant == text[..size] + meant[size..]
   last_part_goes_on(text[..size], meant[size..], description.separator)
   spec sensor = text[..size].parts(description.separator).size - 1
   spec places = description.sensors[sensor].places
   spec kept = text[..size].parts(description.separator)[sensor]
   spec lost = meant[size..].cut(description.separator).0
-  prove meant.parts(description.separator)[sensor] == kept + lost
-  prove values.spells_value(kept + lost, places, description.missing.bytes)
   nothing_follows_every_place(kept, lost, places, description.missing.bytes)
-  prove size == meant.size or meant[size] == description.separator
 }
