@@ -43,6 +43,15 @@ test "after zeros, a count that looks like a timestamp may run on to the end of 
   expect divide(numbered, "1800000600,70\n", true) == :several
 }
 
+test "after zeros, the end of a decimal or of the marker may look like a timestamp" {
+  (marker, places) = each(("NA", 10), ("x1800000600", 2))
+  description = described("""
+    \{"time": "unix", "interval_seconds": 60, "missing": "{marker}",
+     "sensors": [\{"name": "a", "places": {places}}, \{"name": "b", "places": 0}]}
+    """)
+  expect divide(description, "1800000600,7", true) == :several
+}
+
 test "a cut number and a scrap of a header don't pass for a timestamp" {
   channels = described(
     `{"time": "unix", "interval_seconds": 60, "header": ["0,1"], "sensors": [{"name": "1", "places": 2}]}`

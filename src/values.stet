@@ -45,6 +45,10 @@ pub fn is_value(text: [u8], places: Size, missing: [u8]) -> Bool {
 
 // Whether a value could begin with `text`, or be all of it.
 pub fn could_begin_value(text: [u8], places: Size, missing: [u8]) -> Bool {
+  claim every value: List<u8> {
+    if spells_value(value, places, missing) and text.is_prefix_of(value) { result }
+  }
+
   if missing.starts_with(text) { return true }
   (whole, after_point) = without_sign(text).cut('.')
   fraction = after_point else return are_digits(whole)
@@ -57,6 +61,10 @@ pub fn could_begin_value(text: [u8], places: Size, missing: [u8]) -> Bool {
 
 // Whether a value could end with `text`, or be all of it.
 pub fn could_end_value(text: [u8], places: Size, missing: [u8]) -> Bool {
+  claim every lost: List<u8> {
+    if spells_value(lost + text, places, missing) { result }
+  }
+
   missing.ends_with(text)
     or is_number(text, places)
     or is_number(concat(["0", text]), places)
