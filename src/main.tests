@@ -253,6 +253,15 @@ test "a line that's appended at any point of a repair isn't lost" with scenarios
   })
 }
 
+test "a log that's open for writing is refused, even if it needs no repair" with scenarios {
+  with_log(repaired, () => {
+    logger = main_host().run_function(() => io.open_to_write("data/log"))
+    result = run_command(repair_command)
+    expect result.exit_code == 1 and result.stderr.contains("another program is writing")
+    expect logger.name == "data/log" and data_files().keys() == ["data/log"]
+  })
+}
+
 test "a logger that opens the log while the drafts are written keeps its file" with scenarios {
   with_log(damaged, () => {
     operation = each(1..=160)

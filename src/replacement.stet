@@ -180,6 +180,9 @@ fn rename_over_log(log: Path) { io.rename(log_draft(log), log) }
 
 // No check can rule out an append in the instant before the rename, which goes to the old file.
 fn rescue_late_bytes(log: Path, old_log: OpenLog) {
+  // The old file has no name now, so what's taken from it has to be made durable here.
+  claim after file_details.append(_, _, _) returned _ { io.sync called }
+
   var late = List<u8>()
   old_log.file.read_with(at: old_log.stat.size, chunk => late.extend(chunk))
   if late.is_empty() { return }
