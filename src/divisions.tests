@@ -60,6 +60,12 @@ test "a cut number and a scrap of a header don't pass for a timestamp" {
   expect divide(channels, "1800000060,1800000120,1.25\n", true) == :several
 }
 
+test "timestamps that hold the separator may overlap" {
+  description = Logger { time: :five_day_first, columns: :counters }.description()
+  text = "15,01,2027,15,01,2027,10,01,01,1970,00,00,10,10\n"
+  expect divide(description, text, false) == :several
+}
+
 // What follows is a slow model for `counters`, which tries a power cut after every byte.
 
 fn model_is_digits(text: Str) -> Bool { text.bytes.all(byte => '0' <= byte <= '9') }
