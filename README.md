@@ -86,31 +86,49 @@ integer there is always marked missing.
 To get the old log back, go through a repair's changes in order, and at each `offset` put `removed`
 in place of `added`. To restore a line that was set aside, stop the logger and edit the log.
 
-`LOG.verified` holds the last verified position, and is safe to delete. Files with `.mend-` in their
-names are left by a crash. Don't delete those: the next repair uses them to finish or undo the work.
+`LOG.verified` holds the last verified position, and is safe to delete. If it can't be read or saved,
+a repair says so and goes on. Files with `.mend-` in their names are left by a crash. Don't delete
+those: the next repair uses them to finish or undo the work.
 
 ## What's proved, and what isn't
 Proved, for every input:
-- When a line is mended, each of its bytes is either kept or removed, once and in order, and a line
-  that's recognized as whole is left as it is.
-- The test of decimal places never takes part of a value for all of it. Finding where a stump ends,
-  and so what to give that test, is only tested.
+- **A stump keeps only whole values.** If the logger lost power at any byte of a record, and then
+  left any scraps of timestamps or headers, each value that's kept is the one that it meant to write.
+  That's proved of the stump that the division gives. That the division is the true one is only
+  tested, and so is keeping as many values as it can.
+- **Mending leaves only whole lines,** and adds nothing but missing markers and line endings. A whole
+  line is left as it is. Whether a timestamp is a real time is up to the program's own reader of
+  them, which is only tested.
+- **Mending a line never panics and always ends,** as long as there's memory. How long it takes is
+  only tested.
+- **Each byte that's examined is kept or removed, once and in order.** Each change holds the very
+  bytes at its offset, and the ranges that the new log is copied by give all the others. Reading the
+  file's lines, and copying those ranges, are checked and tested as below.
 - Removed bytes, and the side file's line for a change, read back exactly.
-- The step that renames the new log into place comes only after the new log and the next side file
-  were written without a failure, and the check for a writer passed. What's in those files is
-  checked or tested, as below.
+- Between two records that are each less than half an interval late, the count of skipped records is
+  exact. Adding those counts up into gaps is only tested.
+- **The step that renames the new log into place** comes only after the new log and the next side
+  file were written without a failure, and then the check for a writer passed, with no file touched
+  in between. That check passes only if Linux reported no writer, and the log looks as it did when
+  it was opened. Tidying up after a crash, which also renames files, is only tested.
 - `gaps` and `--dry-run` change no file.
 
 Checked on every run, before the log is replaced:
-- Each line of the new log is whole, so a second repair will leave it alone.
-- The new log has the size and checksum that mending its lines predicted.
+- The new log has the size and checksum that mending its lines predicted, and the old one's owner
+  and permissions.
 
 Only tested:
-- Dividing glued lines, against a slow model, and against a simulated logger that knows what it
-  meant to write.
-- The lists of gaps, and starting from the verified position.
+- Dividing glued lines, and setting aside those with two divisions. That's against slow models, also
+  after zeros, and against a simulated logger that knows what it meant to write. They draw on seven
+  time formats, with the day first or the separator inside, and on markers that are empty or numbers.
+  They leave out a header that looks like the end of a record (see NOTES.md).
+- That a whole second repair changes no file.
+- Each sensor's list of gaps, against a model with late and lost records. Going on from the verified
+  position at any line, or over many restarts, gives the gaps that the whole log gives.
 - Rebuilding the original bytes from the log and the side file.
-- A kill, a power cut, a failing disk, a second repair or an append at each file operation, on a
-  simulated disk. FAT has no journal, so there a power cut during a rename can still lose a file.
+- A kill, a power cut, a failing disk, a second repair, an append or a logger that opens the log, at
+  each file operation, on a simulated disk. FAT has no journal, so there a power cut during a rename
+  can still lose a file.
+- A checkpoint that's damaged, that's a pipe or a folder, or that can't be saved.
 - The built program on a million records (35 MB, in under a second), and on very long lines. It
   holds one line in memory at a time, with the changes and the gaps.
