@@ -117,8 +117,10 @@ pub fn read_values(description: Description, first: Size, text: [u8]) -> WholeVa
 
   var whole = WholeValues { count: 0, size: 0 }, at = 0
   for index in first..description.sensors.size {
-    invariant whole.count == index - first and at <= text.size
-    invariant at == if whole.count == 0 { 0 } else { whole.size + 1 }
+    // Each field so far was whole, and the next begins just after its separator.
+    invariant whole.count == index - first
+      and at <= text.size
+      and at == if whole.count == 0 { 0 } else { whole.size + 1 }
 
     places = description.sensors[index].places
     is_last = index == description.sensors.size - 1
