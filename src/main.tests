@@ -347,6 +347,16 @@ test "garbage doesn't stop a repair once the description has fitted the log" wit
   })
 }
 
+test "a header doesn't vouch for the wrong description" with scenarios {
+  with_log(header, () => {
+    write_file("forest.json", forest_json.replace(`"places": 2`, `"places": 3`))
+    expect run_command(repair_command).exit_code == 0
+    write_file("data/log", header + first + later)
+    expect run_command(repair_command).stderr.contains("most lines don't fit")
+    expect read_file("data/log") == header + first + later
+  })
+}
+
 test "a user who would take over the log is refused" with scenarios {
   with_log(damaged, () => {
     main_host().run_function(() => {
