@@ -357,6 +357,32 @@ test "a header doesn't vouch for the wrong description" with scenarios {
   })
 }
 
+type Output = header | record | no_readings | stump(size: u8) | restart
+type Outputs = List<Output> where it.size <= 10
+
+test "a description that fits none of the readings never takes one out of the log" (
+  outputs: Outputs,
+) with scenarios {
+  with_log("", () => {
+    write_file("forest.json", forest_json.replace(`"places": 2`, `"places": 3`))
+    for output in outputs + [Output.restart] {
+      was = log_bytes()
+      match output {
+        :header => write_file("data/log", concat([was, header]))
+        :record => write_file("data/log", concat([was, first]))
+        :no_readings => write_file("data/log", concat([was, "2027-01-15T08:10,NA,NA,NA\n"]))
+        :stump(size) => write_file("data/log", concat([was, later[..Int(size) % 21]]))
+        :restart => {
+          // Without a record, all of it fits, and the logger has to be able to start.
+          has_record = was.contains(first)
+          expect run_command(repair_command).exit_code == if has_record { 1 } else { 0 }
+          if has_record { expect log_bytes() == was }
+        }
+      }
+    }
+  })
+}
+
 test "a user who would take over the log is refused" with scenarios {
   with_log(damaged, () => {
     main_host().run_function(() => {
