@@ -44,7 +44,8 @@
   log is examined.
 - A checkpoint that can't be read or saved gives a warning, and never changes the exit code by
   itself.
-- A repair is refused if unreadable lines outnumber the others, but only until the description has
-  once fitted that log. The checkpoint is what remembers that.
+- A repair is refused if unreadable lines outnumber the records that hold a reading, but only until
+  the description has once fitted a log of that name. The checkpoint is what remembers that, so none
+  is saved before the log's first reading.
 - A log that's a symbolic link is refused. Other hard links to a log keep its old contents.
 - Repairs of logs in one folder wait for each other.

@@ -1,5 +1,5 @@
-// How much of a log has been verified, so that the next repair can start there. A checkpoint only
-// saves time, so one that's in any doubt is dropped and the whole log is examined.
+// How much of a log has been verified, so that the next repair can start there. One that's in any
+// doubt is dropped, and the whole log is examined.
 import crc
 import json { Json }
 import ./description { Description }

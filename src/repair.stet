@@ -64,7 +64,7 @@ pub fn repair(description: Description, folder: Path, log: Path, force: Bool) ->
   }
 
   if not survey.changes.is_empty() { replacement.replace(log, opened, survey) }
-  if survey.repaired.extent.size > survey.start {
+  if survey.is_worth_a_checkpoint() {
     // The log is sound by now, so the logger may start with or without a checkpoint.
     replacement.save_checkpoint(log, survey.repaired.encode(description)) catch e {
       Log.line("logmend: the verified position wasn't saved: {e}")

@@ -15,6 +15,7 @@ pub type Survey {
   pub readonly repaired: Checkpoint,
   pub readonly changes: List<Change> = [],
   ended_gaps: List<List<Gap>>,
+  fitting_count: Size = 0,  // of the examined records that hold a reading
   old_bytes: ProofOnly<List<u8>> = proof_only([]),
   new_bytes: ProofOnly<List<u8>> = proof_only([]),
 }
@@ -73,8 +74,13 @@ fn Survey.add_piece(edit self, description: Description, piece: Piece) {
   @old_bytes = proof_only(@old_bytes + piece.kept + piece.removed)
   @new_bytes = proof_only(@new_bytes + piece.kept + piece.added.bytes)
   @found.add(piece.kept)
-  reason = piece.reason
-    else return add_whole_line(edit @repaired, edit @ended_gaps, description, piece.kept)
+  reason = piece.reason else return add_whole_line(
+    edit @repaired,
+    edit @ended_gaps,
+    edit @fitting_count,
+    description,
+    piece.kept,
+  )
   @changes.push(Change {
     line: @repaired.line_count + 1,
     offset: @found.size,
@@ -87,13 +93,14 @@ fn Survey.add_piece(edit self, description: Description, piece: Piece) {
 
   line = concat([piece.kept, piece.added])
   if not line.is_empty() {
-    add_whole_line(edit @repaired, edit @ended_gaps, description, line)
+    add_whole_line(edit @repaired, edit @ended_gaps, edit @fitting_count, description, line)
   }
 }
 
 fn add_whole_line(
   edit repaired: Checkpoint,
   edit ended_gaps: List<List<Gap>>,
+  edit fitting_count: Size,
   description: Description,
   line: [u8],
 ) {
@@ -105,6 +112,7 @@ fn add_whole_line(
   repaired.extent.add(line)
   repaired.line_count += 1
   if parsed is :record(record) {
+    if record.has_reading.has(true) { fitting_count += 1 }
     repaired.tracker.add(record, description.interval_seconds, (sensor, gap) => {
       ended_gaps[sensor].push(gap)
     })
@@ -159,9 +167,15 @@ pub fn Survey.stretches(self) -> List<Stretch> {
   stretches
 }
 
-// This suggests that the description is at fault, and not the log.
+// This suggests that the description is at fault, and not the log. Only readings speak for it,
+// since a header or a line of markers fits any count of decimal places.
 pub fn Survey.is_mostly_unreadable(self) -> Bool {
-  @changes.count(change => change.reason == :unreadable) > @repaired.line_count
+  @changes.count(change => change.reason == :unreadable) > @fitting_count
+}
+
+// A checkpoint vouches for the description, so the first one has to wait for a reading.
+pub fn Survey.is_worth_a_checkpoint(self) -> Bool {
+  @repaired.extent.size > @start and (@start > 0 or @fitting_count > 0)
 }
 
 pub fn Survey.heading(self) -> Heading {
