@@ -357,6 +357,15 @@ test "a header doesn't vouch for the wrong description" with scenarios {
   })
 }
 
+test "a log that the description doesn't fit isn't said to have no gaps" with scenarios {
+  with_log(first + later, () => {
+    write_file("forest.json", forest_json.replace(`"places": 2`, `"places": 3`))
+    result = run_command(each("gaps forest.json data/log", "{repair_command} --dry-run"))
+    expect result.exit_code == 1 and result.stdout == ""
+    expect result.stderr.contains("most lines don't fit")
+  })
+}
+
 type Output = header | record | no_readings | stump(size: u8) | restart
 type Outputs = List<Output> where it.size <= 10
 
