@@ -366,6 +366,38 @@ test "a log that the description doesn't fit isn't said to have no gaps" with sc
   })
 }
 
+type Entry = good_line | garbage | stump | header | restart
+type Entries = List<Entry> where it.size <= 6
+
+test "a dry run and gaps foretell what the repair does" (entries: Entries, is_link: Bool)
+    with scenarios {
+  with_log("", () => {
+    for entry in entries {
+      match entry {
+        :good_line => write_file("data/log", concat([log_bytes(), first]))
+        :garbage => write_file("data/log", concat([log_bytes(), "oops\n"]))
+        :stump => write_file("data/log", concat([log_bytes(), later[..22]]))
+        :header => write_file("data/log", concat([log_bytes(), header]))
+        :restart => _ = run_command(repair_command)
+      }
+    }
+
+    main_host().run_function(() => file_details.make_symlink("log", at: "data/link"))
+    command =
+      (if is_link { "repair forest.json data/link" } else { repair_command }) + each("", " --force")
+    gaps = run_command("gaps forest.json data/log")
+    dry_run = run_command("{command} --dry-run")
+    result = run_command(command)
+    notice = if result.exit_code == 0 { "dry run: nothing was changed\n" } else { "" }
+    expect dry_run == CommandResult { ..result, stdout: notice + result.stdout }
+
+    if command == repair_command {
+      expect gaps.exit_code == result.exit_code
+      expect gaps == run_command("gaps forest.json data/log")
+    }
+  })
+}
+
 type Output = header | record | no_readings | stump(size: u8) | restart
 type Outputs = List<Output> where it.size <= 10
 
