@@ -47,5 +47,7 @@
 - A repair is refused if unreadable lines outnumber the records that hold a reading, but only until
   the description has once fitted a log of that name. The checkpoint is what remembers that, so none
   is saved before the log's first reading.
-- A log that's a symbolic link is refused. Other hard links to a log keep its old contents.
+- A log that's a symbolic link is refused, in a dry run too. Other hard links to a log keep its old
+  contents.
+- A dry run needs a log. It doesn't check for a writer, for room on the disk or for the log's owner.
 - Repairs of logs in one folder wait for each other.

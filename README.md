@@ -40,7 +40,7 @@ The second line of the log is now `2027-01-15 08:10,1.35,NA`, since that 1 may h
 `repair` exits with 0 when the logger may append, even if lines were set aside or there's no log
 yet. It exits with 1 if it failed or refused, and with 2 for a mistake in the command or the
 description. So start the logger with `logmend repair … && exec logger`, or from a systemd unit with
-the repair as its `ExecStartPre`.
+the repair as its `ExecStartPre`. `gaps` and a dry run refuse a description that the repair would.
 
 Run it as the log's owner or as root. The disk needs room for a second copy of the log. It refuses a
 log that another program has open for writing, where Linux can tell, as it can on a local disk. A

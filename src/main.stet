@@ -47,7 +47,8 @@ fn run(command: Command) -> Text {
   match command {
     :repair(description_file, log, options) if options.dry_run => {
       columns = load(description_file.path())
-      "dry run: nothing was changed\n" + report.full(columns, repair.preview(columns, log.path()))
+      survey = repair.preview(columns, log.path(), options.force)
+      "dry run: nothing was changed\n" + report.full(columns, survey)
     }
     :repair(description_file, log, options) => {
       columns = load(description_file.path())

@@ -29,25 +29,38 @@ fn starting_point(description: Description, file: io.File, saved: Checkpoint?) -
   Checkpoint.at_start(description)
 }
 
-fn examine(description: Description, file: io.File, saved: Checkpoint?) -> Survey {
-  var survey = Survey.new(starting_point(description, file, saved))
+// Refuses a log that the description doesn't fit, unless it `is_trusted`. It is once it has a
+// checkpoint, so that garbage can't then keep the logger from starting.
+fn examine(description: Description, file: io.File, from: Checkpoint, is_trusted: Bool) -> Survey {
+  var survey = Survey.new(from)
   var input = file.reader(at: survey.start), lines = streams.LineReader.new(system.no_limit)
   loop {
     has_line = lines.next(() => input.next()) catch streams.LineTooLong(_) {
       panic("lines have no limit")
     }
 
-    if not has_line { return survey }
+    if not has_line { break }
     survey.add(description, lines.line_with_ending())
   }
+
+  if survey.is_mostly_unreadable() and not is_trusted { fail replacement.Refusal.wrong_description }
+  survey
+}
+
+fn examine_unverified(description: Description, log: Path, file: io.File, force: Bool) -> Survey {
+  saved = load_checkpoint(description, log)
+  from = starting_point(description, file, saved)
+  examine(description, file, from, is_trusted: force or saved is not none)
 }
 
 pub fn examine_all(description: Description, log: Path) -> Survey {
-  examine(description, file_details.open_regular_file(log), none)
+  file = file_details.open_regular_file(log)
+  is_trusted = load_checkpoint(description, log) is not none
+  examine(description, file, Checkpoint.at_start(description), is_trusted)
 }
 
-pub fn preview(description: Description, log: Path) -> Survey {
-  examine(description, file_details.open_regular_file(log), load_checkpoint(description, log))
+pub fn preview(description: Description, log: Path, force: Bool) -> Survey {
+  examine_unverified(description, log, replacement.open_to_read(log), force)
 }
 
 // `folder` is the one that holds the log. Returns none if the logger has yet to create the log.
@@ -55,14 +68,7 @@ pub fn repair(description: Description, folder: Path, log: Path, force: Bool) ->
   _turn = replacement.take_turn(folder)
   replacement.settle(log)
   opened = try replacement.open(log)
-  saved = load_checkpoint(description, log)
-  survey = examine(description, opened.file, saved)
-
-  // Once a description has fitted this log, garbage in it mustn't keep the logger from starting.
-  if saved is none and survey.is_mostly_unreadable() and not force {
-    fail replacement.Refusal.wrong_description
-  }
-
+  survey = examine_unverified(description, log, opened.file, force)
   if not survey.changes.is_empty() { replacement.replace(log, opened, survey) }
   if survey.is_worth_a_checkpoint() {
     // The log is sound by now, so the logger may start with or without a checkpoint.

@@ -12,7 +12,7 @@ import ./survey { Survey }
 pub table Refusal   | message: Str {
   being_written     | "another program is writing to the log, so stop it and try again"
   symbolic_link     | "the log is a symbolic link, so name the file that it leads to"
-  wrong_description | "most lines don't fit the description, so correct it, or pass --force"
+  wrong_description | "most lines don't fit the description, so correct it, or repair with --force"
   not_the_owner     | "the log's owner and permissions can't be kept, so run as its owner or as root"
   only_draft_left   | "the log is gone, and its .mend-draft file may be the only copy"
 }
@@ -36,10 +36,15 @@ pub fn take_turn(folder: Path) -> io.Lock { io.lock("{folder}/") }
 // `stat` is from before the file was read.
 pub type OpenLog { pub readonly file: io.File, stat: io.Stat }
 
+pub fn open_to_read(log: Path) -> io.File {
+  if io.stat_no_follow(log)?.kind == :link { fail Refusal.symbolic_link }
+  file_details.open_regular_file(log)
+}
+
 // Returns none if there's no log.
 pub fn open(log: Path) -> OpenLog? {
-  if (try io.stat_no_follow(log)).kind is :link { fail Refusal.symbolic_link }
-  file = file_details.open_regular_file(log)
+  if io.stat_no_follow(log) is none { return none }
+  file = open_to_read(log)
   stat = file.stat()
   opened = OpenLog { file, stat }
   check_undisturbed(log, opened)
