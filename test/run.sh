@@ -79,3 +79,11 @@ mkfifo piped.removed
 expect_exit 1 timeout 20 "$PROGRAM" repair air.json piped
 cmp damaged piped
 [ "$(echo piped*)" = "piped piped.removed" ]
+
+echo "a report that can't be written doesn't keep the logger from starting, or lose a gap"
+cp damaged unheard
+"$PROGRAM" repair air.json unheard > /dev/full 2> err
+grep -q 'the report was lost' err
+cmp repaired unheard
+expect_exit 0 "$PROGRAM" repair air.json unheard
+grep -q '1 missing between' out
