@@ -65,6 +65,9 @@ pub fn preview(description: Description, log: Path, force: Bool) -> Survey {
 
 // `folder` is the one that holds the log. Returns none if the logger has yet to create the log.
 pub fn repair(description: Description, folder: Path, log: Path, force: Bool) -> Survey? {
+  // The verified position never moves past gaps that nobody has been told of.
+  claim before replacement.save_checkpoint(_, _) { io.write_stdout returned _ }
+
   _turn = replacement.take_turn(folder)
   replacement.settle(log)
   opened = try replacement.open(log)
