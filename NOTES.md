@@ -43,7 +43,8 @@
 - The verified part is still read for its checksum. If it or the description has changed, the whole
   log is examined.
 - A checkpoint that can't be read or saved gives a warning, and never changes the exit code by
-  itself.
+  itself. Nor does a repair's report that can't be written. The verified position then stays where
+  it was, so the next repair lists those gaps again. What was set aside is in the side file.
 - A repair is refused if unreadable lines outnumber the records that hold a reading, but only until
   the description has once fitted a log of that name. The checkpoint is what remembers that, so none
   is saved before the log's first reading.

@@ -37,7 +37,9 @@ fn load(path: Path) -> Description {
   Description.parse(source)
 }
 
-fn run(command: Command) -> Text {
+fn print(text: Str) { io.with_stdout(add => add(text)) }
+
+fn run(command: Command) {
   // Listing the gaps and a dry run change no file.
   claim never uses files except [files.read, repair.repair]
   claim before repair.repair(_, _, _, _) {
@@ -48,18 +50,16 @@ fn run(command: Command) -> Text {
     :repair(description_file, log, options) if options.dry_run => {
       columns = load(description_file.path())
       survey = repair.preview(columns, log.path(), options.force)
-      "dry run: nothing was changed\n" + report.full(columns, survey)
+      print("dry run: nothing was changed\n" + report.full(columns, survey))
     }
     :repair(description_file, log, options) => {
       columns = load(description_file.path())
       folder: Path = "{log.setting().parent_folder()}"
-      survey =
-        repair.repair(columns, folder, log.path(), options.force) else return "there's no log yet\n"
-      report.full(columns, survey)
+      repair.repair(columns, folder, log.path(), options.force)
     }
     :gaps(description_file, log) => {
       columns = load(description_file.path())
-      report.gap_list(columns, repair.examine_all(columns, log.path()))
+      print(report.gap_list(columns, repair.examine_all(columns, log.path())))
     }
   }
 }
@@ -70,7 +70,7 @@ fn complain(exit_code: u8, message: Str) -> u8 {
 
 fn main() -> u8 {
   command = cli.read<Command>("logmend") catch e { return cli.report(e) }
-  output = run(command) catch e {
+  run(command) catch e {
     return match e {
       description.Invalid(invalid) => complain(2, "the description can't be used: {invalid.why}")
       replacement.Refusal(refusal) => complain(1, refusal.message)
@@ -78,6 +78,5 @@ fn main() -> u8 {
     }
   }
 
-  io.with_stdout(add => add(output)) catch e { return complain(1, "the report was lost: {e}") }
   0
 }

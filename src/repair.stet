@@ -6,6 +6,7 @@ import system
 import ./checkpoints { Checkpoint, Extent }
 import ./description { Description }
 import ./replacement
+import ./report
 import ./survey { Survey }
 
 // Anything may have the checkpoint's name, and opening a pipe would wait for a writer forever.
@@ -63,22 +64,39 @@ pub fn preview(description: Description, log: Path, force: Bool) -> Survey {
   examine_unverified(description, log, replacement.open_to_read(log), force)
 }
 
-// `folder` is the one that holds the log. Returns none if the logger has yet to create the log.
-pub fn repair(description: Description, folder: Path, log: Path, force: Bool) -> Survey? {
+// Returns whether the report got out. The logger may start either way.
+fn deliver(text: Str) -> Bool {
+  claim if result { io.write_stdout returned _ }
+
+  io.write_stdout(text) catch e {
+    Log.line("logmend: the report was lost: {e}")
+    return false
+  }
+
+  true
+}
+
+// Repairs the log and prints the report. `folder` is the one that holds the log.
+pub fn repair(description: Description, folder: Path, log: Path, force: Bool) {
   // The verified position never moves past gaps that nobody has been told of.
   claim before replacement.save_checkpoint(_, _) { io.write_stdout returned _ }
 
+  // Once the log is mended, nothing keeps the logger from starting.
+  claim if replacement.replace returned _ { succeeds }
+
   _turn = replacement.take_turn(folder)
   replacement.settle(log)
-  opened = try replacement.open(log)
+  opened = replacement.open(log) else {
+    _ = deliver("there's no log yet\n")
+    return
+  }
+
   survey = examine_unverified(description, log, opened.file, force)
   if not survey.changes.is_empty() { replacement.replace(log, opened, survey) }
-  if survey.is_worth_a_checkpoint() {
+  if deliver(report.full(description, survey)) and survey.is_worth_a_checkpoint() {
     // The log is sound by now, so the logger may start with or without a checkpoint.
     replacement.save_checkpoint(log, survey.repaired.encode(description)) catch e {
       Log.line("logmend: the verified position wasn't saved: {e}")
     }
   }
-
-  survey
 }
