@@ -437,6 +437,19 @@ test "a user who would take over the log is refused" with scenarios {
   })
 }
 
+test "a link in place of the side file is refused" with scenarios {
+  with_log(damaged, () => {
+    write_file("private/notes", "secret\n")
+    main_host().run_function(() => {
+      file_details.make_symlink("../private/notes", at: "data/log.removed")
+    })
+
+    result = run_command(repair_command)
+    expect result.exit_code == 1 and result.stderr.contains("symbolic link")
+    expect read_file("data/log") == damaged and data_files().keys() == ["data/log"]
+  })
+}
+
 test "a checkpoint that can't be read doesn't keep the logger from starting" with scenarios {
   with_log(damaged, () => {
     write_file("data/log.verified", "")
