@@ -450,6 +450,38 @@ test "a link in place of the side file is refused" with scenarios {
   })
 }
 
+test "no link that's planted during a repair has another file copied or changed" with scenarios {
+  name = each(
+    "log",
+    "log.mend-draft",
+    "log.removed",
+    "log.removed.mend-draft",
+    "log.removed.mend-next",
+    "log.verified",
+    "log.verified.mend-draft",
+  )
+  with_log(damaged, () => {
+    write_file("private/notes", "secret\n")
+    main_host().run_function(() => file_details.make_hard_link("data/log", at: "old"))
+    operation = each(1..=160)
+    (_, planted) = sim.pause_at_file_operation(
+      operation,
+      1m,
+      () => run_command(repair_command),
+      _ => main_host().run_function(() => {
+        // Bytes that come late to the old log are added to whatever has its name.
+        if name == "log" { file_details.append("old", later, 0o644) }
+        io.remove("data/{name}")
+        file_details.make_symlink("../private/notes", at: "data/{name}")
+      }),
+    )
+
+    if operation == 160 { expect planted is none }  // So no operation was left out.
+    expect read_file("private/notes") == "secret\n"
+    expect not data_files().any((_, contents) => contents.contains("secret"))
+  })
+}
+
 test "a checkpoint that can't be read doesn't keep the logger from starting" with scenarios {
   with_log(damaged, () => {
     write_file("data/log.verified", "")
