@@ -50,5 +50,6 @@
   is saved before the log's first reading.
 - A log that's a symbolic link is refused, in a dry run too. Other hard links to a log keep its old
   contents.
+- A side file that's a symbolic link or a pipe is refused, when there's something to add to it.
 - A dry run needs a log. It doesn't check for a writer, for room on the disk or for the log's owner.
 - Repairs of logs in one folder wait for each other.

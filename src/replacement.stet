@@ -29,6 +29,11 @@ pub fn checkpoint_file(log: Path) -> Path { "{log}.verified" }
 
 fn checkpoint_draft(log: Path) -> Path { "{log}.verified.mend-draft" }
 
+// Root may be running this in the logger's folder, so a link there mustn't choose the file.
+fn open_no_follow(path: Path) -> io.File {
+  file_details.with_parent(path, (folder, name) => folder.open(name))
+}
+
 // Waits for other repairs. The lock is on the folder, since one on the log would stay with the file
 // that's replaced.
 pub fn take_turn(folder: Path) -> io.Lock { io.lock("{folder}/") }
@@ -115,7 +120,7 @@ fn copy_range(
 // Otherwise the logger might be unable to append to the new log.
 fn check_permissions_kept(log: Path, old_log: io.File) {
   was = file_details.metadata_of(old_log)
-  draft = file_details.metadata_of(io.open(log_draft(log)))
+  draft = file_details.metadata_of(open_no_follow(log_draft(log)))
   if (draft.user, draft.group, draft.mode & 0o777) != (was.user, was.group, was.mode & 0o777) {
     fail Refusal.not_the_owner
   }
@@ -125,11 +130,7 @@ fn check_permissions_kept(log: Path, old_log: io.File) {
 fn write_next_side(log: Path, survey: Survey) {
   claim if succeeds { io.stage_with returned _ and io.rename returned _ }
 
-  earlier: io.File? = file_details.open_regular_file(
-    side(log)
-  ) catch io.Error { reason: :missing, .. } {
-    none
-  }
+  earlier: io.File? = open_no_follow(side(log)) catch io.Error { reason: :missing, .. } { none }
 
   io.stage_with(if earlier is none { log } else { side(log) }, at: side_draft(log), add => {
     var ends_with_newline = true
@@ -186,12 +187,15 @@ fn rename_over_log(log: Path) { io.rename(log_draft(log), log) }
 // No check can rule out an append in the instant before the rename, which goes to the old file.
 fn rescue_late_bytes(log: Path, old_log: OpenLog) {
   // The old file has no name now, so what's taken from it has to be made durable here.
-  claim after file_details.append(_, _, _) returned _ { io.sync called }
+  claim after file_details.append_in(_, _, _, _) returned _ { io.sync called }
 
   var late = List<u8>()
   old_log.file.read_with(at: old_log.stat.size, chunk => late.extend(chunk))
   if late.is_empty() { return }
-  file_details.append(log, late, mode: 0o600)
+  file_details.with_parent(log, (folder, name) => {
+    file_details.append_in(folder, name, late, mode: 0o600)
+  })
+
   io.sync(log)
   fail Refusal.being_written
 }
