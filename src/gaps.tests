@@ -20,6 +20,11 @@ test "a record that's up to half an interval late leaves no gap" {
     == ["1 missing between 2027-01-15T08:00:00 and 2027-01-15T08:15:01"]
 }
 
+test "a record that's just half an interval late doesn't hide the miss after it" {
+  expect texts([(0, true), (900, true), (1800, true)])
+    .has("1 missing between 2027-01-15T08:15:00 and 2027-01-15T08:30:00")
+}
+
 test "a missing value and the outage after it are one gap" {
   expect texts([(0, true), (600, false), (3000, true)])
     == ["4 missing between 2027-01-15T08:00:00 and 2027-01-15T08:50:00"]
