@@ -61,6 +61,20 @@ pub proof fn every_skipped_record_is_counted(
   claim records_skipped(step, interval) == slots - 1
 }
 
+// Nor is a miss ever hidden by a record that's as late as half an interval.
+pub proof fn no_skipped_record_is_hidden(
+  step: Size,
+  interval: Int,
+  slots: Size,
+  first_late: Size,
+  second_late: Size,
+) {
+  require interval >= 1, 2 * first_late <= interval, 2 * second_late <= interval
+  require step == slots * interval - first_late + second_late
+
+  claim slots - 1 <= records_skipped(step, interval) <= slots
+}
+
 // Calls `found` with the number of the sensor and the gap, for each gap that this record ends.
 pub fn Tracker.add(edit self, record: Record, interval: Int, found: fn(Size, Gap)) {
   step = record.time - (@last_time else record.time)
