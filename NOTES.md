@@ -36,8 +36,8 @@
 - After zeros, a stump is set aside if its timestamp could be the end of a value, or if its first
   separator could belong to a scrap, even where a closer look might settle it.
 - A whole line may end with LF or CR LF, whatever the description says.
-- A record may be up to half an interval late before one counts as missing. That's measured from the
-  record before it, so one that's half an interval late can hide a miss just after it.
+- A record counts as missing once the next is half an interval late, measured from the record
+  before. So two with the same time leave no gap.
 - A clock that goes back is a gap of unknown length. No time zone is applied, so the start of summer
   time shows as a gap.
 - The verified part is still read for its checksum. If it or the description has changed, the whole

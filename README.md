@@ -106,7 +106,8 @@ Proved, for every input:
   file's lines, and copying those ranges, are checked and tested as below.
 - Removed bytes, and the side file's line for a change, read back exactly.
 - Between two records that are each less than half an interval late, the count of skipped records is
-  exact. Adding those counts up into gaps is only tested.
+  exact. At just half an interval it may be one too many, but never too few. Adding those counts up
+  into gaps is only tested.
 - **The step that renames the new log into place** comes only after the new log and the next side
   file were written without a failure, and then the check for a writer passed, with no file touched
   in between. That check passes only if Linux reported no writer, and the log looks as it did when

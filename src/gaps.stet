@@ -35,14 +35,14 @@ pub fn Tracker.new(description: Description) -> Tracker {
   Tracker { last_time: none, silences: List.filled(description.sensors.size, Silence {}) }
 }
 
-// Returns how many records were due between two that are `step` seconds apart. A record may be up
-// to half an interval late.
+// Returns how many records were due between two that are `step` seconds apart. A step of just one
+// and a half intervals may be a late record, or a miss after one, so it counts as a miss.
 fn records_skipped(step: Size, interval: Int) -> Size {
   require interval >= 1
-  claim (result == 0) == (2 * step <= 3 * interval)
+  claim (result == 0) == (2 * step < 3 * interval)
 
-  is_nearer_the_next = 2 * (step % interval) > interval
-  intervals = step / interval + if is_nearer_the_next { 1 } else { 0 }
+  rounds_up = 2 * (step % interval) >= interval
+  intervals = step / interval + if rounds_up { 1 } else { 0 }
   max(intervals - 1, 0)
 }
 

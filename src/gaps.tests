@@ -14,8 +14,10 @@ fn gaps_in(records: [(Int, Bool)]) -> List<Gap> {
 
 fn texts(records: [(Int, Bool)]) -> List<Text> { gaps_in(records).map(gap => gap.text()) }
 
-test "a record that's up to half an interval late leaves no gap" {
-  expect texts([(0, true), (each(0, 1, 599, 600, 900), true)]).is_empty()
+test "a record that's less than half an interval late leaves no gap" {
+  expect texts([(0, true), (each(0, 1, 599, 600, 899), true)]).is_empty()
+  expect texts([(0, true), (900, true)])
+    == ["1 missing between 2027-01-15T08:00:00 and 2027-01-15T08:15:00"]
   expect texts([(0, true), (901, true)])
     == ["1 missing between 2027-01-15T08:00:00 and 2027-01-15T08:15:01"]
 }
