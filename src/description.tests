@@ -15,6 +15,10 @@ test "what's left out has a default" {
   expect description.line_ending == :lf
 }
 
+test "an interval that the timestamps are too coarse for is refused" {
+  expect refusal("600", each("20", "70")).contains("without ss")
+}
+
 test "a description that couldn't be followed is refused" {
   expect refusal("YYYY", "YY").starts_with(`"time" has to be unix`)
   expect refusal("600", "0").contains("interval_seconds")
