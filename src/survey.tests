@@ -1,5 +1,5 @@
 import ./gaps { Silence }
-import ./samples { forest }
+import ./samples { forest, forest_json }
 import ./timestamps { show }
 
 const start = 1_800_000_000
@@ -80,4 +80,37 @@ test "going on from a checkpoint at any line gives what the whole log gives" (
       expect ended + after.gaps_of(sensor) == whole.gaps_of(sensor)
     }
   }
+}
+
+type Interval = Int where 1 <= it <= 200
+type Second = Int where 0 <= it < 60
+
+test "at any interval that's accepted, the gaps hold just the records that were lost" (
+  interval: Interval,
+  offset: Second,
+  are_lost: [Bool; 20],
+) {
+  has_seconds = each(false, true)
+  source = forest_json
+    .replace("600", "{interval}")
+    .replace("hh:mm", if has_seconds { "hh:mm:ss" } else { "hh:mm" })
+  description = Description.parse(source) catch _ {
+    expect not has_seconds and interval < 120 and interval != 60 and interval != 90
+    return
+  }
+
+  var survey = Survey.new(Checkpoint.at_start(description)), expected = List<Int>(), lost = 0
+  for index, is_lost in [false] + are_lost.list() + [false] {
+    if is_lost {
+      lost += 1
+      continue
+    }
+
+    time = show(start + offset + index * interval)
+    survey.add(description, "{time[..description.time.width]},1.25,3.5,0\n")
+    if lost > 0 { expected.push(lost) }
+    lost = 0
+  }
+
+  expect survey.gaps_of(0).map(gap => Int(gap.silence.missed)) == expected
 }
