@@ -53,7 +53,7 @@ A record is a timestamp, and then one number for each sensor.
 | Member | Meaning | Default |
 |-|-|-|
 | `time` | `unix`, or a pattern with `YYYY`, `MM`, `DD`, `hh`, `mm` and perhaps `ss`. Anything else in it stands for itself, even the separator | |
-| `interval_seconds` | How often a record is due | |
+| `interval_seconds` | How often a record is due. If `time` has no `ss`, a short one such as 20 or 70 is refused, since its gaps can't be counted | |
 | `sensors` | Each column's `name`, and its exact count of decimal `places` | |
 | `separator` | One ASCII character | `","` |
 | `missing` | The marker for a missing value. It may be empty, or a number such as `-9999` | `"NA"` |

@@ -51,6 +51,12 @@ pub fn Description.parse(source: [u8]) -> Description {
     why: "\"time\" has to be unix, or have each of YYYY, MM, DD, hh, mm and perhaps ss once",
   }
 
+  if not time.can_measure(written.interval_seconds) {
+    fail Invalid {
+      why: "\"interval_seconds\" is too short for a time without ss, so use whole minutes",
+    }
+  }
+
   if written.sensors.is_empty() { fail Invalid { why: "\"sensors\" can't be empty" } }
   if Set.of(written.sensors.map(sensor => Text(sensor.name))).size < written.sensors.size {
     fail Invalid { why: "two sensors have the same name" }

@@ -72,6 +72,15 @@ pub fn Format.parse(pattern: Str) -> Format? {
   Format { parts, width }
 }
 
+// Whether a record that's on time always seems less than half an interval early or late, though
+// its timestamp may leave out the seconds.
+pub fn Format.can_measure(self, interval: Int) -> Bool {
+  require interval >= 1
+
+  if @parts.has(:field(:second)) or @parts.has(:field(:unix)) { return true }
+  2 * (60 - interval.gcd(60)) < interval
+}
+
 // Returns none unless all of `text` is one timestamp, of a day that exists.
 pub fn Format.read(self, text: [u8]) -> Seconds? {
   claim never panics
