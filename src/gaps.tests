@@ -45,6 +45,19 @@ test "a clock that goes back leaves a gap of unknown length" {
   ]
 }
 
+test "a clock that keeps leaping to and fro can't overflow the count" {
+  // This is where some 17 million leaps from 1970 to 2099 and back had left it.
+  silence = Silence { missed: (1 << 56) - 10, clock_went_back: true }
+  var tracker = Tracker { last_time: 4_102_444_799, silences: [silence] }
+  for index in 0..2 {
+    record = Record { time: if index % 2 == 0 { 0 } else { 4_102_444_799 }, has_reading: [false] }
+    tracker.add(record, 1, (_, _) => panic("there's no reading to end the gap"))
+  }
+
+  expect tracker.open_gap(0)?.text()
+    == "an unknown number missing and none read (the clock went back)"
+}
+
 type Slot = reading | no_value | no_record
 
 test "the gaps hold just the slots that have no reading" (middle: List<Slot>) {
