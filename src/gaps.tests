@@ -58,6 +58,16 @@ test "a clock that keeps leaping to and fro can't overflow the count" {
     == "an unknown number missing and none read (the clock went back)"
 }
 
+test "whatever the clock does, a count is no more than the seconds and the records" (
+  times: List<Seconds>,
+) {
+  var tracker = Tracker { last_time: none, silences: [Silence {}] }
+  for time in times {
+    tracker.add(Record { time, has_reading: [false] }, 1, (_, _) => panic("there's no reading"))
+    expect tracker.silences[0].missed <= time + times.size
+  }
+}
+
 type Slot = reading | no_value | no_record
 
 test "the gaps hold just the slots that have no reading" (middle: List<Slot>) {
