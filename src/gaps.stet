@@ -5,7 +5,8 @@ import ./lines { Record }
 import ./timestamps { Seconds, show }
 
 // What has happened to a sensor since its last reading. `missed` counts the records that have no
-// value for it, and the records that were due and aren't there.
+// value for it, and the records that were due and aren't there. It starts again if the clock goes
+// back, since the true number is then unknown.
 pub data Silence is Json { since: Seconds? = none, missed: Size = 0, clock_went_back: Bool = false }
 
 fn Silence.is_gap(self) -> Bool { @missed > 0 or @clock_went_back }
@@ -83,7 +84,10 @@ pub fn Tracker.add(edit self, record: Record, interval: Int, found: fn(Size, Gap
   for sensor, has_reading in record.has_reading {
     edit silence = @silences[sensor]
     silence.missed += skipped
-    if step < 0 { silence.clock_went_back = true }
+    if step < 0 {
+      silence = Silence { since: silence.since, clock_went_back: true }
+    }
+
     if has_reading {
       if silence.is_gap() { found(sensor, Gap { silence, until: record.time }) }
       silence = Silence { since: record.time }
