@@ -107,7 +107,8 @@ def very_long_lines():
     # With a header that begins with the separator, every byte of these could be a scrap.
     for title, log in [
         ("200,000 stumps that may be scraps", b"1800000000,1" * 200_000),
-        ("10,000 of those and garbage", b"1800000000,1" * 10_000 + b"x"),
+        ("those and garbage", b"1800000000,1" * 200_000 + b"x"),
+        ("garbage and those", b"x" + b"1800000000,1" * 200_000),
     ]:
         start_with(log, "unix", [0, 0], header=[",wind,rain"])
         repair(title)
