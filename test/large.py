@@ -1,6 +1,7 @@
 #!/usr/bin/env python3
 """Runs the built program on years of damaged readings, and kills it partway a few times."""
 import datetime
+import itertools
 import json
 import os
 import random
@@ -115,5 +116,26 @@ def very_long_lines():
         assert read("log") == b"" and original() == log
 
 
+def any_mix_of_long_runs():
+    """Each of these takes a fraction of a second, unless the time grows faster than the line."""
+    for pattern, stamp, header in [
+        ("unix", b"1800000000", [",wind,rain"]),
+        ("DD,MM,YYYY,hh,mm", b"15,01,2027,15,01", []),
+    ]:
+        parts = {
+            "garbage": b"x",
+            "scraps": stamp[:1] * 100_000,
+            "stumps that may be scraps": (stamp + b",1") * 30_000,
+            "dates": (stamp[:10] + b",") * 30_000,
+            "stumps": (stamp + b",5,6") * 30_000,
+        }
+        for names in itertools.permutations(parts, 3):
+            start_with(b"".join(parts[name] for name in names), pattern, [0, 0], header)
+            print(pattern, names, flush=True)
+            command = COMMAND + ["--force", "--dry-run"]
+            subprocess.run(command, check=True, stdout=subprocess.DEVNULL, timeout=10)
+
+
 years_of_readings()
 very_long_lines()
+any_mix_of_long_runs()
