@@ -103,6 +103,12 @@ fn ways_to_end(
   ways
 }
 
+// Whether a stump that begins at `start` has too many separators to go on as far as `end`.
+fn is_out_of_reach(description: Description, text: [u8], start: Size, end: Size) -> Bool {
+  values = text.slice(start + description.time.width + 1, end) else return false
+  values.split(description.separator).get(description.sensors.size) is not none
+}
+
 // After zeros, the text may begin anywhere in a line. So what looks like its first timestamp may
 // also be the end of a value. Returns the sensors whose values could then come next.
 fn sensors_after(description: Description, timestamp: [u8]) -> List<Size> {
@@ -160,10 +166,10 @@ fn ways_to_begin(description: Description, text: [u8], candidates: [Candidate]) 
   var ways = Ways.zero
   for index, candidate in candidates {
     if candidate.ways is :zero { continue }
-    if stumps.earliest_cut(description, text[..candidate.at]) == 0 {
-      ways = ways.plus(candidate.ways.by_way_of(index))
-    }
 
+    // If more than scraps come before this candidate, they come before all the later ones too.
+    if stumps.earliest_cut(description, text[..candidate.at]) > 0 { break }
+    ways = ways.plus(candidate.ways.by_way_of(index))
     if ways is :several { break }
   }
 
@@ -180,16 +186,26 @@ pub fn divide(description: Description, text: [u8], follows_zeros: Bool) -> Divi
 
   var candidates = find_candidates(description, text)
   if follows_zeros and candidates.is_empty() { return :one([text.size]) }
+
+  // To lead anywhere, a stump has to reach a candidate that does, or the scraps just before one.
+  var nearest_end = text.size
   for index in reverse 0..candidates.size {
     invariant are_placed(description, text, candidates)
     invariant every i in index..candidates.size {
       is_linked(description, text, candidates, i, candidates[i].ways)
     }
 
+    at = candidates[index].at
     candidates[index].ways = if candidates[index].is_final {
       :one(candidates.size)
+    } else if is_out_of_reach(description, text, at, nearest_end) {
+      :zero
     } else {
       ways_to_end(description, text, candidates, index, first: 0)
+    }
+
+    if candidates[index].ways is not :zero and at <= nearest_end {
+      nearest_end = stumps.earliest_cut(description, text[..at])
     }
   }
 
