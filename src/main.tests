@@ -193,6 +193,28 @@ test "whatever fails, no byte is lost, and the next run finishes the repair" wit
   })
 }
 
+test "whatever fails while a crash is tidied up, each fragment is kept once" with scenarios {
+  with_log(damaged, () => {
+    _ = run_command(repair_command)
+    side = read_file("data/log.removed") else panic("there's no side file")
+
+    // This is what a crash leaves just after the log's rename, or else just before it.
+    main_host().run_function(() => {
+      io.remove("data/log.verified")
+      io.rename("data/log.removed", "data/log.removed.mend-next")
+    })
+
+    if each(false, true) {
+      write_file("data/log.mend-draft", repaired)
+      write_file("data/log", damaged)
+    }
+
+    _ = simulate(() => run_command(repair_command))
+    expect run_command(repair_command).exit_code == 0
+    expect read_file("data/log") == repaired and read_file("data/log.removed") == side
+  })
+}
+
 test "the same files come of a repair that's cut off twice" with scenarios {
   with_log(damaged, () => check_all_or_nothing(repair_command, reads: [
     "gaps forest.json data/log",
