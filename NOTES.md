@@ -4,7 +4,13 @@
 - **May a header look like the end of a record?** With two integer columns and the header `1,2`, the
   stump `1800000000,5` and that header make the good line `1800000000,51,2`. No program can tell, so
   rules 1 and 4 conflict. An empty header line can do the same. Decided: the line is kept, since
-  refusing the description would only keep the logger from starting. Put a letter in each header.
+  refusing the description would only keep the logger from starting. Put a letter in each header that
+  isn't in the missing marker. The alternative is to set aside every line that ends as a header does.
+- **Can the logger start during a repair?** Assumed not. One that opens the log between the last check
+  and the rename, and keeps it open, writes to a file with no name, and the repair still exits with 0.
+  That breaks rule 2. To rule it out, the logger would have to lock the folder while it opens the log.
+- **Should the time since the last record be a gap?** Decided: no, since the clock may not be set at
+  startup. So an outage, or lines that were set aside, show as a gap only once a record follows them.
 - **Which columns can a log have?** Decided: a timestamp of fixed width first, and then one number
   for each sensor. Text columns, padded numbers and exponents aren't supported.
 - **Is a number whole if it has all its decimal places?** Not always. After two power cuts in a
@@ -24,7 +30,7 @@
 4. A good line is never changed, and repairing twice changes nothing further.
 5. If the power fails during a repair, I have the old log or the new one, and the next run finishes.
 6. The log is never replaced under a logger that's seen to be writing to it.
-7. Every reading that a sensor missed is in its list of gaps.
+7. Every reading that a sensor missed, between the log's first record and its last, is in its gaps.
 
 ## Other rules
 - A timestamp's year is from 1970 to 2099. A Unix time has ten digits, and begins with 1 or 2. A
@@ -35,9 +41,11 @@
 - Zeros divide a line for certain, so only the part that's in doubt on one side is set aside.
 - After zeros, a stump is set aside if its timestamp could be the end of a value, or if its first
   separator could belong to a scrap, even where a closer look might settle it.
+- What follows zeros, up to the next record, is headless whatever it holds, and never unreadable.
+- A byte-order mark makes its line unreadable.
 - A whole line may end with LF or CR LF, whatever the description says.
-- A record counts as missing once the next is half an interval late, measured from the record
-  before. So two with the same time leave no gap.
+- A record counts as missing once it's half an interval late, measured from the record before it.
+  Two records with the same time leave no gap.
 - A clock that goes back is a gap of unknown length. No time zone is applied, so the start of summer
   time shows as a gap.
 - The verified part is still read for its checksum. If it or the description has changed, the whole
@@ -52,4 +60,4 @@
   contents.
 - A side file that's a symbolic link or a pipe is refused, when there's something to add to it.
 - A dry run needs a log. It doesn't check for a writer, for room on the disk or for the log's owner.
-- Repairs of logs in one folder wait for each other.
+- Repairs of logs in one folder wait for each other, and that includes printing their reports.

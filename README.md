@@ -110,8 +110,11 @@ Proved, for every input:
   into gaps is only tested.
 - **The step that renames the new log into place** comes only after the new log and the next side
   file were written without a failure, and then the check for a writer passed, with no file touched
-  in between. That check passes only if Linux reported no writer, and the log looks as it did when
-  it was opened. Tidying up after a crash, which also renames files, is only tested.
+  in between. That check fails if Linux reports a writer, which it can't always do, or if the log
+  doesn't look as it did when it was opened. What those files hold is checked and tested as below.
+  Tidying up after a crash, which also renames files, is only tested.
+- Once the log and its side file are replaced, the repair returns no error. The verified position is
+  saved only after a write to standard output has succeeded. That this is the report is only tested.
 - `gaps` and `--dry-run` change no file.
 
 Checked on every run, before the log is replaced:
@@ -124,12 +127,17 @@ Only tested:
   time formats, with the day first or the separator inside, and on markers that are empty or numbers.
   They leave out a header that looks like the end of a record (see NOTES.md).
 - That a whole second repair changes no file.
-- Each sensor's list of gaps, against a model with late and lost records. Going on from the verified
-  position at any line, or over many restarts, gives the gaps that the whole log gives.
+- Each sensor's list of gaps, against a model with late and lost records, and with short
+  intervals. Going on from the verified position at any line, or over many restarts, gives the gaps
+  that the whole log gives.
 - Rebuilding the original bytes from the log and the side file.
 - A kill, a power cut, a failing disk, a second repair, an append or a logger that opens the log, at
   each file operation, on a simulated disk. FAT has no journal, so there a power cut during a rename
   can still lose a file.
-- A checkpoint that's damaged, that's a pipe or a folder, or that can't be saved.
+- A checkpoint that's damaged, that's a pipe or a folder, or that can't be saved, and output that
+  can't be written.
+- That a description which fits no reading is refused, by `gaps` and a dry run too.
+- That a symbolic link, put at any of the repair's names at any step, has no other file copied or
+  changed.
 - The built program on a million records (35 MB, in under a second), and on very long lines. It
   holds one line in memory at a time, with the changes and the gaps.
