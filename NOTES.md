@@ -1,38 +1,40 @@
 # Notes
 
 ## Open questions about the spec
-- **May a header look like the end of a record?** With two integer columns and the header `1,2`, the
-  stump `1800000000,5` and that header make the good line `1800000000,51,2`. No program can tell, so
-  rules 1 and 4 conflict. An empty header line can do the same. Decided: the line is kept, since
-  refusing the description would only keep the logger from starting. Put a letter in each header that
-  isn't in the missing marker. The alternative is to set aside every line that ends as a header does.
-- **Can the logger start during a repair?** Assumed not. One that opens the log between the last check
-  and the rename, and keeps it open, writes to a file with no name, and the repair still exits with 0.
-  That breaks rule 2. To rule it out, the logger would have to lock the folder while it opens the log.
-- **Should the time since the last record be a gap?** Decided: no, since the clock may not be set at
-  startup. So an outage, or lines that were set aside, show as a gap only once a record follows them.
-- **Which columns can a log have?** Decided: a timestamp of fixed width first, and then one number
-  for each sensor. Text columns, padded numbers and exponents aren't supported.
-- **Is a number whole if it has all its decimal places?** Not always. After two power cuts in a
-  row, `12.32` may be `12.3` and the first digit of the next line's year. Decided: at the end of a
-  stump, a number is marked missing if its last digits could begin another line.
-- **When do two divisions differ?** Decided: when they disagree about where a record begins. If they
-  only disagree about where a number was cut, that number is marked missing.
-- **Does a line that's set aside keep the logger from starting?** Decided: no, since nobody may
-  visit for months. The line moves to the side file, the report lists it, and the exit code is 0.
-- **Does the logger ever end a stump itself?** Assumed not. If it wrote a newline when it started, a
-  cut-off integer in the last column would look like a whole one.
+- **Is part of a number "found" in a set-aside line?** Decided: yes, any run of its bytes is, since
+  in `1800000000,51800000600,7` nothing marks where the 5 ends. So a typed `5` is also found in `-5`,
+  in `25` or in a timestamp, and it's up to the person not to type that.
+- **What if the side file's entries were altered, and the log wasn't?** The checksums can tell those
+  apart. Decided: that side file can't be understood, so its lines aren't listed as `(place lost)`.
+  `gaps` doesn't compare checksums, and still counts them.
 
 ## Rules that must always hold
-1. A number that may have been cut short never stays in my log, and no reading is made up.
-2. Every byte that my logger wrote is either still in the log or in the side file, once.
+1. A number that may have been cut short never stays in my log, unless I typed it in a restore, and
+   no reading is made up.
+2. After any mix of appends, repairs, restores, dismissals and power cuts, `original` gives exactly
+   what my logger wrote. That's how each byte is accounted for once.
 3. A line that can be divided in two ways is left for me to decide.
 4. A good line is never changed, and repairing twice changes nothing further.
-5. If the power fails during a repair, I have the old log or the new one, and the next run finishes.
+5. If the power fails during a repair or a restore, I have the old log or the new one, and the next
+   run finishes.
 6. The log is never replaced under a logger that's seen to be writing to it.
 7. Every reading that a sensor missed, between the log's first record and its last, is in its gaps.
+8. A restore adds no timestamp or number that the line didn't hold, and nothing that a repair with
+   that description would change.
+9. A line is waiting, restored or dismissed: just one of those, even after a power cut, and never
+   restored twice.
+10. Restored lines go where my logger wrote them, and the log's other bytes stay.
+11. A refusal changes nothing, and a side file that can't be understood never stops `repair` or
+    `gaps`.
 
 ## Other rules
+- A line that looks good is kept, even if a header may have completed it. Such a header isn't refused.
+- The logger is taken not to start during a repair or a restore, and never to end a stump itself.
+- The time since the last record isn't a gap, since the clock may not be set at startup. So an outage
+  shows as a gap only once a record follows it.
+- A timestamp has a fixed width. Text columns, padded numbers and exponents aren't supported.
+- Two divisions differ when they disagree about where a record begins. If they only disagree about
+  where a number was cut, that number is marked missing.
 - A timestamp's year is from 1970 to 2099. A Unix time has ten digits, and begins with 1 or 2. A
   line with any other time is unreadable.
 - Timestamps needn't be in order, and their order never decides a division.
@@ -60,4 +62,17 @@
   contents.
 - A side file that's a symbolic link or a pipe is refused, when there's something to add to it.
 - A dry run needs a log. It doesn't check for a writer, for room on the disk or for the log's owner.
-- Repairs of logs in one folder wait for each other, and that includes printing their reports.
+- Repairs, restores and dismissals in one folder wait for each other, and that includes printing a
+  repair's report. Nothing waits for a person to type. `gaps`, `pending` and `original` never wait.
+- A line was after zeros only if the repair that set it aside removed zeros just before it.
+- A restored line that a later repair sets aside again gets a new number.
+- The last typed record needs no newline. A typed header or blank line is a bad record.
+- A restore or a dismissal that's done exits with 0, even if it can't print that. So does a restore
+  that a logger appended to in its last instant. Both warn.
+- A restore leaves the verified position alone, so the next repair usually examines the whole log.
+- If the log is gone, its lines have lost their places. If the side file is gone too, `pending`,
+  `restore`, `dismiss` and `original` fail.
+- Those four refuse a log or a side file that's a symbolic link. `gaps` follows a link to the log, but
+  only looks for a side file beside the name that it was given.
+- If `gaps` can't read or understand the side file, it warns, and leaves out the count of waiting
+  lines. That count includes lines that have lost their places.
