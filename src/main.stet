@@ -5,6 +5,7 @@ import ./description { Description }
 import ./repair
 import ./replacement
 import ./report
+import ./set_aside
 
 // The log is only replaced by the function that first saves its fragments.
 claim never uses replacement.rename_over_log except [replacement.commit]
@@ -59,7 +60,9 @@ fn run(command: Command) {
     }
     :gaps(description_file, log) => {
       columns = load(description_file.path())
-      print(report.gap_list(columns, repair.examine_all(columns, log.path())))
+      (file, waiting_count) = set_aside.open_and_count(log.path())
+      survey = repair.examine_all(columns, log.path(), file)
+      print(report.gap_list(columns, survey) + report.waiting_count(waiting_count))
     }
   }
 }

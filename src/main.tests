@@ -391,6 +391,11 @@ test "a log that the description doesn't fit isn't said to have no gaps" with sc
 type Entry = good_line | garbage | stump | header | restart
 type Entries = List<Entry> where it.size <= 6
 
+fn waiting_line() -> Text {
+  count = (read_file("data/log.removed") else "").count(`"unreadable"`)
+  if count == 0 { "" } else { "waiting for a person: {count}\n" }
+}
+
 test "a dry run and gaps foretell what the repair does" (entries: Entries, is_link: Bool)
     with scenarios {
   with_log("", () => {
@@ -408,6 +413,7 @@ test "a dry run and gaps foretell what the repair does" (entries: Entries, is_li
     command =
       (if is_link { "repair forest.json data/link" } else { repair_command }) + each("", " --force")
     gaps = run_command("gaps forest.json data/log")
+    waited = waiting_line()
     dry_run = run_command("{command} --dry-run")
     result = run_command(command)
     notice = if result.exit_code == 0 { "dry run: nothing was changed\n" } else { "" }
@@ -415,7 +421,11 @@ test "a dry run and gaps foretell what the repair does" (entries: Entries, is_li
 
     if command == repair_command {
       expect gaps.exit_code == result.exit_code
-      expect gaps == run_command("gaps forest.json data/log")
+
+      // Only the count of waiting lines may differ, since the repair may have added to them.
+      gap_text = gaps.stdout.trim_suffix(waited)
+      expect run_command("gaps forest.json data/log")
+        == CommandResult { ..gaps, stdout: gap_text + waiting_line() }
     }
   })
 }
@@ -576,6 +586,49 @@ test "over many restarts, the reports list the same gaps as the whole log does" 
           expect gap_lines(report, are_open: true) == gap_lines(whole, are_open: true)
         }
       }
+    }
+  })
+}
+
+// What follows is about the lines that were set aside.
+
+const gaps_command = "gaps forest.json data/log"
+const no_gaps = "air: no gaps\nsoil: no gaps\nrain: no gaps\n"
+const second = "2027-01-15T08:10,1.35,3.6,1\n"
+const with_nan = "2027-01-15T08:10,nan,3.6,1\n"
+
+// Runs the scene once `log` has been repaired.
+fn with_repaired(log: [u8], scene: fn()) {
+  with_log(log, () => {
+    expect run_command("{repair_command} --force").exit_code == 0
+    scene()
+  })
+}
+
+test "gaps ends with the count of lines that wait, so that no gaps can't hide them" with scenarios {
+  with_repaired("{first}{with_nan}oops\n2027", () => {
+    expect run_command(gaps_command)
+      == CommandResult { stdout: "{no_gaps}waiting for a person: 2\n" }
+  })
+}
+
+test "a side file that can't be read or understood stops neither gaps nor a repair" with scenarios {
+  with_log(first, () => {
+    write_file(each("data/log.removed", "data/log.removed/notes"), "checked by Ann\n")
+    result = run_command(gaps_command)
+    expect result.exit_code == 0 and result.stdout == no_gaps
+    expect result.stderr.contains("lines may be waiting")
+    expect run_command(repair_command).exit_code == 0
+  })
+}
+
+test "the lines that wait are counted rightly during a repair, and after a crash" with scenarios {
+  with_repaired("{first}oops\n", () => {
+    write_file("data/log", first + with_nan)
+    if each(true, false) {
+      check_all_or_nothing(repair_command, reads: [gaps_command])
+    } else {
+      check_concurrent(repair_command, gaps_command)
     }
   })
 }

@@ -54,8 +54,7 @@ fn examine_unverified(description: Description, log: Path, file: io.File, force:
   examine(description, file, from, is_trusted: force or saved is not none)
 }
 
-pub fn examine_all(description: Description, log: Path) -> Survey {
-  file = file_details.open_regular_file(log)
+pub fn examine_all(description: Description, log: Path, file: io.File) -> Survey {
   is_trusted = load_checkpoint(description, log) is not none
   examine(description, file, Checkpoint.at_start(description), is_trusted)
 }

@@ -86,6 +86,34 @@ pub fn settle(log: Path) {
   }
 }
 
+// Like `open_no_follow`, for commands that change nothing. Returns none if there's no such file.
+fn open_if_there(path: Path) -> io.File? {
+  loop {
+    if io.stat_no_follow(path)?.kind == :link { fail io.error(path, :link) }
+    file = file_details.open_regular_file(path) catch io.Error { reason: :missing, .. } {
+      return none
+    }
+
+    if is_named(path, file) { return file }
+  }
+}
+
+fn is_named(path: Path, file: io.File) -> Bool {
+  io.stat_no_follow(path) is some(stat) and stat.is_same_file(file.stat())
+}
+
+// Opens the side file that `settle` would leave, if there is one, and changes nothing.
+pub fn open_side(log: Path) -> io.File? {
+  // If it has lost its name since, its draft may be gone because both were dropped.
+  if open_if_there(next_side(log)) is some(next)
+      and not io.exists(log_draft(log))
+      and is_named(next_side(log), next) {
+    return next
+  }
+
+  open_if_there(side(log))
+}
+
 // Copies the old log with the survey's changes. Fails if that isn't what the survey expected.
 fn write_log_draft(log: Path, old_log: io.File, survey: Survey) {
   claim if succeeds { io.stage_with returned _ and io.sync_parent returned _ }

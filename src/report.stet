@@ -30,3 +30,7 @@ fn summary(survey: Survey) -> Text {
 pub fn full(description: Description, survey: Survey) -> Text {
   summary(survey) + gap_list(description, survey)
 }
+
+pub fn waiting_count(count: Size) -> Text {
+  if count == 0 { "" } else { "waiting for a person: {count}\n" }
+}

@@ -43,9 +43,12 @@ pub fn Fragment.size(self) -> Size {
 
 // At byte `offset` of the old log, `removed` gave way to `added`. That place is on `line` of the
 // new log, or just before it, counting from 1.
-pub data Change is Json { line: Size, offset: Size, reason: Reason, removed: Fragment, added: Text }
+pub data Change { line: Size, offset: Size, reason: Reason, removed: Fragment, added: Text }
 
-pub data Heading is Json { old_size: Size, old_crc32: u32, new_size: Size, new_crc32: u32 }
+pub data Heading { old_size: Size, old_crc32: u32, new_size: Size, new_crc32: u32 }
+
+pub Change is Json { is_saved = true }
+pub Heading is Json { is_saved = true }
 
 pub fn change_line(change: Change) -> Text {
   // What's written reads back as the same change.
@@ -58,4 +61,16 @@ pub fn section(heading: Heading, changes: [Change]) -> Text {
   var text = "{json.encode(heading)}\n"
   for change in changes { text += change_line(change) }
   text
+}
+
+pub type Entry = heading(Heading) | change(Change)
+
+// Returns none unless `line` is one of the side file's.
+pub fn Entry.read(line: [u8]) -> Entry? {
+  if decode<Change>(line) is some(change) { return :change(change) }
+  :heading(try decode<Heading>(line))
+}
+
+fn decode<T: Json + Owned>(line: [u8]) -> T? {
+  json.decode_saved<T>(line) catch _ { none }
 }

@@ -1,0 +1,73 @@
+// What a side file says: each time that the log was rewritten, and the lines that were set aside.
+import ./mending { Reason }
+import ./side_file { Change, Entry, Fragment, Heading }
+
+// The side file can't be understood, because of its entry on this line.
+pub data Damaged { line: Size }
+
+pub Damaged is Shown {
+  fn text(self) -> LogLine { "the side file can't be understood, at its line {@line}" }
+}
+
+// At byte `offset` of the old log, `removed` gave way to `added`.
+pub data Splice { offset: Size, removed: Fragment, added: Text }
+
+pub fn Splice.end(self) -> Int { @offset + @removed.size() }
+
+// One rewriting of the log. Its heading is on `line` of the side file, and its splices are in
+// order.
+pub data Section { line: Size, heading: Heading, splices: List<Splice> = [] }
+
+// Whether the splices make a log of the old size into one of the new.
+fn Section.adds_up(self) -> Bool {
+  growth = @splices.sum(splice => splice.added.size - splice.removed.size())
+  @heading.old_size + growth == @heading.new_size
+}
+
+// A line that was set aside for a person.
+pub data Line { reason: Reason, removed: Fragment }
+
+pub type History { pub readonly sections: List<Section> = [], pub readonly lines: List<Line> = [] }
+
+pub fn History.new() -> History { History {} }
+
+// `text` is the side file's next line, and `line` is its number.
+pub fn History.add(edit self, line: Size, text: [u8]) {
+  is_understood = match Entry.read(text) else fail Damaged { line } {
+    :heading(heading) => {
+      @sections.push(Section { line, heading })
+      true
+    }
+    :change(change) => @add_change(change)
+  }
+
+  if not is_understood { fail Damaged { line } }
+}
+
+fn History.add_change(edit self, change: Change) -> Bool {
+  splice = Splice { offset: change.offset, removed: change.removed, added: change.added }
+  if change.reason.needs_a_person {
+    if splice.added != "" { return false }
+    @lines.push(Line { reason: change.reason, removed: change.removed })
+  }
+
+  @add_splice(splice)
+}
+
+fn History.add_splice(edit self, take splice: Splice) -> Bool {
+  edit section = @sections.last() else return false
+  free_from = section.splices.last()?.end() else 0
+  if splice.offset < free_from or splice.end() > section.heading.old_size { return false }
+  if splice.removed is :hex(_) and splice.removed.bytes() is none { return false }
+  section.splices.push(splice)
+  true
+}
+
+// Call this after the last line, to find out if entries are missing.
+pub fn History.check_complete(self) {
+  for section in @sections {
+    if not section.adds_up() { fail Damaged { line: section.line } }
+  }
+}
+
+pub fn History.waiting_count(self) -> Size { @lines.size }
