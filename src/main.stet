@@ -2,6 +2,7 @@ import cli
 import io
 import system
 import ./description { Description }
+import ./history
 import ./repair
 import ./replacement
 import ./report
@@ -24,6 +25,7 @@ claim never uses files except [
 type Command =
   | repair(description: cli.File, log: cli.File, RepairOptions)  // make the log safe to append to
   | gaps(description: cli.File, log: cli.File)  // list each sensor's gaps in the whole log
+  | original(log: cli.File)  // print the bytes that the logger wrote
 
 data RepairOptions {
   dry_run: Bool,  // say what a repair would do, and change nothing
@@ -41,7 +43,7 @@ fn load(path: Path) -> Description {
 fn print(text: Str) { io.with_stdout(add => add(text)) }
 
 fn run(command: Command) {
-  // Listing the gaps and a dry run change no file.
+  // A dry run, and the commands that only print, change no file.
   claim never uses files except [files.read, repair.repair]
   claim before repair.repair(_, _, _, _) {
     command is :repair(_, _, options) and not options.dry_run
@@ -64,6 +66,10 @@ fn run(command: Command) {
       survey = repair.examine_all(columns, log.path(), file)
       print(report.gap_list(columns, survey) + report.waiting_count(waiting_count))
     }
+    :original(log) => {
+      parts = set_aside.original(log.path())
+      io.with_stdout(add => for part in parts { add(part) })
+    }
   }
 }
 
@@ -77,6 +83,8 @@ fn main() -> u8 {
     return match e {
       description.Invalid(invalid) => complain(2, "the description can't be used: {invalid.why}")
       replacement.Refusal(refusal) => complain(1, refusal.message)
+      set_aside.Refusal(refusal) => complain(1, refusal.message)
+      history.Damaged(damaged) => complain(1, "{damaged}")
       io.Error(error) => complain(1, "{error}")
     }
   }

@@ -593,6 +593,7 @@ test "over many restarts, the reports list the same gaps as the whole log does" 
 // What follows is about the lines that were set aside.
 
 const gaps_command = "gaps forest.json data/log"
+const original_command = "original data/log"
 const no_gaps = "air: no gaps\nsoil: no gaps\nrain: no gaps\n"
 const second = "2027-01-15T08:10,1.35,3.6,1\n"
 const with_nan = "2027-01-15T08:10,nan,3.6,1\n"
@@ -622,13 +623,66 @@ test "a side file that can't be read or understood stops neither gaps nor a repa
   })
 }
 
-test "the lines that wait are counted rightly during a repair, and after a crash" with scenarios {
+test "the side file is read rightly during a repair, and after a crash" with scenarios {
   with_repaired("{first}oops\n", () => {
     write_file("data/log", first + with_nan)
     if each(true, false) {
-      check_all_or_nothing(repair_command, reads: [gaps_command])
+      check_all_or_nothing(repair_command, reads: [gaps_command, original_command])
     } else {
-      check_concurrent(repair_command, gaps_command)
+      check_concurrent(repair_command, each(gaps_command, original_command))
     }
+  })
+}
+
+fn expect_refusal(command: Str, why: Str, input: [u8] = []) {
+  before = data_files()
+  result = run_command(command, input)
+  expect result.exit_code == 1 and result.stdout == "" and result.stderr.contains(why)
+  expect data_files() == before
+}
+
+fn append(bytes: [u8]) { write_file("data/log", concat([log_bytes(), bytes])) }
+
+test "original prints what the logger wrote, before and after each repair" with scenarios {
+  with_log(damaged, () => {
+    var written = Text(damaged)
+    for more in ["", with_nan, "2027-01-15T09:00,1.", second] {
+      append(more)
+      written += more
+      expect run_command(original_command) == CommandResult { stdout: written }
+      expect run_command(repair_command).exit_code == 0
+      expect run_command(original_command) == CommandResult { stdout: written }
+    }
+  })
+}
+
+test "original refuses once the log was rotated or edited, even after more repairs" with scenarios {
+  with_repaired(damaged, () => {
+    write_file("data/log", each("", repaired.replace("1.25", "1.26")))
+    expect_refusal(original_command, "rotated or edited")
+    append("{later}2027")
+    expect run_command(repair_command).exit_code == 0
+    expect_refusal(original_command, "rotated or edited")
+  })
+}
+
+test "a side file that can't be understood is refused" with scenarios {
+  with_repaired("{first}{with_nan}2027", () => {
+    side = read_file("data/log.removed") else panic("there's no side file")
+    write_file(
+      "data/log.removed",
+      each("checked by Ann\n{side}", Text(side[..side.size - 9]), side.replace("nan", "1.3")),
+    )
+    expect_refusal(original_command, "can't be understood")
+  })
+}
+
+test "a link isn't taken for a log that has no side file, and nor is a mistyped name"
+    with scenarios {
+  with_repaired(first + with_nan, () => {
+    main_host().run_function(() => file_details.make_symlink("log", at: "data/link"))
+    command = original_command
+    expect_refusal(command.replace("data/log", "data/link"), "symbolic link")
+    expect_refusal(command.replace("data/log", "data/lgo"), "no such file")
   })
 }

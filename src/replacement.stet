@@ -114,6 +114,16 @@ pub fn open_side(log: Path) -> io.File? {
   open_if_there(side(log))
 }
 
+// Opens the log and its side file as they were at one moment, without waiting for a turn.
+pub fn open_with_side(log: Path) -> (io.File?, io.File?) {
+  loop {
+    file = open_if_there(log) catch io.Error { reason: :link, .. } { fail Refusal.symbolic_link }
+    its_side = open_side(log)
+    is_same_log = if file is some(opened) { is_named(log, opened) } else { not io.exists(log) }
+    if is_same_log { return (file, its_side) }
+  }
+}
+
 // Copies the old log with the survey's changes. Fails if that isn't what the survey expected.
 fn write_log_draft(log: Path, old_log: io.File, survey: Survey) {
   claim if succeeds { io.stage_with returned _ and io.sync_parent returned _ }

@@ -3,6 +3,11 @@ import file_details
 import io
 import ./history { Damaged, History }
 import ./replacement
+import ./rewinding
+
+pub table Refusal | message: Str {
+  no_original     | "the log was rotated or edited after a repair or restore, so that can't be undone"
+}
 
 fn read_history(side: io.File?) -> History {
   var history = History.new(), line = 0
@@ -29,4 +34,12 @@ pub fn open_and_count(log: Path) -> (io.File, Size) {
     // If the log was replaced meanwhile, that side file may be the new log's.
     if io.stat(log) is some(stat) and stat.is_same_file(file.stat()) { return (file, count) }
   }
+}
+
+// Returns the bytes that the logger wrote, in parts.
+pub fn original(log: Path) -> List<List<u8>> {
+  (some(file), side) = replacement.open_with_side(log) else fail io.error(log, :missing)
+  rewound = rewinding.rewind(file.read_all(), read_history(side).sections)
+  if rewound.lost_count > 0 { fail Refusal.no_original }
+  rewound.parts
 }

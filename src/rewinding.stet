@@ -1,0 +1,74 @@
+// Undoes the side file's sections, last first, to get back to what the logger wrote.
+import crc
+import ./history { Damaged, Section, Splice }
+
+// The log as it was at some time. A section usually changes just its end, so `checksums` has the
+// checksum of each whole number of blocks from its start, as far as those have been worked out.
+type Version { bytes: List<u8>, block_size: Size, checksums: List<u32> = [0] }
+
+fn Version.begins_with(edit self, size: Size, crc32: u32) -> Bool {
+  if size > @bytes.size { return false }
+  block_count = size / @block_size
+  for block in @checksums.size - 1..block_count {
+    @checksums.push(crc.crc32(@checksums[block], @bytes[block * @block_size..][..@block_size]))
+  }
+
+  crc.crc32(@checksums[block_count], @bytes[block_count * @block_size..size]) == crc32
+}
+
+fn Version.replace_from(edit self, start: Size, bytes: [u8]) {
+  @bytes.truncate(start)
+  @bytes.extend(bytes)
+  @checksums.truncate(start / @block_size + 1)
+}
+
+// `after` is what the splices left of a log from offset `start` on. Sets `before` to what was there
+// before them, or returns false if they can't have left that.
+fn unsplice(after: [u8], start: Size, splices: [Splice], edit before: List<u8>) -> Bool {
+  before.clear()
+  var at = 0
+  for splice in splices {
+    kept = after.slice(at, at + splice.offset - start - before.size) else return false
+    at += kept.size
+    if not after[at..].starts_with(splice.added) { return false }
+    at += splice.added.size
+    before.extend(kept)
+    before.extend(splice.removed.bytes() else return false)
+  }
+
+  before.extend(after[at..])
+  true
+}
+
+// The log was rotated or edited after the first `lost_count` sections. `parts` are the log as it
+// would be without the others, in order.
+pub data Rewound { lost_count: Size, parts: List<List<u8>> }
+
+// Fails if a section left the bytes that are there, and undoing it doesn't give those that it
+// found.
+pub fn rewind(take log: List<u8>, sections: [Section], block_size: Size = 4096) -> Rewound {
+  var version = Version { bytes: log, block_size }, lost_count = sections.size
+  var parts = List<List<u8>>(), before = List<u8>()
+  for section in reverse sections {
+    heading = section.heading
+    if not version.begins_with(heading.new_size, heading.new_crc32) { break }
+    parts.push(version.bytes.split_off(heading.new_size))  // The logger appended these afterward.
+
+    start = section.splices.first()?.offset else heading.new_size
+    after = version.bytes.slice(start, heading.new_size) else fail Damaged { line: section.line }
+    if not unsplice(after, start, section.splices, edit before) {
+      fail Damaged { line: section.line }
+    }
+
+    version.replace_from(start, before)
+    if not version.begins_with(heading.old_size, heading.old_crc32) {
+      fail Damaged { line: section.line }
+    }
+
+    lost_count -= 1
+  }
+
+  parts.push(take version.bytes)
+  parts.reverse()
+  Rewound { lost_count, parts }
+}
