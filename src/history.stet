@@ -9,8 +9,11 @@ pub Damaged is Shown {
   fn text(self) -> LogLine { "the side file can't be understood, at its line {@line}" }
 }
 
+// Lines that were set aside are numbered from 1, in the side file's order.
+pub type Purpose = mends | sets_aside(number: Size)
+
 // At byte `offset` of the old log, `removed` gave way to `added`.
-pub data Splice { offset: Size, removed: Fragment, added: Text }
+pub data Splice { offset: Size, removed: Fragment, added: Text, purpose: Purpose = :mends }
 
 pub fn Splice.end(self) -> Int { @offset + @removed.size() }
 
@@ -25,7 +28,7 @@ fn Section.adds_up(self) -> Bool {
 }
 
 // A line that was set aside for a person.
-pub data Line { reason: Reason, removed: Fragment }
+pub data Line { reason: Reason, removed: Fragment, follows_zeros: Bool }
 
 pub type History { pub readonly sections: List<Section> = [], pub readonly lines: List<Line> = [] }
 
@@ -45,10 +48,15 @@ pub fn History.add(edit self, line: Size, text: [u8]) {
 }
 
 fn History.add_change(edit self, change: Change) -> Bool {
-  splice = Splice { offset: change.offset, removed: change.removed, added: change.added }
+  var splice = Splice { offset: change.offset, removed: change.removed, added: change.added }
   if change.reason.needs_a_person {
     if splice.added != "" { return false }
-    @lines.push(Line { reason: change.reason, removed: change.removed })
+    follows_zeros = @sections.last() is some(section)
+      and section.splices.last() is some(previous)
+      and previous.removed is :zeros(_)
+      and previous.end() == splice.offset
+    @lines.push(Line { reason: change.reason, removed: change.removed, follows_zeros })
+    splice.purpose = :sets_aside(@lines.size)
   }
 
   @add_splice(splice)

@@ -34,3 +34,10 @@ test "an entry that no repair would write isn't understood" {
   )
   expect history_of([heading, zeros, entry]) fails Damaged { line: 3 }
 }
+
+test "a line follows zeros only if its own repair removed them just before it" {
+  expect history_of([heading, zeros, oops]).lines[0].follows_zeros
+  expect not history_of([heading, zeros, oops.replace("13", "14")]).lines[0].follows_zeros
+  apart = history_of([heading.replace("22", "27"), zeros, heading.replace("22", "25"), oops])
+  expect not apart.lines[0].follows_zeros
+}

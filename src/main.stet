@@ -25,6 +25,7 @@ claim never uses files except [
 type Command =
   | repair(description: cli.File, log: cli.File, RepairOptions)  // make the log safe to append to
   | gaps(description: cli.File, log: cli.File)  // list each sensor's gaps in the whole log
+  | pending(description: cli.File, log: cli.File)  // list the set-aside lines that still wait
   | original(log: cli.File)  // print the bytes that the logger wrote
 
 data RepairOptions {
@@ -65,6 +66,9 @@ fn run(command: Command) {
       (file, waiting_count) = set_aside.open_and_count(log.path())
       survey = repair.examine_all(columns, log.path(), file)
       print(report.gap_list(columns, survey) + report.waiting_count(waiting_count))
+    }
+    :pending(description_file, log) => {
+      print(set_aside.pending(load(description_file.path()), log.path()))
     }
     :original(log) => {
       parts = set_aside.original(log.path())

@@ -594,6 +594,7 @@ test "over many restarts, the reports list the same gaps as the whole log does" 
 
 const gaps_command = "gaps forest.json data/log"
 const original_command = "original data/log"
+const pending_command = "pending forest.json data/log"
 const no_gaps = "air: no gaps\nsoil: no gaps\nrain: no gaps\n"
 const second = "2027-01-15T08:10,1.35,3.6,1\n"
 const with_nan = "2027-01-15T08:10,nan,3.6,1\n"
@@ -627,9 +628,9 @@ test "the side file is read rightly during a repair, and after a crash" with sce
   with_repaired("{first}oops\n", () => {
     write_file("data/log", first + with_nan)
     if each(true, false) {
-      check_all_or_nothing(repair_command, reads: [gaps_command, original_command])
+      check_all_or_nothing(repair_command, reads: [gaps_command, original_command, pending_command])
     } else {
-      check_concurrent(repair_command, each(gaps_command, original_command))
+      check_concurrent(repair_command, each(gaps_command, original_command, pending_command))
     }
   })
 }
@@ -673,7 +674,7 @@ test "a side file that can't be understood is refused" with scenarios {
       "data/log.removed",
       each("checked by Ann\n{side}", Text(side[..side.size - 9]), side.replace("nan", "1.3")),
     )
-    expect_refusal(original_command, "can't be understood")
+    expect_refusal(each(original_command, pending_command), "can't be understood")
   })
 }
 
@@ -681,8 +682,64 @@ test "a link isn't taken for a log that has no side file, and nor is a mistyped 
     with scenarios {
   with_repaired(first + with_nan, () => {
     main_host().run_function(() => file_details.make_symlink("log", at: "data/link"))
-    command = original_command
+    command = each(original_command, pending_command)
     expect_refusal(command.replace("data/log", "data/link"), "symbolic link")
     expect_refusal(command.replace("data/log", "data/lgo"), "no such file")
+  })
+}
+
+test "pending lists the lines that wait, and those that fit another description" with scenarios {
+  with_log(first, () => {
+    expect run_command(pending_command) == CommandResult { stdout: "nothing waits\n" }
+    append("{with_nan}\0\02027-01-15T08:20,1.2,3.5,0\n2027")
+    _ = run_command("{repair_command} --force")
+    write_file("nan.json", forest_json.replace(`"time":`, `"missing": "nan", "time":`))
+    before = data_files()
+    expect run_command("pending nan.json data/log") == CommandResult {
+      stdout: """
+        1 unreadable \{"text":"2027-01-15T08:10,nan,3.6,1\\n"} (fits now)
+        2 unreadable \{"text":"2027-01-15T08:20,1.2,3.5,0\\n"}
+
+        """,
+    }
+
+    expect data_files() == before
+  })
+}
+
+test "a line whose log was rotated, edited or removed has lost its place, and never fits"
+    with scenarios {
+  with_repaired(first + with_nan, () => {
+    write_file("forest.json", forest_json.replace(`"time":`, `"missing": "nan", "time":`))
+    match each("", later, none) {
+      some(log) => write_file("data/log", log)
+      none => main_host().run_function(() => io.remove("data/log"))
+    }
+
+    expect run_command(pending_command).stdout.ends_with("3.6,1\\n\"} (place lost)\n")
+  })
+}
+
+test "a side file of an older version is read, and only its lines before a rotation are lost"
+    with scenarios {
+  with_log("1799999400,4,4\n", () => {
+    write_file("ridge.json", counters_json)
+    write_file(
+      "data/log.removed",
+      """
+        \{"old_size":33,"old_crc32":3032989484,"new_size":30,"new_crc32":4289514088}
+        \{"line":2,"offset":15,"reason":"unreadable","removed":\{"hex":"ffff0a"},"added":""}
+        \{"old_size":39,"old_crc32":3516010544,"new_size":15,"new_crc32":2632262140}
+        \{"line":2,"offset":15,"reason":"two_divisions","removed":\{"text":"1800000000,51800000600,7"},"added":""}
+
+        """,
+    )
+    expect run_command("pending ridge.json data/log") == CommandResult {
+      stdout: """
+        1 unreadable \{"hex":"ffff0a"} (place lost)
+        2 two_divisions \{"text":"1800000000,51800000600,7"}
+
+        """,
+    }
   })
 }

@@ -1,8 +1,12 @@
 // The commands that read the side file, and deal with the lines that wait in it.
 import file_details
 import io
-import ./history { Damaged, History }
+import json
+import ./description { Description }
+import ./history { History }
+import ./places { Place }
 import ./replacement
+import ./restoring
 import ./rewinding
 
 pub table Refusal | message: Str {
@@ -42,4 +46,40 @@ pub fn original(log: Path) -> List<List<u8>> {
   rewound = rewinding.rewind(file.read_all(), read_history(side).sections)
   if rewound.lost_count > 0 { fail Refusal.no_original }
   rewound.parts
+}
+
+// A log and its side file. If the log is gone, it has no bytes and no places.
+data Files { log: List<u8>, history: History, places: List<Place> }
+
+fn read_files(path: Path, take contents: List<u8>?, side: io.File?) -> Files {
+  history = read_history(side)
+  log = contents else {
+    if side is none { fail io.error(path, :missing) }
+    return Files { log: [], history, places: [] }
+  }
+
+  found = places.find(log, history.sections)
+  Files { log, history, places: found }
+}
+
+// Returns the list of the lines that wait.
+pub fn pending(description: Description, log: Path) -> Text {
+  (file, side) = replacement.open_with_side(log)
+  files = read_files(log, file?.read_all(), side)
+  placed = Set.of(files.places.map(place => place.number))
+  var text = ""
+  for index, line in files.history.lines {
+    number = index + 1
+    remark = if not placed.has(number) {
+      " (place lost)"
+    } else if restoring.fitted(description, line) is not none {
+      " (fits now)"
+    } else {
+      ""
+    }
+
+    text += "{number} {line.reason.name} {json.encode(line.removed)}{remark}\n"
+  }
+
+  if text == "" { "nothing waits\n" } else { text }
 }

@@ -1,0 +1,27 @@
+import ./history { Splice }
+import ./side_file { Heading }
+
+fn followed(places: [(Size, Int)], splices: [Splice]) -> List<(Size, Int)> {
+  var moved = places.map(((number, offset)) => Place { number, offset })
+  heading = Heading { old_size: 0, old_crc32: 0, new_size: 0, new_crc32: 0 }
+  follow(edit moved, Section { line: 1, heading, splices })
+  moved.map(place => (place.number, place.offset))
+}
+
+fn set_aside(number: Size, offset: Size, text: Str) -> Splice {
+  Splice { offset, removed: :text(text), added: "", purpose: :sets_aside(number) }
+}
+
+test "a place moves by what's removed and added before it" {
+  mend = Splice { offset: 12, removed: :text(",1"), added: ",NA\n", purpose: :mends }
+  expect followed([(1, 10), (2, 20)], [mend]) == [(1, 10), (2, 22)]
+}
+
+test "lines that are set aside later stay on their own side of an earlier one" {
+  expect followed([(1, 10)], [set_aside(2, 8, "a\n"), set_aside(3, 10, "b\n")])
+    == [(2, 8), (1, 8), (3, 8)]
+}
+
+test "a splice across a place isn't understood" {
+  expect followed([(1, 10)], [set_aside(2, 9, "a\n")]) fails Damaged { line: 1 }
+}
