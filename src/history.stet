@@ -27,8 +27,10 @@ fn Section.adds_up(self) -> Bool {
   @heading.old_size + growth == @heading.new_size
 }
 
+pub type State = waiting | dismissed
+
 // A line that was set aside for a person.
-pub data Line { reason: Reason, removed: Fragment, follows_zeros: Bool }
+pub data Line { reason: Reason, removed: Fragment, follows_zeros: Bool, state: State = :waiting }
 
 pub type History { pub readonly sections: List<Section> = [], pub readonly lines: List<Line> = [] }
 
@@ -42,9 +44,20 @@ pub fn History.add(edit self, line: Size, text: [u8]) {
       true
     }
     :change(change) => @add_change(change)
+    :dismissal(dismissal) => @end_wait(dismissal.dismissed, :dismissed)
   }
 
   if not is_understood { fail Damaged { line } }
+}
+
+pub fn History.is_waiting(self, number: Int) -> Bool {
+  1 <= number <= @lines.size and @lines[number - 1].state == :waiting
+}
+
+fn History.end_wait(edit self, number: Size, state: State) -> Bool {
+  if not @is_waiting(number) { return false }
+  @lines[number - 1].state = state
+  true
 }
 
 fn History.add_change(edit self, change: Change) -> Bool {
@@ -78,4 +91,4 @@ pub fn History.check_complete(self) {
   }
 }
 
-pub fn History.waiting_count(self) -> Size { @lines.size }
+pub fn History.waiting_count(self) -> Size { @lines.count(line => line.state == :waiting) }

@@ -41,3 +41,10 @@ test "a line follows zeros only if its own repair removed them just before it" {
   apart = history_of([heading.replace("22", "27"), zeros, heading.replace("22", "25"), oops])
   expect not apart.lines[0].follows_zeros
 }
+
+test "only a line that waits can be dismissed" {
+  dismissal = `{"dismissed":1}`
+  expect history_of([heading, zeros, oops, dismissal]).waiting_count() == 0
+  expect history_of([heading, zeros, oops, dismissal, dismissal]) fails Damaged { line: 5 }
+  expect history_of([dismissal, heading, zeros, oops]) fails Damaged { line: 1 }
+}

@@ -18,6 +18,7 @@ claim never uses files except [
   replacement.settle,
   replacement.commit,
   replacement.rescue_late_bytes,
+  replacement.add_to_side_file,
   replacement.save_checkpoint,
 ]
 
@@ -26,6 +27,7 @@ type Command =
   | repair(description: cli.File, log: cli.File, RepairOptions)  // make the log safe to append to
   | gaps(description: cli.File, log: cli.File)  // list each sensor's gaps in the whole log
   | pending(description: cli.File, log: cli.File)  // list the set-aside lines that still wait
+  | dismiss(log: cli.File, number: Int)  // end a line's wait, and leave the log alone
   | original(log: cli.File)  // print the bytes that the logger wrote
 
 data RepairOptions {
@@ -45,7 +47,8 @@ fn print(text: Str) { io.with_stdout(add => add(text)) }
 
 fn run(command: Command) {
   // A dry run, and the commands that only print, change no file.
-  claim never uses files except [files.read, repair.repair]
+  claim never uses files except [files.read, repair.repair, set_aside.dismiss]
+  claim before set_aside.dismiss(_, _, _) { command is :dismiss(_, _) }
   claim before repair.repair(_, _, _, _) {
     command is :repair(_, _, options) and not options.dry_run
   }
@@ -69,6 +72,10 @@ fn run(command: Command) {
     }
     :pending(description_file, log) => {
       print(set_aside.pending(load(description_file.path()), log.path()))
+    }
+    :dismiss(log, number) => {
+      set_aside.dismiss("{log.setting().parent_folder()}", log.path(), number)
+      _ = repair.deliver("dismissed {number}\n")
     }
     :original(log) => {
       parts = set_aside.original(log.path())

@@ -674,7 +674,8 @@ test "a side file that can't be understood is refused" with scenarios {
       "data/log.removed",
       each("checked by Ann\n{side}", Text(side[..side.size - 9]), side.replace("nan", "1.3")),
     )
-    expect_refusal(each(original_command, pending_command), "can't be understood")
+    command = each(original_command, pending_command, "dismiss data/log 1")
+    expect_refusal(command, "can't be understood")
   })
 }
 
@@ -682,7 +683,7 @@ test "a link isn't taken for a log that has no side file, and nor is a mistyped 
     with scenarios {
   with_repaired(first + with_nan, () => {
     main_host().run_function(() => file_details.make_symlink("log", at: "data/link"))
-    command = each(original_command, pending_command)
+    command = each(original_command, pending_command, "dismiss data/log 1")
     expect_refusal(command.replace("data/log", "data/link"), "symbolic link")
     expect_refusal(command.replace("data/log", "data/lgo"), "no such file")
   })
@@ -717,6 +718,8 @@ test "a line whose log was rotated, edited or removed has lost its place, and ne
     }
 
     expect run_command(pending_command).stdout.ends_with("3.6,1\\n\"} (place lost)\n")
+    expect run_command("dismiss data/log 1") == CommandResult { stdout: "dismissed 1\n" }
+    expect run_command(pending_command).stdout == "nothing waits\n"
   })
 }
 
@@ -741,5 +744,61 @@ test "a side file of an older version is read, and only its lines before a rotat
 
         """,
     }
+  })
+}
+
+test "a dismissal ends one line's wait, once, while the logger runs" with scenarios {
+  with_repaired("{first}one\ntwo\n", () => {
+    append("2027")
+    logger = main_host().run_function(() => io.open_to_write("data/log"))
+    side = read_file("data/log.removed") else panic("there's no side file")
+    expect run_command("dismiss data/log 1") == CommandResult { stdout: "dismissed 1\n" }
+    expect read_file("data/log.removed") == "{side}\{\"dismissed\":1}\n"
+    expect read_file("data/log") == "{first}2027" and logger.stat().size == first.size + 4
+
+    expect run_command(pending_command).stdout == "2 unreadable \{\"text\":\"two\\n\"}\n"
+    expect run_command(gaps_command).stdout == "{no_gaps}waiting for a person: 1\n"
+    expect run_command(original_command).stdout == "{first}one\ntwo\n2027"
+    for number in [-1, 0, 1, 3] { expect_refusal("dismiss data/log {number}", "no line") }
+  })
+}
+
+const read_commands: List<Text> = [pending_command, original_command, gaps_command]
+
+test "a dismissal happens whole or not at all" with scenarios {
+  with_repaired(first + with_nan, () => {
+    check_all_or_nothing("dismiss data/log 1", reads: read_commands)
+  })
+}
+
+test "a dismissal takes turns with a repair and with other dismissals" with scenarios {
+  with_repaired("{first}one\ntwo\n", () => {
+    append("three\n")
+    other = each(repair_command, "dismiss data/log 1", "dismiss data/log 2", pending_command)
+    check_concurrent("dismiss data/log 1", other)
+  })
+}
+
+test "a dismissal finishes a repair that a crash left, unless it's refused" with scenarios {
+  with_repaired(first + with_nan, () => {
+    main_host().run_function(() => io.rename("data/log.removed", "data/log.removed.mend-next"))
+    expect_refusal("dismiss data/log 2", "no line")
+    expect run_command("dismiss data/log 1").exit_code == 0
+    expect run_command(repair_command).exit_code == 0
+    expect run_command(pending_command).stdout == "nothing waits\n"
+    expect run_command(original_command).stdout == first + with_nan
+  })
+}
+
+test "a user who would take over the side file can't dismiss a line" with scenarios {
+  with_repaired(first + with_nan, () => {
+    main_host().run_function(() => {
+      file_details.chmod("data/log", 0o644)
+      file_details.chmod("data/log.removed", 0o644)
+      file_details.chmod("data", 0o777)
+    })
+
+    main_host().edit_disk(disk => disk.user = 1001)
+    expect_refusal("dismiss data/log 1", "run as its owner")
   })
 }

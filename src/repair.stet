@@ -64,7 +64,7 @@ pub fn preview(description: Description, log: Path, force: Bool) -> Survey {
 }
 
 // Returns whether the report got out. The logger may start either way.
-fn deliver(text: Str) -> Bool {
+pub fn deliver(text: Str) -> Bool {
   claim if result { io.write_stdout returned _ }
 
   io.write_stdout(text) catch e {

@@ -155,18 +155,18 @@ fn copy_range(
   })
 }
 
-// Otherwise the logger might be unable to append to the new log.
-fn check_permissions_kept(log: Path, old_log: io.File) {
-  was = file_details.metadata_of(old_log)
-  draft = file_details.metadata_of(open_no_follow(log_draft(log)))
+// Otherwise the logger might be unable to append to the new log, or its user to repair it.
+fn check_permissions_kept(draft_path: Path, old_file: io.File) {
+  was = file_details.metadata_of(old_file)
+  draft = file_details.metadata_of(open_no_follow(draft_path))
   if (draft.user, draft.group, draft.mode & 0o777) != (was.user, was.group, was.mode & 0o777) {
     fail Refusal.not_the_owner
   }
 }
 
 // A new side file gets the log's permissions, since it holds the same data.
-fn write_next_side(log: Path, survey: Survey) {
-  claim if succeeds { io.stage_with returned _ and io.rename returned _ }
+fn write_side_draft(log: Path, entries: Str) {
+  claim if succeeds { io.stage_with returned _ }
 
   earlier: io.File? = open_no_follow(side(log)) catch io.Error { reason: :missing, .. } { none }
 
@@ -180,9 +180,14 @@ fn write_next_side(log: Path, survey: Survey) {
     }
 
     if not ends_with_newline { add("\n") }
-    add(side_file.section(survey.heading(), survey.changes))
+    add(entries)
   })
+}
 
+fn write_next_side(log: Path, survey: Survey) {
+  claim if succeeds { io.stage_with returned _ and io.rename returned _ }
+
+  write_side_draft(log, side_file.section(survey.heading(), survey.changes))
   io.rename(side_draft(log), next_side(log))
 }
 
@@ -214,7 +219,7 @@ fn commit(log: Path, old_log: OpenLog, survey: Survey) {
   ]
 
   write_log_draft(log, old_log.file, survey)
-  check_permissions_kept(log, old_log.file)
+  check_permissions_kept(log_draft(log), old_log.file)
   write_next_side(log, survey)
   check_undisturbed(log, old_log)
   rename_over_log(log)
@@ -250,6 +255,18 @@ pub fn replace(log: Path, old_log: OpenLog, survey: Survey) {
   }
 
   settle(log)
+}
+
+// Adds entries that leave the log alone. The caller has settled any earlier repair.
+pub fn add_to_side_file(log: Path, entries: Str) {
+  {
+    write_side_draft(log, entries)
+    check_permissions_kept(side_draft(log), open_no_follow(side(log)))
+    io.rename(side_draft(log), side(log))
+  } catch e {
+    settle(log) catch _ {}
+    fail e
+  }
 }
 
 // It gets the log's owner, so that a repair by root doesn't lock out the logger's own user.

@@ -8,8 +8,10 @@ import ./places { Place }
 import ./replacement
 import ./restoring
 import ./rewinding
+import ./side_file
 
 pub table Refusal | message: Str {
+  not_waiting     | "no line with that number is waiting"
   no_original     | "the log was rotated or edited after a repair or restore, so that can't be undone"
 }
 
@@ -69,6 +71,7 @@ pub fn pending(description: Description, log: Path) -> Text {
   placed = Set.of(files.places.map(place => place.number))
   var text = ""
   for index, line in files.history.lines {
+    if line.state != :waiting { continue }
     number = index + 1
     remark = if not placed.has(number) {
       " (place lost)"
@@ -82,4 +85,16 @@ pub fn pending(description: Description, log: Path) -> Text {
   }
 
   if text == "" { "nothing waits\n" } else { text }
+}
+
+// `folder` is the one that holds the log.
+pub fn dismiss(folder: Path, log: Path, number: Int) {
+  _turn = replacement.take_turn(folder)
+  (file, side) = replacement.open_with_side(log)
+  if not read_files(log, file?.read_all(), side).history.is_waiting(number) {
+    fail Refusal.not_waiting
+  }
+
+  replacement.settle(log)
+  replacement.add_to_side_file(log, side_file.dismissal_line(number))
 }

@@ -1,5 +1,6 @@
 // The side file has a line of JSON for each repair, and below it one for each change that it made.
-// With those, the log's original bytes can be rebuilt from the repaired ones.
+// With those, the log's original bytes can be rebuilt from the repaired ones. Each dismissal has a
+// line too.
 import codec
 import json { Json }
 import ./mending { Reason }
@@ -47,8 +48,12 @@ pub data Change { line: Size, offset: Size, reason: Reason, removed: Fragment, a
 
 pub data Heading { old_size: Size, old_crc32: u32, new_size: Size, new_crc32: u32 }
 
+// The wait of the set-aside line with this number ended, and the log was left alone.
+pub data Dismissal { dismissed: Size }
+
 pub Change is Json { is_saved = true }
 pub Heading is Json { is_saved = true }
+pub Dismissal is Json { is_saved = true }
 
 pub fn change_line(change: Change) -> Text {
   // What's written reads back as the same change.
@@ -63,11 +68,14 @@ pub fn section(heading: Heading, changes: [Change]) -> Text {
   text
 }
 
-pub type Entry = heading(Heading) | change(Change)
+pub fn dismissal_line(number: Size) -> Text { "{json.encode(Dismissal { dismissed: number })}\n" }
+
+pub type Entry = heading(Heading) | change(Change) | dismissal(Dismissal)
 
 // Returns none unless `line` is one of the side file's.
 pub fn Entry.read(line: [u8]) -> Entry? {
   if decode<Change>(line) is some(change) { return :change(change) }
+  if decode<Dismissal>(line) is some(dismissal) { return :dismissal(dismissal) }
   :heading(try decode<Heading>(line))
 }
 
