@@ -91,7 +91,7 @@ pub fn repair(description: Description, folder: Path, log: Path, force: Bool) {
   }
 
   survey = examine_unverified(description, log, opened.file, force)
-  if not survey.changes.is_empty() { replacement.replace(log, opened, survey) }
+  if not survey.changes.is_empty() { replacement.replace(log, opened, survey.rewrite()) }
   if deliver(report.full(description, survey)) and survey.is_worth_a_checkpoint() {
     // The log is sound by now, so the logger may start with or without a checkpoint.
     replacement.save_checkpoint(log, survey.repaired.encode(description)) catch e {

@@ -6,8 +6,7 @@
 import file_details
 import io
 import ./checkpoints { Extent }
-import ./side_file
-import ./survey { Survey }
+import ./survey { Rewrite }
 
 pub table Refusal   | message: Str {
   being_written     | "another program is writing to the log, so stop it and try again"
@@ -124,19 +123,19 @@ pub fn open_with_side(log: Path) -> (io.File?, io.File?) {
   }
 }
 
-// Copies the old log with the survey's changes. Fails if that isn't what the survey expected.
-fn write_log_draft(log: Path, old_log: io.File, survey: Survey) {
+// Copies the old log with its changes. Fails if that isn't what was expected.
+fn write_log_draft(log: Path, old_log: io.File, rewrite: Rewrite) {
   claim if succeeds { io.stage_with returned _ and io.sync_parent returned _ }
 
   var written = Extent {}
   io.stage_with(log, at: log_draft(log), add => {
-    for stretch in survey.stretches() {
+    for stretch in rewrite.stretches {
       copy_range(old_log, stretch.from, stretch.to, edit written, add)
       add(stretch.added)
       written.add(stretch.added)
     }
 
-    if written != survey.repaired.extent { fail old_log.error(:changed) }
+    if written != rewrite.expected { fail old_log.error(:changed) }
   })
 
   io.sync_parent(log)  // A crash mustn't leave the next side file without the draft.
@@ -184,14 +183,14 @@ fn write_side_draft(log: Path, entries: Str) {
   })
 }
 
-fn write_next_side(log: Path, survey: Survey) {
+fn write_next_side(log: Path, entries: Str) {
   claim if succeeds { io.stage_with returned _ and io.rename returned _ }
 
-  write_side_draft(log, side_file.section(survey.heading(), survey.changes))
+  write_side_draft(log, entries)
   io.rename(side_draft(log), next_side(log))
 }
 
-fn commit(log: Path, old_log: OpenLog, survey: Survey) {
+fn commit(log: Path, old_log: OpenLog, rewrite: Rewrite) {
   // The log is never replaced until its new version and the removed fragments are written, and it
   // has been checked for a writer.
   claim before rename_over_log(_) {
@@ -218,9 +217,9 @@ fn commit(log: Path, old_log: OpenLog, survey: Survey) {
     rename_over_log,
   ]
 
-  write_log_draft(log, old_log.file, survey)
+  write_log_draft(log, old_log.file, rewrite)
   check_permissions_kept(log_draft(log), old_log.file)
-  write_next_side(log, survey)
+  write_next_side(log, rewrite.entries)
   check_undisturbed(log, old_log)
   rename_over_log(log)
 }
@@ -244,9 +243,9 @@ fn rescue_late_bytes(log: Path, old_log: OpenLog) {
 }
 
 // `old_log` is the file that was surveyed. The caller has settled any earlier repair.
-pub fn replace(log: Path, old_log: OpenLog, survey: Survey) {
+pub fn replace(log: Path, old_log: OpenLog, rewrite: Rewrite) {
   {
-    commit(log, old_log, survey)
+    commit(log, old_log, rewrite)
     rescue_late_bytes(log, old_log)
   } catch e {
     // The drafts may be what filled the disk. If they can't be removed now, the next run tries.

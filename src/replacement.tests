@@ -1,6 +1,7 @@
 import system { FakeDisk }
 import ./checkpoints { Checkpoint }
 import ./samples { counters }
+import ./survey { Survey }
 
 with Fs, Disk, FileInfo, FileControl = FakeDisk.new()
 
@@ -11,11 +12,15 @@ test "a draft is refused if the bytes that are copied aren't those that were sur
   survey.add(counters(), "18")
 
   Fs.write_file("log", "{line}18")
-  write_log_draft("log", io.open("log"), survey)
+  write_log_draft("log", io.open("log"), survey.rewrite())
   expect io.read_text("log.mend-draft") == line
   io.remove("log.mend-draft")
 
   Fs.write_file("log", each("1800000000,5,7\n18", "1800000000,5"))
-  expect write_log_draft("log", io.open("log"), survey) fails io.Error { reason: :changed, .. }
+  expect write_log_draft("log", io.open("log"), survey.rewrite()) fails io.Error {
+    reason: :changed,
+    ..,
+  }
+
   expect not io.exists("log.mend-draft")
 }

@@ -178,12 +178,24 @@ pub fn Survey.is_worth_a_checkpoint(self) -> Bool {
   @repaired.extent.size > @start and (@start > 0 or @fitting_count > 0)
 }
 
-pub fn Survey.heading(self) -> Heading {
+fn Survey.heading(self) -> Heading {
   Heading {
     old_size: @found.size,
     old_crc32: @found.crc32,
     new_size: @repaired.extent.size,
     new_crc32: @repaired.extent.crc32,
+  }
+}
+
+// How a log is to be replaced. The stretches make up the `expected` extent, and `entries` are for
+// the side file.
+pub data Rewrite { stretches: List<Stretch>, expected: Extent, entries: Text }
+
+pub fn Survey.rewrite(self) -> Rewrite {
+  Rewrite {
+    stretches: @stretches(),
+    expected: @repaired.extent,
+    entries: side_file.section(@heading(), @changes),
   }
 }
 
