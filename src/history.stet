@@ -1,6 +1,6 @@
 // What a side file says: each time that the log was rewritten, and the lines that were set aside.
 import ./mending { Reason }
-import ./side_file { Change, Entry, Fragment, Heading }
+import ./side_file { Change, Entry, Fragment, Heading, Restoration }
 
 // The side file can't be understood, because of its entry on this line.
 pub data Damaged { line: Size }
@@ -10,7 +10,7 @@ pub Damaged is Shown {
 }
 
 // Lines that were set aside are numbered from 1, in the side file's order.
-pub type Purpose = mends | sets_aside(number: Size)
+pub type Purpose = mends | sets_aside(number: Size) | restores(number: Size)
 
 // At byte `offset` of the old log, `removed` gave way to `added`.
 pub data Splice { offset: Size, removed: Fragment, added: Text, purpose: Purpose = :mends }
@@ -27,7 +27,7 @@ fn Section.adds_up(self) -> Bool {
   @heading.old_size + growth == @heading.new_size
 }
 
-pub type State = waiting | dismissed
+pub type State = waiting | restored | dismissed
 
 // A line that was set aside for a person.
 pub data Line { reason: Reason, removed: Fragment, follows_zeros: Bool, state: State = :waiting }
@@ -44,6 +44,8 @@ pub fn History.add(edit self, line: Size, text: [u8]) {
       true
     }
     :change(change) => @add_change(change)
+    :restoration(Restoration { restored, offset, added }) => @end_wait(restored, :restored)
+      and @add_splice(Splice { offset, removed: :text(""), added, purpose: :restores(restored) })
     :dismissal(dismissal) => @end_wait(dismissal.dismissed, :dismissed)
   }
 

@@ -27,6 +27,7 @@ type Command =
   | repair(description: cli.File, log: cli.File, RepairOptions)  // make the log safe to append to
   | gaps(description: cli.File, log: cli.File)  // list each sensor's gaps in the whole log
   | pending(description: cli.File, log: cli.File)  // list the set-aside lines that still wait
+  | restore(description: cli.File, log: cli.File, RestoreOptions)  // put set-aside lines back
   | dismiss(log: cli.File, number: Int)  // end a line's wait, and leave the log alone
   | original(log: cli.File)  // print the bytes that the logger wrote
 
@@ -35,7 +36,12 @@ data RepairOptions {
   force: Bool,    // go ahead even if most lines don't fit the description
 }
 
+data RestoreOptions {
+  fitting: Bool,  // put back every line that fits now
+} where fitting, "--fitting is needed"
+
 Command is cli.Cli
+RestoreOptions is cli.Cli
 RepairOptions is cli.Cli
 
 fn load(path: Path) -> Description {
@@ -47,7 +53,8 @@ fn print(text: Str) { io.with_stdout(add => add(text)) }
 
 fn run(command: Command) {
   // A dry run, and the commands that only print, change no file.
-  claim never uses files except [files.read, repair.repair, set_aside.dismiss]
+  claim never uses files except [files.read, repair.repair, set_aside.restore, set_aside.dismiss]
+  claim before set_aside.restore(_, _, _) { command is :restore(_, _, _) }
   claim before set_aside.dismiss(_, _, _) { command is :dismiss(_, _) }
   claim before repair.repair(_, _, _, _) {
     command is :repair(_, _, options) and not options.dry_run
@@ -72,6 +79,11 @@ fn run(command: Command) {
     }
     :pending(description_file, log) => {
       print(set_aside.pending(load(description_file.path()), log.path()))
+    }
+    :restore(description_file, log, _) => {
+      columns = load(description_file.path())
+      numbers = set_aside.restore(columns, "{log.setting().parent_folder()}", log.path())
+      _ = repair.deliver(report.restored(numbers))
     }
     :dismiss(log, number) => {
       set_aside.dismiss("{log.setting().parent_folder()}", log.path(), number)

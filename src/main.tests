@@ -595,6 +595,7 @@ test "over many restarts, the reports list the same gaps as the whole log does" 
 const gaps_command = "gaps forest.json data/log"
 const original_command = "original data/log"
 const pending_command = "pending forest.json data/log"
+const fitting_command = "restore forest.json data/log --fitting"
 const no_gaps = "air: no gaps\nsoil: no gaps\nrain: no gaps\n"
 const second = "2027-01-15T08:10,1.35,3.6,1\n"
 const with_nan = "2027-01-15T08:10,nan,3.6,1\n"
@@ -674,7 +675,7 @@ test "a side file that can't be understood is refused" with scenarios {
       "data/log.removed",
       each("checked by Ann\n{side}", Text(side[..side.size - 9]), side.replace("nan", "1.3")),
     )
-    command = each(original_command, pending_command, "dismiss data/log 1")
+    command = each(original_command, pending_command, fitting_command, "dismiss data/log 1")
     expect_refusal(command, "can't be understood")
   })
 }
@@ -683,7 +684,7 @@ test "a link isn't taken for a log that has no side file, and nor is a mistyped 
     with scenarios {
   with_repaired(first + with_nan, () => {
     main_host().run_function(() => file_details.make_symlink("log", at: "data/link"))
-    command = each(original_command, pending_command, "dismiss data/log 1")
+    command = each(original_command, pending_command, fitting_command, "dismiss data/log 1")
     expect_refusal(command.replace("data/log", "data/link"), "symbolic link")
     expect_refusal(command.replace("data/log", "data/lgo"), "no such file")
   })
@@ -718,6 +719,7 @@ test "a line whose log was rotated, edited or removed has lost its place, and ne
     }
 
     expect run_command(pending_command).stdout.ends_with("3.6,1\\n\"} (place lost)\n")
+    expect run_command(fitting_command) == CommandResult { stdout: "nothing fits\n" }
     expect run_command("dismiss data/log 1") == CommandResult { stdout: "dismissed 1\n" }
     expect run_command(pending_command).stdout == "nothing waits\n"
   })
@@ -800,5 +802,108 @@ test "a user who would take over the side file can't dismiss a line" with scenar
 
     main_host().edit_disk(disk => disk.user = 1001)
     expect_refusal("dismiss data/log 1", "run as its owner")
+  })
+}
+
+// Forces a repair with a description that no record of the forest's fits.
+fn repair_wrongly() {
+  write_file("wrong.json", forest_json.replace(`"places": 2`, `"places": 3`))
+  expect run_command("repair wrong.json data/log --force").exit_code == 0
+}
+
+test "what a wrong description set aside goes back as the right one would have left it"
+    with scenarios {
+  with_log("{header}{first}2027-01-15T08:10,1.35,3.{later}oops\n", () => {
+    repair_wrongly()
+    append("2027-01-15T09:00,1.")
+    written = run_command(original_command)
+    expect run_command(fitting_command) == CommandResult { stdout: "restored 1\nrestored 2\n" }
+    expect read_file("data/log")
+      == "{header}{first}2027-01-15T08:10,1.35,NA,NA\n{later}2027-01-15T09:00,1."
+    expect run_command(original_command) == written
+    expect run_command(pending_command).stdout == "3 unreadable \{\"text\":\"oops\\n\"}\n"
+
+    before = data_files()
+    expect run_command(fitting_command) == CommandResult { stdout: "nothing fits\n" }
+    expect data_files() == before
+  })
+}
+
+test "lines go back in the logger's order, and are reported in their own" with scenarios {
+  with_repaired(later + with_nan + first, () => {
+    repair_wrongly()
+    write_file("forest.json", forest_json.replace(`"time":`, `"missing": "nan", "time":`))
+    expect run_command(fitting_command).stdout == "restored 1\nrestored 2\nrestored 3\n"
+    expect read_file("data/log") == later + with_nan + first
+  })
+}
+
+test "a dismissed line isn't restored, and a restored one can't be dismissed" with scenarios {
+  with_log(first + second, () => {
+    repair_wrongly()
+    expect run_command("dismiss data/log 1").exit_code == 0
+    expect run_command(fitting_command).stdout == "restored 2\n"
+    expect read_file("data/log") == second
+    expect_refusal("dismiss data/log 2", "no line")
+  })
+}
+
+test "a restore refuses a wrong description, a writer and a user who isn't the owner"
+    with scenarios {
+  with_log(first, () => {
+    repair_wrongly()
+    append(second)
+    expect_refusal("restore wrong.json data/log --fitting", "most lines don't fit")
+
+    var logger: io.File? = main_host().run_function(() => io.open_to_write("data/log"))
+    expect_refusal(fitting_command, "another program is writing")
+    main_host().run_function(() => {
+      _ = logger.take()
+      file_details.chmod("data/log", 0o644)
+      file_details.chmod("data/log.removed", 0o644)
+      file_details.chmod("data", 0o777)
+    })
+
+    main_host().edit_disk(disk => disk.user = 1001)
+    expect_refusal(fitting_command, "run as its owner")
+  })
+}
+
+test "a restore happens whole or not at all" with scenarios {
+  with_log(first + second, () => {
+    repair_wrongly()
+    check_all_or_nothing(fitting_command, reads: read_commands)
+  })
+}
+
+test "a restore takes turns with any other command" with scenarios {
+  with_log(first + later, () => {
+    repair_wrongly()
+    append("2027")
+    other = each([repair_command, fitting_command, "dismiss data/log 1"] + read_commands)
+    if each(true, false) {
+      check_concurrent(fitting_command, other)
+    } else {
+      check_concurrent(other, fitting_command)
+    }
+  })
+}
+
+test "a line that's appended at any point of a restore isn't lost" with scenarios {
+  with_log(first, () => {
+    repair_wrongly()
+    operation = each(1..=160)
+    (result, appended) = sim.pause_at_file_operation(
+      operation,
+      1m,
+      () => run_command(fitting_command),
+      _ => main_host().run_function(() => file_details.append("data/log", later, 0o644)),
+    )
+
+    if operation == 160 { expect appended is none }  // So no operation was left out.
+    late = if appended is none { "" } else { later }
+    expect result.exit_code == 0 or result.stderr.contains("another program is writing")
+    expect read_file("data/log") == (if result.exit_code == 0 { first } else { "" }) + late
+    expect run_command(original_command).stdout == first + late
   })
 }

@@ -13,6 +13,7 @@ fn follow(edit places: List<Place>, section: Section) {
   var next = 0, shift = 0
   for splice in section.splices {
     while moving.get(next) is some(place) and place.offset <= splice.offset {
+      if splice.purpose == :restores(place.number) { break }
       places.push(Place { ..place, offset: place.offset + shift })
       next += 1
     }
@@ -20,6 +21,13 @@ fn follow(edit places: List<Place>, section: Section) {
     match splice.purpose {
       :mends => {}
       :sets_aside(number) => places.push(Place { number, offset: splice.offset + shift })
+      :restores(number) => {
+        if moving.get(next) != Place { number, offset: splice.offset } {
+          fail Damaged { line: section.line }
+        }
+
+        next += 1
+      }
     }
 
     // A place is between two lines, and no repair removes bytes from both at once.
@@ -33,7 +41,8 @@ fn follow(edit places: List<Place>, section: Section) {
   for place in moving[next..] { places.push(Place { ..place, offset: place.offset + shift }) }
 }
 
-// Returns the places that aren't lost, in the order in which the logger wrote their lines.
+// Returns the places that aren't lost or filled, in the order in which the logger wrote their
+// lines.
 pub fn find(log: [u8], sections: [Section]) -> List<Place> {
   var places = List<Place>()
   for section in sections[rewinding.rewind(copy log, sections).lost_count..] {

@@ -25,3 +25,16 @@ test "lines that are set aside later stay on their own side of an earlier one" {
 test "a splice across a place isn't understood" {
   expect followed([(1, 10)], [set_aside(2, 9, "a\n")]) fails Damaged { line: 1 }
 }
+
+fn restoring(number: Size, offset: Size) -> Splice {
+  Splice { offset, removed: :text(""), added: "a\n", purpose: :restores(number) }
+}
+
+test "a restored line goes between the others that share its offset" {
+  expect followed([(2, 8), (1, 8), (3, 8)], [restoring(1, 8)]) == [(2, 8), (3, 10)]
+}
+
+test "a line that was restored anywhere but in its place isn't understood" {
+  splice = each(restoring(1, 7), restoring(1, 9), restoring(2, 8))
+  expect followed([(1, 8)], [splice]) fails Damaged { line: 1 }
+}

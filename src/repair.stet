@@ -48,7 +48,12 @@ fn examine(description: Description, file: io.File, from: Checkpoint, is_trusted
   survey
 }
 
-fn examine_unverified(description: Description, log: Path, file: io.File, force: Bool) -> Survey {
+pub fn examine_unverified(
+  description: Description,
+  log: Path,
+  file: io.File,
+  force: Bool,
+) -> Survey {
   saved = load_checkpoint(description, log)
   from = starting_point(description, file, saved)
   examine(description, file, from, is_trusted: force or saved is not none)

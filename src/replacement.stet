@@ -10,6 +10,7 @@ import ./survey { Rewrite }
 
 pub table Refusal   | message: Str {
   being_written     | "another program is writing to the log, so stop it and try again"
+  written_late      | "another program is writing to the log, so stop it and try again"
   symbolic_link     | "the log is a symbolic link, so name the file that it leads to"
   wrong_description | "most lines don't fit the description, so correct it, or repair with --force"
   not_the_owner     | "the log's owner and permissions can't be kept, so run as its owner or as root"
@@ -239,10 +240,11 @@ fn rescue_late_bytes(log: Path, old_log: OpenLog) {
   })
 
   io.sync(log)
-  fail Refusal.being_written
+  fail Refusal.written_late
 }
 
-// `old_log` is the file that was surveyed. The caller has settled any earlier repair.
+// `old_log` is the file that was read. The caller has settled any earlier repair. If this fails
+// with `written_late`, the log has been replaced all the same.
 pub fn replace(log: Path, old_log: OpenLog, rewrite: Rewrite) {
   {
     commit(log, old_log, rewrite)

@@ -34,3 +34,8 @@ pub fn full(description: Description, survey: Survey) -> Text {
 pub fn waiting_count(count: Size) -> Text {
   if count == 0 { "" } else { "waiting for a person: {count}\n" }
 }
+
+pub fn restored(numbers: [Size]) -> Text {
+  if numbers.is_empty() { return "nothing fits\n" }
+  numbers.sorted().map(number => "restored {number}\n").join("")
+}

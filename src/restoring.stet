@@ -1,7 +1,11 @@
 // What may go back into the log in a set-aside line's stead.
+import ./checkpoints { Extent }
 import ./description { Description }
-import ./history { Line }
+import ./history { History, Line }
 import ./mending
+import ./places { Place }
+import ./side_file { Heading, Restoration }
+import ./survey { Rewrite, Stretch }
 
 // Returns the line as a repair would leave it, if that would keep some of it and set none aside.
 pub fn fitted(description: Description, line: Line) -> Text? {
@@ -16,4 +20,41 @@ pub fn fitted(description: Description, line: Line) -> Text? {
 
   if mended.is_empty() { return none }
   mended.into_text() else panic("a whole line is text, as its description is")
+}
+
+// Returns a restoration for each waiting line that fits now, in the order of `places`.
+pub fn all_fitting(
+  description: Description,
+  history: History,
+  places: [Place],
+) -> List<Restoration> {
+  var restorations = List<Restoration>()
+  for place in places {
+    if not history.is_waiting(place.number) { continue }
+    added = fitted(description, history.lines[place.number - 1]) else continue
+    restorations.push(Restoration { restored: place.number, offset: place.offset, added })
+  }
+
+  restorations
+}
+
+// The restorations are in the log's order.
+pub fn rewrite(log: [u8], restorations: [Restoration]) -> Rewrite {
+  var stretches = List<Stretch>(), at = 0
+  for restoration in restorations {
+    stretches.push(Stretch { from: at, to: restoration.offset, added: restoration.added })
+    at = restoration.offset
+  }
+
+  stretches.push(Stretch { from: at, to: log.size, added: "" })
+
+  var found = Extent {}, expected = Extent {}
+  found.add(log)
+  for stretch in stretches {
+    expected.add(log[stretch.from..stretch.to])
+    expected.add(stretch.added)
+  }
+
+  entries = side_file.restore_section(Heading.of(found, expected), restorations)
+  Rewrite { stretches, expected, entries }
 }

@@ -5,6 +5,7 @@ import json
 import ./description { Description }
 import ./history { History }
 import ./places { Place }
+import ./repair
 import ./replacement
 import ./restoring
 import ./rewinding
@@ -97,4 +98,27 @@ pub fn dismiss(folder: Path, log: Path, number: Int) {
 
   replacement.settle(log)
   replacement.add_to_side_file(log, side_file.dismissal_line(number))
+}
+
+// Returns the numbers of the lines that were put back.
+pub fn restore(description: Description, folder: Path, log: Path) -> List<Size> {
+  _turn = replacement.take_turn(folder)
+  opened = replacement.open(log)
+  if opened is some(old_log) {
+    _ = repair.examine_unverified(description, log, old_log.file, force: false)  // It may refuse.
+  }
+
+  files = read_files(log, opened?.file.read_all(), replacement.open_side(log))
+  restorations = restoring.all_fitting(description, files.history, files.places)
+
+  // What a crash left is only tidied up now, since a refusal changes nothing.
+  replacement.settle(log)
+  if opened is some(old_log) and not restorations.is_empty() {
+    rewrite = restoring.rewrite(files.log, restorations)
+    replacement.replace(log, old_log, rewrite) catch replacement.Refusal(:written_late) {
+      Log.line("logmend: another program wrote to the log just then, so restart it")
+    }
+  }
+
+  restorations.map(restoration => restoration.restored)
 }

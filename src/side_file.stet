@@ -1,8 +1,9 @@
 // The side file has a line of JSON for each repair, and below it one for each change that it made.
-// With those, the log's original bytes can be rebuilt from the repaired ones. Each dismissal has a
-// line too.
+// With those, the log's original bytes can be rebuilt from the repaired ones. A restore has a
+// heading too, with a line for each set-aside line that it put back, and a dismissal has one line.
 import codec
 import json { Json }
+import ./checkpoints { Extent }
 import ./mending { Reason }
 
 // Removed bytes, in the form that's easiest for a person to read.
@@ -48,11 +49,24 @@ pub data Change { line: Size, offset: Size, reason: Reason, removed: Fragment, a
 
 pub data Heading { old_size: Size, old_crc32: u32, new_size: Size, new_crc32: u32 }
 
+pub fn Heading.of(found: Extent, left: Extent) -> Heading {
+  Heading {
+    old_size: found.size,
+    old_crc32: found.crc32,
+    new_size: left.size,
+    new_crc32: left.crc32,
+  }
+}
+
+// At byte `offset` of the old log, `added` went in for the set-aside line with this number.
+pub data Restoration { restored: Size, offset: Size, added: Text }
+
 // The wait of the set-aside line with this number ended, and the log was left alone.
 pub data Dismissal { dismissed: Size }
 
 pub Change is Json { is_saved = true }
 pub Heading is Json { is_saved = true }
+pub Restoration is Json { is_saved = true }
 pub Dismissal is Json { is_saved = true }
 
 pub fn change_line(change: Change) -> Text {
@@ -68,13 +82,20 @@ pub fn section(heading: Heading, changes: [Change]) -> Text {
   text
 }
 
+pub fn restore_section(heading: Heading, restorations: [Restoration]) -> Text {
+  var text = "{json.encode(heading)}\n"
+  for restoration in restorations { text += "{json.encode(restoration)}\n" }
+  text
+}
+
 pub fn dismissal_line(number: Size) -> Text { "{json.encode(Dismissal { dismissed: number })}\n" }
 
-pub type Entry = heading(Heading) | change(Change) | dismissal(Dismissal)
+pub type Entry = heading(Heading) | change(Change) | restoration(Restoration) | dismissal(Dismissal)
 
 // Returns none unless `line` is one of the side file's.
 pub fn Entry.read(line: [u8]) -> Entry? {
   if decode<Change>(line) is some(change) { return :change(change) }
+  if decode<Restoration>(line) is some(restoration) { return :restoration(restoration) }
   if decode<Dismissal>(line) is some(dismissal) { return :dismissal(dismissal) }
   :heading(try decode<Heading>(line))
 }

@@ -178,15 +178,6 @@ pub fn Survey.is_worth_a_checkpoint(self) -> Bool {
   @repaired.extent.size > @start and (@start > 0 or @fitting_count > 0)
 }
 
-fn Survey.heading(self) -> Heading {
-  Heading {
-    old_size: @found.size,
-    old_crc32: @found.crc32,
-    new_size: @repaired.extent.size,
-    new_crc32: @repaired.extent.crc32,
-  }
-}
-
 // How a log is to be replaced. The stretches make up the `expected` extent, and `entries` are for
 // the side file.
 pub data Rewrite { stretches: List<Stretch>, expected: Extent, entries: Text }
@@ -195,7 +186,7 @@ pub fn Survey.rewrite(self) -> Rewrite {
   Rewrite {
     stretches: @stretches(),
     expected: @repaired.extent,
-    entries: side_file.section(@heading(), @changes),
+    entries: side_file.section(Heading.of(@found, @repaired.extent), @changes),
   }
 }
 
