@@ -32,6 +32,10 @@ pub type State = waiting | restored | dismissed
 // A line that was set aside for a person.
 pub data Line { reason: Reason, removed: Fragment, follows_zeros: Bool, state: State = :waiting }
 
+pub fn Line.bytes(self) -> List<u8> {
+  @removed.bytes() else panic("a history has only fragments that read back")
+}
+
 pub type History { pub readonly sections: List<Section> = [], pub readonly lines: List<Line> = [] }
 
 pub fn History.new() -> History { History {} }

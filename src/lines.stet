@@ -45,7 +45,7 @@ pub fn leading_time(description: Description, text: [u8]) -> Seconds? {
   description.time.read(text[..width])
 }
 
-fn read_record(description: Description, text: [u8]) -> Record? {
+pub fn read_record(description: Description, text: [u8]) -> Record? {
   claim (result is not none) == spells_record(description, text)
 
   time = try leading_time(description, text)

@@ -6,6 +6,7 @@ import ./history
 import ./repair
 import ./replacement
 import ./report
+import ./restoring { Request }
 import ./set_aside
 
 // The log is only replaced by the function that first saves its fragments.
@@ -37,11 +38,12 @@ data RepairOptions {
 }
 
 data RestoreOptions {
+  number: Int?,   // the line to put back, as the records on standard input
   fitting: Bool,  // put back every line that fits now
-} where fitting, "--fitting is needed"
+} where fitting == (number is none), "give either a NUMBER or --fitting"
 
 Command is cli.Cli
-RestoreOptions is cli.Cli
+RestoreOptions is cli.Cli { number as "NUMBER" }
 RepairOptions is cli.Cli
 
 fn load(path: Path) -> Description {
@@ -54,7 +56,7 @@ fn print(text: Str) { io.with_stdout(add => add(text)) }
 fn run(command: Command) {
   // A dry run, and the commands that only print, change no file.
   claim never uses files except [files.read, repair.repair, set_aside.restore, set_aside.dismiss]
-  claim before set_aside.restore(_, _, _) { command is :restore(_, _, _) }
+  claim before set_aside.restore(_, _, _, _) { command is :restore(_, _, _) }
   claim before set_aside.dismiss(_, _, _) { command is :dismiss(_, _) }
   claim before repair.repair(_, _, _, _) {
     command is :repair(_, _, options) and not options.dry_run
@@ -80,9 +82,17 @@ fn run(command: Command) {
     :pending(description_file, log) => {
       print(set_aside.pending(load(description_file.path()), log.path()))
     }
-    :restore(description_file, log, _) => {
+    :restore(description_file, log, options) => {
       columns = load(description_file.path())
-      numbers = set_aside.restore(columns, "{log.setting().parent_folder()}", log.path())
+
+      // The input is read before taking a turn, so that no repair waits for a person to type.
+      request: Request = if options.number is some(number) {
+        :typed(number, io.read_stdin())
+      } else {
+        :fitting
+      }
+
+      numbers = set_aside.restore(columns, "{log.setting().parent_folder()}", log.path(), request)
       _ = repair.deliver(report.restored(numbers))
     }
     :dismiss(log, number) => {
@@ -106,7 +116,8 @@ fn main() -> u8 {
     return match e {
       description.Invalid(invalid) => complain(2, "the description can't be used: {invalid.why}")
       replacement.Refusal(refusal) => complain(1, refusal.message)
-      set_aside.Refusal(refusal) => complain(1, refusal.message)
+      restoring.Refusal(refusal) => complain(1, refusal.message)
+      set_aside.NoOriginal(refusal) => complain(1, "{refusal}")
       history.Damaged(damaged) => complain(1, "{damaged}")
       io.Error(error) => complain(1, "{error}")
     }

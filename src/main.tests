@@ -720,6 +720,11 @@ test "a line whose log was rotated, edited or removed has lost its place, and ne
 
     expect run_command(pending_command).stdout.ends_with("3.6,1\\n\"} (place lost)\n")
     expect run_command(fitting_command) == CommandResult { stdout: "nothing fits\n" }
+    expect_refusal(
+      "restore forest.json data/log 1",
+      "only be dismissed",
+      "2027-01-15T08:10,nan,3.6,1",
+    )
     expect run_command("dismiss data/log 1") == CommandResult { stdout: "dismissed 1\n" }
     expect run_command(pending_command).stdout == "nothing waits\n"
   })
@@ -872,7 +877,8 @@ test "a restore refuses a wrong description, a writer and a user who isn't the o
 test "a restore happens whole or not at all" with scenarios {
   with_log(first + second, () => {
     repair_wrongly()
-    check_all_or_nothing(fitting_command, reads: read_commands)
+    command = each(fitting_command, "restore forest.json data/log 2")
+    check_all_or_nothing(command, input: second, reads: read_commands)
   })
 }
 
@@ -905,5 +911,126 @@ test "a line that's appended at any point of a restore isn't lost" with scenario
     expect result.exit_code == 0 or result.stderr.contains("another program is writing")
     expect read_file("data/log") == (if result.exit_code == 0 { first } else { "" }) + late
     expect run_command(original_command).stdout == first + late
+  })
+}
+
+const typed_command = "restore forest.json data/log 1"
+const with_marker = "2027-01-15T08:10,NA,3.6,1\n"
+
+test "typed records go back in a line's stead, once" with scenarios {
+  with_repaired(first + with_nan + later, () => {
+    input = each(Text(with_marker), Text(with_marker.trim()), with_marker.replace("\n", "\r\n"))
+    expect run_command(typed_command, input) == CommandResult { stdout: "restored 1\n" }
+    expect read_file("data/log") == first + with_marker + later
+    expect_refusal(typed_command, "no line", input)
+    expect run_command(repair_command).stdout.contains("nothing to repair")
+    expect run_command(original_command).stdout == first + with_nan + later
+  })
+}
+
+test "bad records and numbers are refused" with scenarios {
+  with_repaired(first + with_nan, () => {
+    for input in ["", "\n", with_nan, header, with_marker + "\n"] {
+      expect_refusal(typed_command, "whole records", input)
+    }
+
+    expect_refusal(typed_command, "whole records", [255])
+    expect_refusal(typed_command, "aren't all in", second)
+    for number in [-1, 0, 2] {
+      expect_refusal("restore forest.json data/log {number}", "no line", with_marker)
+    }
+
+    for rest in ["", "1 --fitting", "one"] {
+      expect run_command("restore forest.json data/log {rest}", with_marker).exit_code == 2
+    }
+  })
+}
+
+test "of two people who restore or dismiss one line at once, just one does" with scenarios {
+  with_repaired(first + with_nan, () => {
+    other = each(typed_command, "dismiss data/log 1")
+    check_concurrent(typed_command, other, first_input: with_marker, second_input: with_marker)
+  })
+}
+
+test "a restore finishes a repair that a crash left, unless it's refused" with scenarios {
+  with_repaired(first + with_nan, () => {
+    main_host().run_function(() => io.rename("data/log.removed", "data/log.removed.mend-next"))
+    expect_refusal(typed_command, "aren't all in", second)
+    expect run_command(typed_command, with_marker).exit_code == 0
+    expect run_command(original_command).stdout == first + with_nan
+  })
+}
+
+test "a side file of an older version is worked through, as in the ticket" with scenarios {
+  kept = [
+    "08:00,1.25,0\n", "08:20,1.40,0\n", "08:40,1.50,0\n", "08:50,NA,NA\n", "09:00,1.60,2\n",
+    "09:20,1.70,0\n", "09:30,1.75,1",
+  ]
+  with_log(kept.map(line => "2027-01-15 {line}").join(""), () => {
+    write_file(
+      "forest.json",
+      """
+        \{"time": "YYYY-MM-DD hh:mm", "interval_seconds": 600, "header": ["# boot"],
+         "sensors": [\{"name": "air", "places": 2}, \{"name": "rain", "places": 0}]}
+        """,
+    )
+    write_file(
+      "data/log.removed",
+      """
+        \{"old_size":145,"old_crc32":3302062432,"new_size":95,"new_crc32":972749512}
+        \{"line":2,"offset":24,"reason":"unreadable","removed":\{"text":"2027-01-15 08:10,nan,1\\n"},"added":""}
+        \{"line":3,"offset":71,"reason":"unreadable","removed":\{"text":"2027-01-15 08:30,1.45,1# boot\\n"},"added":""}
+        \{"line":4,"offset":141,"reason":"cut_short","removed":\{"text":",1.5"},"added":",NA,NA\\n"}
+        \{"old_size":175,"old_crc32":2020263402,"new_size":143,"new_crc32":3055692667}
+        \{"line":6,"offset":119,"reason":"unreadable","removed":\{"text":"ERR card\\n"},"added":""}
+        \{"line":6,"offset":128,"reason":"unreadable","removed":\{"text":"2027-01-15 09:10,ovf,3\\n"},"added":""}
+
+        """,
+    )
+
+    expect run_command(pending_command) == CommandResult {
+      stdout: """
+        1 unreadable \{"text":"2027-01-15 08:10,nan,1\\n"}
+        2 unreadable \{"text":"2027-01-15 08:30,1.45,1# boot\\n"} (fits now)
+        3 unreadable \{"text":"ERR card\\n"}
+        4 unreadable \{"text":"2027-01-15 09:10,ovf,3\\n"}
+
+        """,
+    }
+
+    expect_refusal(typed_command, "aren't all in", "2027-01-15 08:10,1.30,1\n")
+    expect run_command(typed_command, "2027-01-15 08:10,NA,1\n")
+      == CommandResult { stdout: "restored 1\n" }
+    expect run_command(fitting_command) == CommandResult { stdout: "restored 2\n" }
+    expect run_command("dismiss data/log 3") == CommandResult { stdout: "dismissed 3\n" }
+    expect run_command(gaps_command) == CommandResult {
+      stdout: """
+        air: 1 missing between 2027-01-15T08:00:00 and 2027-01-15T08:20:00
+        air: 1 missing between 2027-01-15T08:40:00 and 2027-01-15T09:00:00
+        air: 1 missing between 2027-01-15T09:00:00 and 2027-01-15T09:20:00
+        rain: 1 missing between 2027-01-15T08:20:00 and 2027-01-15T08:40:00
+        rain: 1 missing between 2027-01-15T08:40:00 and 2027-01-15T09:00:00
+        rain: 1 missing between 2027-01-15T09:00:00 and 2027-01-15T09:20:00
+        rain: 1 missing since 2027-01-15T09:20:00
+        waiting for a person: 1
+
+        """,
+    }
+
+    expect run_command(original_command) == CommandResult {
+      stdout: """
+        2027-01-15 08:00,1.25,0
+        2027-01-15 08:10,nan,1
+        2027-01-15 08:20,1.40,0
+        2027-01-15 08:30,1.45,1# boot
+        2027-01-15 08:40,1.50,0
+        2027-01-15 08:50,1.52027-01-15 09:00,1.60,2
+        ERR card
+        2027-01-15 09:10,ovf,3
+        2027-01-15 09:20,1.70,0
+        2027-01-15 09:30,1.75,1
+        """,
+    }
   })
 }

@@ -1,4 +1,4 @@
-import ./samples { counters, forest }
+import ./samples { counters, counters_json, described, forest }
 
 const good = "2027-01-15T08:10,12.34,5.6,7\n"
 
@@ -22,4 +22,49 @@ test "a line that stood after zeros is met after zeros" {
   expect fitted(forest(), line_of("6,7{good}", follows_zeros: true)) == good
   expect fitted(counters(), line_of("1800000000,5")) == "1800000000,NA,NA\n"
   expect fitted(counters(), line_of("1800000000,5", follows_zeros: true)) is none
+}
+
+const glued = "1800000000,51800000600,7"
+
+test "typed records may divide a line either way, and leave values out" {
+  records = each(
+    ["1800000000,5,NA", "1800000600,7,NA"].list(),
+    ["1800000000,51800000600,7"].list(),
+    ["1800000600,NA,NA"].list(),
+  )
+  expect typed(counters(), glued, records) == records.join("\n") + "\n"
+}
+
+test "typed records can't add, reorder or reuse what the line holds" {
+  records = each(
+    ["1800000000,9,NA"].list(),
+    ["1800001200,NA,NA"].list(),
+    ["1800000000,7,5"].list(),
+    ["1800000000,5,5"].list(),
+    ["1800000600,7,NA", "1800000000,5,NA"].list(),
+    ["1800000000,51,NA", "1800000600,7,NA"].list(),
+    ["1800000000,NA,NA", "1800000000,NA,NA"].list(),
+  )
+  expect typed(counters(), glued, records) fails Refusal.not_in_line
+}
+
+test "only whole records can be typed" {
+  expect typed(forest(), good, []) fails Refusal.not_records
+  record =
+    each("", "time,air,soil,rain", good[..26], good[..25], good, "2027-01-15T08:10,12.34,5.6,7\r")
+  expect typed(forest(), "time,air,soil,rain{good}", [record]) fails Refusal.not_records
+}
+
+test "a marker that's a number needn't be found, and each record gets the line ending" {
+  description = described(
+    counters_json.replace(`"time":`, `"missing": "-9999", "line_ending": "crlf", "time":`)
+  )
+  expect typed(description, glued, ["1800000000,-9999,5"]) == "1800000000,-9999,5\r\n"
+}
+
+test "a timestamp that holds the separator has to be found in one piece" {
+  description = described(counters_json.replace("unix", "DD/MM/YYYY,hh:mm"))
+  record = "15/01/2027,08:10,NA,1"
+  expect typed(description, "15/01/2027,08:10,nan,1\n", [record]) == "{record}\n"
+  expect typed(description, "15/01/2027,07:5,08:10,1\n", [record]) fails Refusal.not_in_line
 }

@@ -7,13 +7,17 @@ import ./history { History }
 import ./places { Place }
 import ./repair
 import ./replacement
-import ./restoring
+import ./restoring { Request }
 import ./rewinding
 import ./side_file
 
-pub table Refusal | message: Str {
-  not_waiting     | "no line with that number is waiting"
-  no_original     | "the log was rotated or edited after a repair or restore, so that can't be undone"
+// The log was rotated or edited after a repair or a restore.
+pub data NoOriginal {}
+
+pub NoOriginal is Shown {
+  fn text(self) -> LogLine {
+    "the log was rotated or edited, so its original can't be rebuilt"
+  }
 }
 
 fn read_history(side: io.File?) -> History {
@@ -47,7 +51,7 @@ pub fn open_and_count(log: Path) -> (io.File, Size) {
 pub fn original(log: Path) -> List<List<u8>> {
   (some(file), side) = replacement.open_with_side(log) else fail io.error(log, :missing)
   rewound = rewinding.rewind(file.read_all(), read_history(side).sections)
-  if rewound.lost_count > 0 { fail Refusal.no_original }
+  if rewound.lost_count > 0 { fail NoOriginal {} }
   rewound.parts
 }
 
@@ -93,7 +97,7 @@ pub fn dismiss(folder: Path, log: Path, number: Int) {
   _turn = replacement.take_turn(folder)
   (file, side) = replacement.open_with_side(log)
   if not read_files(log, file?.read_all(), side).history.is_waiting(number) {
-    fail Refusal.not_waiting
+    fail restoring.Refusal.not_waiting
   }
 
   replacement.settle(log)
@@ -101,7 +105,7 @@ pub fn dismiss(folder: Path, log: Path, number: Int) {
 }
 
 // Returns the numbers of the lines that were put back.
-pub fn restore(description: Description, folder: Path, log: Path) -> List<Size> {
+pub fn restore(description: Description, folder: Path, log: Path, request: Request) -> List<Size> {
   _turn = replacement.take_turn(folder)
   opened = replacement.open(log)
   if opened is some(old_log) {
@@ -109,7 +113,7 @@ pub fn restore(description: Description, folder: Path, log: Path) -> List<Size> 
   }
 
   files = read_files(log, opened?.file.read_all(), replacement.open_side(log))
-  restorations = restoring.all_fitting(description, files.history, files.places)
+  restorations = restoring.choose(description, files.history, files.places, request)
 
   // What a crash left is only tidied up now, since a refusal changes nothing.
   replacement.settle(log)
