@@ -8,6 +8,7 @@ import server/scenarios {
   CommandResult, check_all_or_nothing, check_concurrent, main_host, power_loss, read_file,
   read_file_bytes, run_command, write_file,
 }
+import ./cells { Kind, Model, Places, View }
 import ./samples { counters_json, forest_json }
 import ./side_file { Change, Heading }
 
@@ -1031,6 +1032,88 @@ test "a side file of an older version is worked through, as in the ticket" with 
         2027-01-15 09:20,1.70,0
         2027-01-15 09:30,1.75,1
         """,
+    }
+  })
+}
+
+type Number = Int where 1 <= it <= 6
+type Operation = Int where 1 <= it <= 100
+type Job = repair(Places) | restore_fitting(Places) | restore_typed(Number) | dismiss(Number)
+
+// The logger writes, and then a job is run, which a power cut may end at one of its file
+// operations.
+data Visit { writes: Writes, job: Job, power_cut: Operation? }
+
+type Writes = List<Kind> where it.size <= 3
+type Visits = List<Visit> where it.size <= 12
+
+fn view() -> View {
+  View {
+    log: read_file("data/log") else panic("there's no log"),
+    pending: run_command("pending two.json data/log").stdout,
+    original: run_command(original_command).stdout,
+  }
+}
+
+// Does the job in the model. Returns its command, and what that prints unless it's a repair.
+fn foretell(edit model: Model, job: Job) -> (Text, Text?) {
+  is_refused = match job {
+    :restore_fitting(places) =>
+      run_command("repair {places}.json data/log --dry-run").exit_code != 0
+    :restore_typed(_) => run_command("repair two.json data/log --dry-run").exit_code != 0
+    :repair(_) | :dismiss(_) => false
+  }
+
+  match job {
+    :repair(places) => {
+      model.repair(places)
+      ("repair {places}.json data/log --force", none)
+    }
+    :restore_fitting(places) => (
+      "restore {places}.json data/log --fitting",
+      if is_refused { "" } else { model.restore_fitting(places) },
+    )
+    :restore_typed(number) => (
+      "restore two.json data/log {number}",
+      if is_refused { "" } else { model.restore(number, :blank) },
+    )
+    :dismiss(number) => ("dismiss data/log {number}", model.dismiss(number))
+  }
+}
+
+test "any mix of appends, jobs and power cuts does what the model does" (
+  visits: Visits,
+  rotates_at: u8,
+) with scenarios {
+  with_log(Model.new().view().log, () => {
+    write_file("two.json", forest_json)
+    write_file("three.json", forest_json.replace(`"places": 2`, `"places": 3`))
+    var model = Model.new()
+    for index, visit in visits {
+      if index > 0 and index == Int(rotates_at) % 24 {
+        model.rotate()
+        write_file("data/log", model.view().log)
+      }
+
+      for kind in visit.writes { append(model.write(kind)) }
+      before = model
+      input = if visit.job is :restore_typed(number) { model.blank_for(number) } else { "" }
+      (command, printed) = foretell(edit model, visit.job)
+      (result, cut) = sim.pause_at_file_operation(
+        visit.power_cut else 1000,
+        1m,
+        () => run_command(command, input),
+        _ => power_loss(),
+      )
+
+      if cut is none {
+        expect result.exit_code == if printed == "" { 1 } else { 0 }
+        if printed is some(text) { expect result.stdout == text }
+      } else if view() == before.view() {
+        model = copy before
+      }
+
+      expect view() == model.view()
     }
   })
 }
