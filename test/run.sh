@@ -87,3 +87,46 @@ grep -q 'the report was lost' err
 cmp repaired unheard
 expect_exit 0 "$PROGRAM" repair air.json unheard
 grep -q '1 missing between' out
+
+echo "a line is dismissed while the logger runs, but only restored once it has stopped"
+printf '1800000000,1.25\n1800000600,nan\n1800001200,1.45\n\377\n' > written
+cp written aside
+chmod 640 aside
+if [ "$(id -u)" = 0 ]; then chown 1234:1234 aside; fi
+expect_exit 0 "$PROGRAM" repair air.json aside --force
+echo 1800000600,NA > typed
+exec 3>> aside
+expect_exit 0 "$PROGRAM" dismiss aside 2 3>&-
+expect_exit 0 "$PROGRAM" pending air.json aside 3>&-
+expect_exit 1 "$PROGRAM" restore air.json aside 1 < typed 3>&-
+exec 3>&-
+grep -q 'another program is writing' err
+
+echo "a repair doesn't wait for a person to type"
+mkfifo keyboard
+"$PROGRAM" restore air.json aside 1 < keyboard > /dev/full 2> restore_err &
+restoring=$!
+exec 3> keyboard
+sleep 0.2
+expect_exit 0 timeout 20 "$PROGRAM" repair air.json aside 3>&-
+cat typed >&3
+exec 3>&-
+
+echo "a restore that can't say so is still done, and keeps the mode and owner"
+wait "$restoring"
+grep -q 'the report was lost' restore_err
+cmp repaired aside
+for name in aside aside.removed; do [ "$(stat -c '%a %u %g' $name)" = "$permissions" ]; done
+expect_exit 0 "$PROGRAM" original aside
+cmp written out
+
+echo "a pipe or a link in place of the side file stops neither gaps nor a sound log's repair"
+cp repaired piped
+cp repaired linked
+ln -s aside.removed linked.removed
+for name in piped linked; do
+  expect_exit 0 timeout 20 "$PROGRAM" repair air.json $name
+  expect_exit 0 timeout 20 "$PROGRAM" gaps air.json $name
+  grep -q 'lines may be waiting' err
+  expect_exit 1 timeout 20 "$PROGRAM" pending air.json $name
+done
