@@ -42,6 +42,22 @@ pub fn History.new() -> History { History {} }
 
 // `text` is the side file's next line, and `line` is its number.
 pub fn History.add(edit self, line: Size, text: [u8]) {
+  // A line keeps its number, and once its wait has ended, it stays as it is.
+  claim @lines.size >= (old @lines).size
+  claim every index, was in old @lines {
+    @lines[index].removed == was.removed
+      and (was.state == :waiting or @lines[index].state == was.state)
+  }
+
+  // Only a line that waits can be restored or dismissed, so none is both, or restored twice.
+  claim if succeeds and Entry.read(text) is some(:restoration(entry)) {
+    (old self).is_waiting(entry.restored) and @lines[entry.restored - 1].state == :restored
+  }
+
+  claim if succeeds and Entry.read(text) is some(:dismissal(entry)) {
+    (old self).is_waiting(entry.dismissed) and @lines[entry.dismissed - 1].state == :dismissed
+  }
+
   is_understood = match Entry.read(text) else fail Damaged { line } {
     :heading(heading) => {
       @sections.push(Section { line, heading })

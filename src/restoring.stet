@@ -3,9 +3,10 @@ import ./checkpoints { Extent }
 import ./description { Description }
 import ./history { History, Line }
 import ./lines
-import ./mending
+import ./mending { Piece }
 import ./places { Place }
 import ./side_file { Heading, Restoration }
+import ./stumps
 import ./survey { Rewrite, Stretch }
 
 pub table Refusal | message: Str {
@@ -15,13 +16,47 @@ pub table Refusal | message: Str {
   not_in_line     | "those timestamps and numbers aren't all in the set-aside line, in that order"
 }
 
+// Whether `text` is whole lines, one after another. A repair leaves each of those alone.
+spec fn are_whole_lines(description: Description, text: [u8]) -> Bool {
+  text.is_empty() or any start in 0..text.size {
+    are_whole_lines(description, text[..start]) and lines.spells_line(description, text[start..])
+  }
+}
+
+// To mending, one zero is as good as a run of them.
+fn as_met(line: Line) -> List<u8> {
+  if line.follows_zeros { concat(["\0", line.bytes()]) } else { line.bytes() }
+}
+
+spec fn left_by(pieces: [Piece]) -> [u8] {
+  pieces.flat_map(piece => piece.kept + piece.added.bytes)
+}
+
 // Returns the line as a repair would leave it, if that would keep some of it and set none aside.
 pub fn fitted(description: Description, line: Line) -> Text? {
-  removed = line.bytes()
-  as_met = if line.follows_zeros { concat(["\0", removed]) } else { removed }
+  claim if result is some(text) { text.size > 0 and are_whole_lines(description, text.bytes) }
+
+  // So all that's proved of mending holds here: it only keeps whole values, and adds markers.
+  claim if result is some(text) {
+    text.bytes == left_by(mending.mend(description, as_met(line)))
+  }
+
+  // A line with two divisions is still left for a person.
+  claim if result is not none {
+    every piece in mending.mend(description, as_met(line)) {
+      piece.reason != :two_divisions and piece.reason != :unreadable
+    }
+  }
+
+  met = as_met(line)
+  pieces = mending.mend(description, met)
   var mended = List<u8>()
-  for piece in mending.mend(description, as_met) {
+  for index, piece in pieces {
+    invariant mended == left_by(pieces[..index])
+    invariant are_whole_lines(description, mended)
+
     if piece.reason is some(reason) and reason.needs_a_person { return none }
+    proof one_more_line(description, mended, piece.kept + piece.added.bytes)
     mended.extend(piece.kept)
     mended.extend(piece.added)
   }
@@ -30,8 +65,35 @@ pub fn fitted(description: Description, line: Line) -> Text? {
   mended.into_text() else panic("a whole line is text, as its description is")
 }
 
-// Returns a record's timestamp and then its numbers.
+proof fn one_more_line(description: Description, text: [u8], line: [u8]) {
+  require are_whole_lines(description, text)
+  require line.is_empty() or lines.spells_line(description, line)
+
+  claim are_whole_lines(description, text + line)
+
+  prove (text + line)[..text.size] == text and (text + line)[text.size..] == line
+}
+
+// A record's timestamp, and then each of its values that isn't the missing marker.
+spec fn held_by(description: Description, record: [u8]) -> [[u8]] {
+  width = description.time.width
+  if record.size <= width { return [] }
+  [record[..width]] + record[width + 1..].parts(description.separator)
+    .filter(value => value != description.missing.bytes)
+}
+
+// Whether `text` holds each of `wanted`, in that order and without overlapping.
+spec fn holds_in_order(text: [u8], wanted: [[u8]]) -> Bool {
+  item = wanted.first() else return true
+  any at in 0..=text.size - item.size {
+    text[at..at + item.size] == item and holds_in_order(text[at + item.size..], wanted[1..])
+  }
+}
+
 fn timestamp_and_numbers(description: Description, record: [u8]) -> List<[u8]> {
+  proved require lines.spells_record(description, record)
+  claim result == held_by(description, record)
+
   width = description.time.width
   fields = record[width + 1..].split(description.separator).list()
   [record[..width]] + fields.filter(field => field != description.missing.bytes)
@@ -39,8 +101,13 @@ fn timestamp_and_numbers(description: Description, record: [u8]) -> List<[u8]> {
 
 // Taking the first match of each leaves the most room for the others.
 fn are_found_in_order(wanted: [[u8]], text: [u8]) -> Bool {
+  claim result == holds_in_order(text, wanted)
+
   var rest = text
-  for item in wanted {
+  for index, item in wanted {
+    invariant holds_in_order(text, wanted) == holds_in_order(rest, wanted[index..])
+
+    proof first_match_will_do(rest, wanted[index..])
     at = rest.find_bytes(item) else return false
     rest = rest[at + item.size..]
   }
@@ -48,13 +115,61 @@ fn are_found_in_order(wanted: [[u8]], text: [u8]) -> Bool {
   true
 }
 
+proof fn more_text_holds_them_too(text: [u8], from: Int, wanted: [[u8]]) {
+  require 0 <= from <= text.size
+
+  claim if holds_in_order(text[from..], wanted) { holds_in_order(text, wanted) }
+}
+
+proof fn first_match_will_do(text: [u8], wanted: [[u8]]) {
+  require wanted.size > 0
+
+  spec size = wanted[0].size
+  claim every first in 0..=text.size - size {
+    if text[first..first + size] == wanted[0]
+        and every at in 0..first { text[at..at + size] != wanted[0] } {
+      holds_in_order(text, wanted) == holds_in_order(text[first + size..], wanted[1..])
+    }
+  }
+
+  prove every first in 0..=text.size - size {
+    every at in first..=text.size - size {
+      if holds_in_order(text[at + size..], wanted[1..]) {
+        holds_in_order(text[first + size..], wanted[1..])
+      }
+    }
+  } by {
+    more_text_holds_them_too(text[first + size..], at - first, wanted[1..])
+  }
+}
+
 // Returns the records that a person typed for the line `removed`, each with the line ending.
 fn typed(description: Description, removed: [u8], records: [Str]) -> Text {
+  // They're accepted just if they're records, and the line holds their timestamps and numbers.
+  claim succeeds
+    == (records.size > 0
+      and every record in records { lines.spells_record(description, record.bytes) }
+      and holds_in_order(removed, records.flat_map(record => held_by(description, record.bytes))))
+  claim if succeeds {
+    result.bytes == records.flat_map(record => record.bytes + description.line_ending.text.bytes)
+  }
+
+  // The next repair has nothing to change in them.
+  claim if succeeds { are_whole_lines(description, result.bytes) }
+
   if records.is_empty() { fail Refusal.not_records }
   var text = "", wanted = List<[u8]>()
-  for record in records {
+  for index, record in records {
+    invariant every done in records[..index] { lines.spells_record(description, done.bytes) }
+    invariant wanted == records[..index].flat_map(done => held_by(description, done.bytes))
+    invariant text.bytes
+      == records[..index].flat_map(done => done.bytes + description.line_ending.text.bytes)
+    invariant are_whole_lines(description, text.bytes)
+
     if lines.read_record(description, record) is none { fail Refusal.not_records }
     wanted.append(timestamp_and_numbers(description, record))
+    proof stumps.values_have_no_return(description, record.bytes[description.time.width + 1..])
+    proof one_more_line(description, text.bytes, record.bytes + description.line_ending.text.bytes)
     text += record
     text += description.line_ending.text
   }
@@ -65,6 +180,20 @@ fn typed(description: Description, removed: [u8], records: [Str]) -> Text {
 
 pub type Request = fitting | typed(number: Int, input: List<u8>)
 
+spec fn is_allowed(
+  description: Description,
+  history: History,
+  places: [Place],
+  restoration: Restoration,
+) -> Bool {
+  1 <= restoration.restored <= history.lines.size
+    and history.lines[restoration.restored - 1].state == :waiting
+    and are_whole_lines(description, restoration.added.bytes)
+    and any place in places {
+      place.number == restoration.restored and place.offset == restoration.offset
+    }
+}
+
 // Returns the restorations that are asked for, in the order of `places`.
 pub fn choose(
   description: Description,
@@ -72,6 +201,11 @@ pub fn choose(
   places: [Place],
   request: Request,
 ) -> List<Restoration> {
+  // Only a line that waits goes back, in its own place, and as whole lines.
+  claim if succeeds {
+    every restoration in result { is_allowed(description, history, places, restoration) }
+  }
+
   :typed(number, input) = request else return all_fitting(description, history, places)
   if not history.is_waiting(number) { fail Refusal.not_waiting }
   place = places.first_where(each => each.number == number) else fail Refusal.place_lost
@@ -81,6 +215,8 @@ pub fn choose(
 }
 
 fn all_fitting(description: Description, history: History, places: [Place]) -> List<Restoration> {
+  claim every restoration in result { is_allowed(description, history, places, restoration) }
+
   var restorations = List<Restoration>()
   for place in places {
     if not history.is_waiting(place.number) { continue }
@@ -93,6 +229,16 @@ fn all_fitting(description: Description, history: History, places: [Place]) -> L
 
 // The restorations are in the log's order.
 pub fn rewrite(log: [u8], restorations: [Restoration]) -> Rewrite {
+  // Every byte of the old log stays, once and in order, with just the restored lines between them.
+  claim result.stretches.size == restorations.size + 1
+  claim every index, stretch in result.stretches {
+    stretch.from == if index == 0 { 0 } else { restorations[index - 1].offset }
+      and stretch.to
+        == if index == restorations.size { log.size } else { restorations[index].offset }
+      and stretch.from <= stretch.to
+      and stretch.added == if index == restorations.size { "" } else { restorations[index].added }
+  }
+
   var stretches = List<Stretch>(), at = 0
   for restoration in restorations {
     stretches.push(Stretch { from: at, to: restoration.offset, added: restoration.added })

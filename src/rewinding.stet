@@ -22,20 +22,42 @@ fn Version.replace_from(edit self, start: Size, bytes: [u8]) {
   @checksums.truncate(start / @block_size + 1)
 }
 
+// Returns `bytes`, which begin at offset `start`, with what each splice adds in place of what it
+// removes. Returns none unless they hold just what each removes, at its offset.
+spec fn spliced(bytes: [u8], start: Int, splices: [Splice]) -> [u8]? {
+  last = splices.last() else return bytes
+  (from, to) = (last.offset - start, last.offset - start + last.removed.exact_size())
+  if not (0 <= from <= to <= bytes.size) or last.removed.bytes() != bytes[from..to] { return none }
+  earlier = try spliced(bytes[..from], start, splices[..splices.size - 1])
+  earlier + last.added.bytes + bytes[to..]
+}
+
+proof fn unspliced_bytes_stay(bytes: [u8], more: [u8], start: Int, splices: [Splice]) {
+  claim if spliced(bytes, start, splices) is some(after) {
+    spliced(bytes + more, start, splices) == after + more
+  }
+}
+
 // `after` is what the splices left of a log from offset `start` on. Sets `before` to what was there
 // before them, or returns false if they can't have left that.
 fn unsplice(after: [u8], start: Size, splices: [Splice], edit before: List<u8>) -> Bool {
+  claim if result { spliced(before, start, splices) == after }
+
   before.clear()
   var at = 0
-  for splice in splices {
+  for index, splice in splices {
+    invariant 0 <= at <= after.size and spliced(before, start, splices[..index]) == after[..at]
+
     kept = after.slice(at, at + splice.offset - start - before.size) else return false
     at += kept.size
     if not after[at..].starts_with(splice.added) { return false }
     at += splice.added.size
+    proof unspliced_bytes_stay(before, kept, start, splices[..index])
     before.extend(kept)
     before.extend(splice.removed.bytes() else return false)
   }
 
+  proof unspliced_bytes_stay(before, after[at..], start, splices)
   before.extend(after[at..])
   true
 }

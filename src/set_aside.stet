@@ -94,6 +94,17 @@ pub fn pending(description: Description, log: Path) -> Text {
 
 // `folder` is the one that holds the log.
 pub fn dismiss(folder: Path, log: Path, number: Int) {
+  // The log is left alone, and no file is changed unless the line waits.
+  claim never uses files except [
+    files.read,
+    replacement.take_turn,
+    replacement.settle,
+    replacement.add_to_side_file,
+  ]
+
+  claim before replacement.settle(_) { History.is_waiting(_, number) returned true }
+  claim before replacement.add_to_side_file(_, _) { replacement.settle returned _ }
+
   _turn = replacement.take_turn(folder)
   (file, side) = replacement.open_with_side(log)
   if not read_files(log, file?.read_all(), side).history.is_waiting(number) {
@@ -106,6 +117,19 @@ pub fn dismiss(folder: Path, log: Path, number: Int) {
 
 // Returns the numbers of the lines that were put back.
 pub fn restore(description: Description, folder: Path, log: Path, request: Request) -> List<Size> {
+  // No file is changed until the request has been accepted, and the log only if a repair would be.
+  claim never uses files except [
+    files.read,
+    replacement.take_turn,
+    replacement.settle,
+    replacement.replace,
+  ]
+
+  claim before replacement.settle(_) { restoring.choose returned _ }
+  claim before replacement.replace(_, _, _) {
+    replacement.settle returned _ and repair.examine_unverified(force: false) returned _
+  }
+
   _turn = replacement.take_turn(folder)
   opened = replacement.open(log)
   if opened is some(old_log) {
