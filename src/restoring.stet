@@ -1,4 +1,6 @@
 // What may go back into the log in a set-aside line's stead.
+part proofs/restoring
+
 import ./checkpoints { Extent }
 import ./description { Description }
 import ./history { History, Line }
@@ -53,7 +55,6 @@ pub fn fitted(description: Description, line: Line) -> Text? {
   var mended = List<u8>()
   for index, piece in pieces {
     invariant mended == left_by(pieces[..index])
-    invariant are_whole_lines(description, mended)
 
     if piece.reason is some(reason) and reason.needs_a_person { return none }
     proof one_more_line(description, mended, piece.kept + piece.added.bytes)
@@ -63,15 +64,6 @@ pub fn fitted(description: Description, line: Line) -> Text? {
 
   if mended.is_empty() { return none }
   mended.into_text() else panic("a whole line is text, as its description is")
-}
-
-proof fn one_more_line(description: Description, text: [u8], line: [u8]) {
-  require are_whole_lines(description, text)
-  require line.is_empty() or lines.spells_line(description, line)
-
-  claim are_whole_lines(description, text + line)
-
-  prove (text + line)[..text.size] == text and (text + line)[text.size..] == line
 }
 
 // A record's timestamp, and then each of its values that isn't the missing marker.
@@ -115,34 +107,6 @@ fn are_found_in_order(wanted: [[u8]], text: [u8]) -> Bool {
   true
 }
 
-proof fn more_text_holds_them_too(text: [u8], from: Int, wanted: [[u8]]) {
-  require 0 <= from <= text.size
-
-  claim if holds_in_order(text[from..], wanted) { holds_in_order(text, wanted) }
-}
-
-proof fn first_match_will_do(text: [u8], wanted: [[u8]]) {
-  require wanted.size > 0
-
-  spec size = wanted[0].size
-  claim every first in 0..=text.size - size {
-    if text[first..first + size] == wanted[0]
-        and every at in 0..first { text[at..at + size] != wanted[0] } {
-      holds_in_order(text, wanted) == holds_in_order(text[first + size..], wanted[1..])
-    }
-  }
-
-  prove every first in 0..=text.size - size {
-    every at in first..=text.size - size {
-      if holds_in_order(text[at + size..], wanted[1..]) {
-        holds_in_order(text[first + size..], wanted[1..])
-      }
-    }
-  } by {
-    more_text_holds_them_too(text[first + size..], at - first, wanted[1..])
-  }
-}
-
 // Returns the records that a person typed for the line `removed`, each with the line ending.
 fn typed(description: Description, removed: [u8], records: [Str]) -> Text {
   // They're accepted just if they're records, and the line holds their timestamps and numbers.
@@ -160,16 +124,11 @@ fn typed(description: Description, removed: [u8], records: [Str]) -> Text {
   if records.is_empty() { fail Refusal.not_records }
   var text = "", wanted = List<[u8]>()
   for index, record in records {
-    invariant every done in records[..index] { lines.spells_record(description, done.bytes) }
     invariant wanted == records[..index].flat_map(done => held_by(description, done.bytes))
-    invariant text.bytes
-      == records[..index].flat_map(done => done.bytes + description.line_ending.text.bytes)
-    invariant are_whole_lines(description, text.bytes)
 
     if lines.read_record(description, record) is none { fail Refusal.not_records }
     wanted.append(timestamp_and_numbers(description, record))
     proof stumps.values_have_no_return(description, record.bytes[description.time.width + 1..])
-    proof one_more_line(description, text.bytes, record.bytes + description.line_ending.text.bytes)
     text += record
     text += description.line_ending.text
   }

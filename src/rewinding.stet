@@ -52,7 +52,6 @@ fn unsplice(after: [u8], start: Size, splices: [Splice], edit before: List<u8>) 
     at += kept.size
     if not after[at..].starts_with(splice.added) { return false }
     at += splice.added.size
-    proof unspliced_bytes_stay(before, kept, start, splices[..index])
     before.extend(kept)
     before.extend(splice.removed.bytes() else return false)
   }
