@@ -3,7 +3,7 @@
 A logger that loses power leaves a stump of a line, or a run of zeros, and then appends its next
 reading straight onto it. Run `logmend` on Linux at startup, before the logger. It separates glued
 lines, marks any number that may have been cut short as missing, keeps what it removes in a side
-file, and lists each sensor's gaps.
+file, and lists each sensor's gaps. A line that it can't mend is set aside, and you can put it back.
 
 Build it with `stet release -o out/logmend`, and put `out/` on your PATH.
 
@@ -35,7 +35,14 @@ The second line of the log is now `2027-01-15 08:10,1.35,NA`, since that 1 may h
 | `logmend repair DESCRIPTION LOG` | Repairs all that follows the last verified position, and lists the gaps there |
 | `… --dry-run` | Prints what a repair would find, and changes nothing |
 | `… --force` | Goes ahead even if most lines don't fit a new description |
-| `logmend gaps DESCRIPTION LOG` | Lists the gaps in the whole log, as it would be once repaired. The logger may be running |
+| `logmend gaps DESCRIPTION LOG` | Lists the gaps in the whole log, as it would be once repaired. It ends with the count of lines that wait for a person, if any do |
+| `logmend pending DESCRIPTION LOG` | Lists the set-aside lines that still wait |
+| `logmend restore DESCRIPTION LOG --fitting` | Puts back every line that fits now, mended as a repair would |
+| `logmend restore DESCRIPTION LOG NUMBER` | Puts back the records on standard input in that line's stead |
+| `logmend dismiss LOG NUMBER` | Ends a line's wait, and leaves the log alone |
+| `logmend original LOG` | Prints the bytes that the logger wrote, as if nothing had been repaired or restored |
+
+Only `repair` and `restore` need the logger stopped.
 
 `repair` exits with 0 when the logger may append, even if lines were set aside or there's no log
 yet. It exits with 1 if it failed or refused, and with 2 for a mistake in the command or the
@@ -46,6 +53,34 @@ Run it as the log's owner or as root. The disk needs room for a second copy of t
 log that another program has open for writing, where Linux can tell, as it can on a local disk. A
 logger that opens the log in the instant before it's replaced, and keeps it open, would write to the
 old file, so don't start the two side by side.
+
+## Putting lines back
+One `nan`, or a wrong description, moves good readings to the side file. Going on from the example:
+```sh
+printf '2027-01-15 08:50,nan,1\n' >> forest.csv
+logmend repair forest.json forest.csv > /dev/null
+logmend pending forest.json forest.csv
+echo '2027-01-15 08:50,NA,1' | logmend restore forest.json forest.csv 1
+```
+```text
+1 unreadable {"text":"2027-01-15 08:50,nan,1\n"}
+restored 1
+```
+Lines keep their numbers, and go back where the logger wrote them, in whichever order you restore
+them. The log's other bytes stay, even a stump at its end.
+
+- `pending` adds `(fits now)` if a repair with this description would keep some of the line and set
+  none aside. So correct the description, and then use `--fitting`.
+- What you type has to be whole records. Their timestamps and numbers must all be in the set-aside
+  line, in the same order and without overlapping, but missing markers needn't be. Whether a number
+  was cut short is then your decision.
+- If the log is rotated or edited after a repair or a restore, the lines set aside up to then are
+  listed with `(place lost)`, and can only be dismissed. Later lines can still be restored, but
+  `original` refuses. **So rotate the side file with its log.**
+
+A refusal exits with 1, and changes nothing. A restore refuses whatever a repair would. These four
+commands also refuse a side file that can't be understood, and name the line where they found that
+out. It never stops `repair` or `gaps`.
 
 ## The description
 A record is a timestamp, and then one number for each sensor.
@@ -59,6 +94,11 @@ A record is a timestamp, and then one number for each sensor.
 | `missing` | The marker for a missing value. It may be empty, or a number such as `-9999` | `"NA"` |
 | `line_ending` | `lf` or `crlf`, for the lines that a repair finishes | `"lf"` |
 | `header` | Lines that the logger writes besides records. They're kept wherever they appear | `[]` |
+
+**A header mustn't be empty, or look like the end of a record.** With two integer columns and the
+header `1,2`, the stump `1800000000,5` and that header make the good line `1800000000,51,2`. No
+program can tell, so that line is kept. An empty header can likewise end a cut-off integer. Put a
+letter in each header that isn't in the missing marker.
 
 ## What a repair removes
 | Reason | What it was |
@@ -83,12 +123,18 @@ integer there is always marked missing.
 {"line":4,"offset":71,"reason":"zeros","removed":{"zeros":3},"added":""}
 ```
 `line` is in the repaired log, and `offset` is in the old one. Bytes that aren't text are in `hex`.
-To get the old log back, go through a repair's changes in order, and at each `offset` put `removed`
-in place of `added`. To restore a line that was set aside, stop the logger and edit the log.
+A restore has a first line like a repair's, and then one for each line that it put back. A dismissal
+has just one:
+```text
+{"restored":1,"offset":73,"added":"2027-01-15 08:50,NA,1\n"}
+{"dismissed":2}
+```
+Entries are only ever added, and `original` undoes them, last first. Don't edit the side file, or put
+lines back in the log by hand, since that spoils its offsets.
 
 `LOG.verified` holds the last verified position, and is safe to delete. If it can't be read or saved,
 a repair says so and goes on. Files with `.mend-` in their names are left by a crash. Don't delete
-those: the next repair uses them to finish or undo the work.
+those: the next repair, restore or dismissal uses them to finish or undo the work.
 
 ## What's proved, and what isn't
 Proved, for every input:
@@ -115,22 +161,38 @@ Proved, for every input:
   Tidying up after a crash, which also renames files, is only tested.
 - Once the log and its side file are replaced, the repair returns no error. The verified position is
   saved only after a write to standard output has succeeded. That this is the report is only tested.
-- `gaps` and `--dry-run` change no file.
+- `gaps`, `pending`, `original` and `--dry-run` change no file.
+- **A restore adds only whole lines,** which a repair with that description leaves alone. With
+  `--fitting` they're what mending leaves of the line, and never of one that it would set aside.
+- **Typed records are accepted just if** they're whole, and the line holds their timestamps and
+  numbers in order. Nothing is added to them but line endings.
+- **Only a waiting line is restored,** and the ranges that the new log is copied by give every byte of
+  the old one, in order. A side file that ends a line's wait twice is never accepted. That a restore
+  or a dismissal is then recorded there, and finding the line's place, are only tested.
+- A restore or a dismissal changes no file until its number and records have been accepted.
+- Undoing one repair's or restore's changes gives bytes that those changes would turn back into what
+  was there. Going through them all, to give the original, is checked and tested as below.
 
-Checked on every run, before the log is replaced:
-- The new log has the size and checksum that mending its lines predicted, and the old one's owner
-  and permissions.
+Checked on every run:
+- Before the log is replaced, the new one has the size and checksum that were predicted, and the old
+  one's owner and permissions.
+- Each repair or restore that's undone has the side file's checksums, before and after.
 
 Only tested:
 - Dividing glued lines, and setting aside those with two divisions. That's against slow models, also
   after zeros, and against a simulated logger that knows what it meant to write. They draw on seven
   time formats, with the day first or the separator inside, and on markers that are empty or numbers.
-  They leave out a header that looks like the end of a record (see NOTES.md).
+  They leave out a header that looks like the end of a record (see above).
 - That a whole second repair changes no file.
 - Each sensor's list of gaps, against a model with late and lost records, and with short
   intervals. Going on from the verified position at any line, or over many restarts, gives the gaps
   that the whole log gives.
-- Rebuilding the original bytes from the log and the side file.
+- That `original` gives what the logger wrote, that lines go back in its order, and that each is
+  waiting, restored or dismissed. That's against a model, over any mix of appends, repairs with two
+  descriptions, restores, dismissals, a rotation and power cuts. That every line which fits is said
+  to, and that a dismissal leaves the log alone, are only tested too.
+- A restore or a dismissal that meets a kill, a power cut, a failing disk or another command, at each
+  file operation.
 - A kill, a power cut, a failing disk, a second repair, an append or a logger that opens the log, at
   each file operation, on a simulated disk. FAT has no journal, so there a power cut during a rename
   can still lose a file.
@@ -139,5 +201,9 @@ Only tested:
 - That a description which fits no reading is refused, by `gaps` and a dry run too.
 - That a symbolic link, put at any of the repair's names at any step, has no other file copied or
   changed.
-- The built program on a million records (35 MB, in under a second), and on very long lines. It
-  holds one line in memory at a time, with the changes and the gaps.
+- The built program on a million records (35 MB, in under a second), and on very long lines. A
+  repair holds one line in memory at a time, with the changes and the gaps. `gaps` also holds the side file's
+  entries.
+- `pending`, `restore`, `dismiss` and `original` on a million records with a thousand repairs. They
+  take under two seconds, or about ten if every repair changed the log's first line. They hold the
+  whole log in memory: about 100 MB for that one, or 500 MB if all its lines were set aside.
