@@ -165,6 +165,20 @@ pub fn choose(
     every restoration in result { is_allowed(description, history, places, restoration) }
   }
 
+  // What goes back comes from that very line.
+  claim if succeeds and request is :fitting {
+    every restoration in result {
+      fitted(description, history.lines[restoration.restored - 1]) == restoration.added
+    }
+  }
+
+  claim if succeeds and request is :typed(asked, bytes) {
+    result.size == 1
+      and result[0].restored == asked
+      and bytes.utf8() is some(text)
+      and result[0].added == typed(description, history.lines[asked - 1].bytes(), text.lines())
+  }
+
   :typed(number, input) = request else return all_fitting(description, history, places)
   if not history.is_waiting(number) { fail Refusal.not_waiting }
   place = places.first_where(each => each.number == number) else fail Refusal.place_lost
