@@ -1,12 +1,9 @@
 # Notes
 
 ## Open questions about the spec
-- **Is part of a number "found" in a set-aside line?** Decided: yes, any run of its bytes is, since
-  in `1800000000,51800000600,7` nothing marks where the 5 ends. So a typed `5` is also found in `-5`,
-  in `25` or in a timestamp, and it's up to the person not to type that.
-- **What if the side file's entries were altered, and the log wasn't?** The checksums can tell those
-  apart. Decided: that side file can't be understood, so its lines aren't listed as `(place lost)`.
-  `gaps` doesn't compare checksums, and still counts them.
+- **Should part of a marker count as a typed number?** Decided: yes, since only a digit, a point or a
+  minus sign before a number rules it out, and it may stop short. So a typed `9.9` or `37` is found in
+  `9.9E+37`, as `10` is in the `08:10` of a later timestamp. It's up to the person not to type those.
 
 ## Rules that must always hold
 1. A number that may have been cut short never stays in my log, unless I typed it in a restore, and
@@ -26,8 +23,15 @@
 10. Restored lines go where my logger wrote them, and the log's other bytes stay.
 11. A refusal changes nothing, and a side file that can't be understood never stops `repair` or
     `gaps`.
+12. A whole record stays as my logger wrote it, whichever listed markers it holds.
+13. Every listed marker counts in its sensor's gaps.
+14. With one marker, in a list or not, every repair and list of gaps is as it was before `missing`
+    could be a list.
 
 ## Other rules
+- A stump keeps a marker as it was written if its separator or a CR follows. A marker at its very end
+  may be cut short, so it's replaced by the first in the list. So is a number that any marker begins
+  with, such as the `9.9` of `9.9E+37`.
 - A line that looks good is kept, even if a header may have completed it. Such a header isn't refused.
 - The logger is taken not to start during a repair or a restore, and never to end a stump itself.
 - The time since the last record isn't a gap, since the clock may not be set at startup. So an outage
@@ -66,6 +70,11 @@
   repair's report. Nothing waits for a person to type. `gaps`, `pending` and `original` never wait.
 - A line was after zeros only if the repair that set it aside removed zeros just before it.
 - A restored line that a later repair sets aside again gets a new number.
+- A typed number isn't found where the line's byte before it is a digit, a point or a minus sign, even
+  if that byte ends the number typed before it. It may be found further on, and it may stop short. A
+  timestamp is found after any byte.
+- If the side file's entries were altered and the log wasn't, that side file can't be understood, so
+  its lines aren't listed as `(place lost)`. `gaps` doesn't compare checksums, and still counts them.
 - The last typed record needs no newline. A typed header or blank line is a bad record.
 - A restore or a dismissal that's done exits with 0, even if it can't print that. So does a restore
   that a logger appended to in its last instant. Both warn.
