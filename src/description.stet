@@ -18,12 +18,16 @@ type Separator = LineText
 
 type Interval = Int where it >= 1
 
+type Missing = one(LineText) | several(List<LineText>)
+
+Missing is Json { tag = :untagged }
+
 data Written is Json {
   time: LineText,
   interval_seconds: Interval,
   sensors: List<Sensor>,
   separator: Separator = ",",
-  missing: LineText = "NA",
+  missing: Missing = :one("NA"),
   line_ending: LineEnding = :lf,
   header: List<LineText> = [],
 }
@@ -33,14 +37,16 @@ pub type Description {
   pub readonly interval_seconds: Interval,
   pub readonly sensors: List<Sensor>,
   pub readonly separator: u8,
-  pub readonly missing: Text,
+  pub readonly missing: List<Text>,  // the markers, of which a repair writes the first
   pub readonly line_ending: LineEnding,
   pub readonly header: List<LineText>,
   pub readonly crc32: u32,  // of the JSON, to tell when it has changed
-} where sensors.size > 0
+} where sensors.size > 0 and missing.size > 0
   // No value holds the separator or a line's ending.
   claim @separator < 128 and @separator is not ('0'..='9' | '.' | '-' | '+' | '\n' | '\r')
-  claim every byte in @missing.bytes { byte != @separator and byte != '\r' and byte != '\n' }
+  claim every marker in @missing {
+    every byte in marker.bytes { byte != @separator and byte != '\r' and byte != '\n' }
+  }
 
 pub data Invalid { why: Text }
 
@@ -62,7 +68,17 @@ pub fn Description.parse(source: [u8]) -> Description {
     fail Invalid { why: "two sensors have the same name" }
   }
 
-  if written.missing.bytes.has(separator) {
+  missing: List<Text> = match written.missing {
+    :one(marker) => [marker]
+    :several(markers) => markers.map(marker => Text(marker))
+  }
+
+  if missing.is_empty() { fail Invalid { why: "\"missing\" can't be an empty list" } }
+  if Set.of(missing).size < missing.size {
+    fail Invalid { why: "\"missing\" lists a marker twice" }
+  }
+
+  if missing.any(marker => marker.bytes.has(separator)) {
     fail Invalid { why: "\"missing\" can't contain the separator" }
   }
 
@@ -71,7 +87,7 @@ pub fn Description.parse(source: [u8]) -> Description {
     interval_seconds: written.interval_seconds,
     sensors: written.sensors,
     separator,
-    missing: written.missing,
+    missing,
     line_ending: written.line_ending,
     header: written.header,
     crc32: crc.crc32(0, source),

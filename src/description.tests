@@ -1,4 +1,4 @@
-import ./samples { forest, forest_json }
+import ./samples { described, forest, forest_json }
 
 // Returns why the sample is refused once `from` has been changed to `to`.
 fn refusal(from: Str, to: Str) -> Text {
@@ -11,8 +11,27 @@ fn refusal_with(member: Str) -> Text { refusal(`"time":`, "{member}, \"time\":")
 test "what's left out has a default" {
   description = forest()
   expect description.sensors.map(sensor => sensor.places) == [2, 1, 0]
-  expect description.separator == ',' and description.missing == "NA"
+  expect description.separator == ',' and description.missing == ["NA"]
   expect description.line_ending == :lf
+}
+
+fn with_missing(value: Str) -> Description {
+  described(forest_json.replace(`"time":`, "\"missing\": {value}, \"time\":"))
+}
+
+test "missing is a marker, or a list of them in its order" {
+  expect with_missing(each(`"nan"`, `["nan"]`)).missing == ["nan"]
+  expect with_missing(`["nan", "", "NaN", "-9999"]`).missing == ["nan", "", "NaN", "-9999"]
+}
+
+test "a list needs a marker, has none twice, and has only those that could stand alone" {
+  expect refusal_with(`"missing": []`) == `"missing" can't be an empty list`
+  expect refusal_with(each(`"missing": ["NA", "nan", "NA"]`, `"missing": ["", ""]`))
+    == `"missing" lists a marker twice`
+  expect refusal_with(`"missing": ["NA", "N,A"]`) == `"missing" can't contain the separator`
+  marker = each(`"a\nb"`, `"a\r"`, `"\u0000"`, "-9999", "null", `[["NA"]]`)
+  expect refusal_with("\"missing\": {marker}").contains("missing")
+  expect refusal_with("\"missing\": [\"NA\", {marker}]").contains("missing")
 }
 
 test "an interval that the timestamps are too coarse for is refused" {

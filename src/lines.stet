@@ -11,7 +11,7 @@ pub type Line = header | record(Record)
 // Whether `fields` are values of the sensors from the one numbered `first` on.
 pub spec fn are_values(description: Description, first: Int, fields: [[u8]]) -> Bool {
   0 <= first <= description.sensors.size - fields.size and every index, field in fields {
-    values.spells_value(field, description.sensors[first + index].places, description.missing.bytes)
+    values.spells_value(field, description.sensors[first + index].places, description.missing)
   }
 }
 
@@ -58,7 +58,7 @@ pub fn read_record(description: Description, text: [u8]) -> Record? {
 
     sensor = try description.sensors.get(has_reading.size)
     if not values.is_value(field, sensor.places, description.missing) { return none }
-    has_reading.push(field != description.missing.bytes)
+    has_reading.push(not values.is_marker(field, description.missing))
   }
 
   if has_reading.size < description.sensors.size { return none }

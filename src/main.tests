@@ -1117,3 +1117,101 @@ test "any mix of appends, jobs and power cuts does what the model does" (
     }
   })
 }
+
+// What follows is about several markers for a missing value.
+
+// `missing` is in JSON.
+fn describe(file: Str, sensors: [(Str, Int)], missing: Str) {
+  columns = sensors.map(((name, places)) => "\{\"name\": \"{name}\", \"places\": {places}}")
+  write_file(file, """
+    \{"time": "YYYY-MM-DD hh:mm", "interval_seconds": 600, "missing": {missing},
+     "sensors": [{columns.join(", ")}]}
+    """)
+}
+
+test "markers may be numbers or empty, and a repair writes the first" with scenarios {
+  whole = "2027-01-15 08:00,41,3.5\n2027-01-15 08:10,,-9999\n2027-01-15 08:20,NA,\n"
+  with_log("{whole}2027-01-15 08:30,4\0\0\02027-01-15 08:40,43,2.0\n", () => {
+    describe("ridge.json", [("snow", 0), ("wind", 1)], `["-9999", "", "NA"]`)
+    expect run_command("repair ridge.json data/log") == CommandResult {
+      stdout: """
+        examined 114 bytes from offset 0
+        line 4: cut short: 2 bytes removed
+        line 5: zeros: 3 bytes removed
+        snow: 3 missing between 2027-01-15T08:00:00 and 2027-01-15T08:40:00
+        wind: 3 missing between 2027-01-15T08:00:00 and 2027-01-15T08:40:00
+
+        """,
+    }
+
+    expect read_file("data/log") == "{whole}2027-01-15 08:30,-9999,-9999\n2027-01-15 08:40,43,2.0\n"
+    expect run_command("repair ridge.json data/log") == CommandResult {
+      stdout: """
+        examined 0 bytes from offset 122
+        nothing to repair
+        snow: no new gaps
+        wind: no new gaps
+
+        """,
+    }
+  })
+}
+
+test "a mistake in the list of markers exits with 2" with scenarios {
+  with_log("2027-01-15 08:00,1.25,0\n", () => {
+    missing = each(`["NA", "nan", "NA"]`, "[]", `["NA", "n,a"]`)
+    describe("twice.json", [("air", 2), ("rain", 0)], missing)
+    result = run_command("repair twice.json data/log")
+    expect result.exit_code == 2 and result.stdout == "" and result.stderr.contains("missing")
+  })
+}
+
+test "a line fits once its marker is listed, and any listed one may be typed" with scenarios {
+  log = """
+    2027-01-15 08:00,1.25,0
+    2027-01-15 08:10,nan,1
+    2027-01-15 08:20,9.9E+37,NA
+    2027-01-15 08:30,-12.50,NaN
+    2027-01-15 08:40,nan,12027-01-15 08:50,1.40,2
+    2027-01-15 09:00,ovf,3
+    2027-01-15 09:10,1.50,nan
+
+    """
+  with_log(log, () => {
+    describe("forest.json", [("air", 2), ("rain", 0)], `["NA", "nan", "9.9E+37"]`)
+    describe("wider.json", [("air", 2), ("rain", 0)], `["NA", "nan", "9.9E+37", "ovf"]`)
+    expect run_command(repair_command) == CommandResult {
+      stdout: """
+        examined 198 bytes from offset 0
+        line 4: unreadable: 28 bytes set aside for a person
+        line 4: cut short: 2 bytes removed
+        line 6: unreadable: 23 bytes set aside for a person
+        air: 4 missing between 2027-01-15T08:00:00 and 2027-01-15T08:50:00
+        air: 1 missing between 2027-01-15T08:50:00 and 2027-01-15T09:10:00
+        rain: 3 missing between 2027-01-15T08:10:00 and 2027-01-15T08:50:00
+        rain: 2 missing since 2027-01-15T08:50:00
+
+        """,
+    }
+
+    expect run_command(typed_command, "2027-01-15 08:30,-12.50,9.9E+37\n")
+      == CommandResult { stdout: "restored 1\n" }
+    expect run_command(fitting_command) == CommandResult { stdout: "nothing fits\n" }
+    expect run_command("pending wider.json data/log").stdout.ends_with(" (fits now)\n")
+    expect run_command("restore wider.json data/log --fitting")
+      == CommandResult { stdout: "restored 2\n" }
+    expect run_command("gaps wider.json data/log") == CommandResult {
+      stdout: """
+        air: 2 missing between 2027-01-15T08:00:00 and 2027-01-15T08:30:00
+        air: 1 missing between 2027-01-15T08:30:00 and 2027-01-15T08:50:00
+        air: 1 missing between 2027-01-15T08:50:00 and 2027-01-15T09:10:00
+        rain: 3 missing between 2027-01-15T08:10:00 and 2027-01-15T08:50:00
+        rain: 1 missing since 2027-01-15T09:00:00
+
+        """,
+    }
+
+    expect read_file("data/log") == log.replace("NaN", "9.9E+37").replace(",12027", ",NA\n2027")
+    expect run_command(original_command).stdout == log
+  })
+}

@@ -52,13 +52,13 @@ pub spec fn is_mended(description: Description, piece: Piece) -> Bool {
   }
 }
 
-// The marker for each of the last `count` sensors, and then the line's ending.
+// The first marker for each of the last `count` sensors, and then the line's ending.
 spec fn ending(description: Description, count: Int) -> [u8] {
   markers(description, count) + description.line_ending.text.bytes
 }
 
 spec fn markers(description: Description, count: Int) -> [u8] {
-  ([description.separator] + description.missing.bytes).repeat(max(count, 0))
+  ([description.separator] + description.missing[0].bytes).repeat(max(count, 0))
 }
 
 fn keep(line: [u8]) -> Piece {
@@ -80,7 +80,7 @@ fn finish(description: Description, stump: [u8]) -> Piece {
   whole = stumps.read_values_before_scraps(description, 0, stump[width + 1..])
     else panic("a division has only stumps between its starts")
   size = if whole.count == 0 { width } else { width + 1 + whole.size }
-  marker = "{Char(description.separator)}{description.missing}"
+  marker = "{Char(description.separator)}{description.missing[0]}"
   added = marker.repeat(description.sensors.size - whole.count) + description.line_ending.text
   proof finishing_makes_a_line(description, stump, whole, size)
 

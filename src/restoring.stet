@@ -10,6 +10,7 @@ import ./places { Place }
 import ./side_file { Heading, Restoration }
 import ./stumps
 import ./survey { Rewrite, Stretch }
+import ./values
 
 pub table Refusal | message: Str {
   not_waiting     | "no line with that number is waiting"
@@ -66,12 +67,12 @@ pub fn fitted(description: Description, line: Line) -> Text? {
   mended.into_text() else panic("a whole line is text, as its description is")
 }
 
-// A record's timestamp, and then each of its values that isn't the missing marker.
+// A record's timestamp, and then each of its values that isn't a missing marker.
 spec fn held_by(description: Description, record: [u8]) -> [[u8]] {
   width = description.time.width
   if record.size <= width { return [] }
   [record[..width]] + record[width + 1..].parts(description.separator)
-    .filter(value => value != description.missing.bytes)
+    .filter(value => not values.spells_marker(value, description.missing))
 }
 
 // Whether `text` holds each of `wanted`, in that order and without overlapping.
@@ -88,7 +89,7 @@ fn timestamp_and_numbers(description: Description, record: [u8]) -> List<[u8]> {
 
   width = description.time.width
   fields = record[width + 1..].split(description.separator).list()
-  [record[..width]] + fields.filter(field => field != description.missing.bytes)
+  [record[..width]] + fields.filter(field => not values.is_marker(field, description.missing))
 }
 
 // Taking the first match of each leaves the most room for the others.

@@ -66,7 +66,7 @@ pub spec fn are_whole(description: Description, first: Int, text: [u8], size: In
   end = if sensor == description.sensors.size - 1 { '\r' } else { description.separator }
   places = description.sensors[sensor].places
   text.get(size) == end
-    or values.has_every_place(fields[fields.size - 1], places, description.missing.bytes)
+    or values.has_every_place(fields[fields.size - 1], places, description.missing)
 }
 
 pub spec fn WholeValues.are_in(self, description: Description, first: Int, text: [u8]) -> Bool {

@@ -6,10 +6,24 @@ test "a number has exactly its column's places" {
 }
 
 test "only a number with all its places is whole by itself" {
-  expect is_certainly_whole("12.34", 2, "NA")
-  expect not is_certainly_whole(each("12.3", "12", "NA", ""), 2, "NA")
-  expect not is_certainly_whole("1234", 0, "NA")
-  expect not is_certainly_whole("-99.99", 2, "-99.999")
+  expect is_certainly_whole("12.34", 2, ["NA"])
+  expect not is_certainly_whole(each("12.3", "12", "NA", ""), 2, ["NA"])
+  expect not is_certainly_whole("1234", 0, ["NA"])
+  expect not is_certainly_whole("-99.99", 2, ["-99.999"])
+}
+
+test "each listed marker is a value, in just that spelling" {
+  missing: List<Text> = ["NA", "nan", "9.9E+37"]
+  expect is_value(each("NA", "nan", "9.9E+37"), 2, missing)
+  expect not is_value(each("NaN", "na", "9.9e+37", "9.9E+370", "NAnan", ""), 2, missing)
+}
+
+test "a cut value may be the start or the end of any listed marker" {
+  missing: List<Text> = ["NA", "9.9E+37", "nan"]
+  expect could_begin_value(each("N", "9.9E+", "na"), 0, missing)
+  expect could_end_value(each("A", "E+37", "an"), 0, missing)
+  expect not is_certainly_whole("9.9", 1, missing)
+  expect is_certainly_whole("9.8", 1, missing)
 }
 
 table Symbol | byte: u8 {
@@ -23,6 +37,6 @@ test "a value could begin with just the texts that can be finished" (symbols: Li
   places = each(0..=2)
   text = symbols.first_items(5).map(symbol => symbol.byte)
   endings = ["", "0", "00", ".0", ".00", "0.0", "0.00", "NA", "A"]
-  expect could_begin_value(text, places, "NA")
-    == endings.any(ending => is_value(concat([text, ending]), places, "NA"))
+  expect could_begin_value(text, places, ["NA"])
+    == endings.any(ending => is_value(concat([text, ending]), places, ["NA"]))
 }

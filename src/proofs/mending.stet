@@ -10,15 +10,15 @@ proof fn markers_are_fields(description: Description, text: [u8], count: Int) {
   spec after = (text + markers(description, count)).parts(description.separator)
   claim after.size == before.size + count
   claim every i, field in after {
-    field == if i < before.size { before[i] } else { description.missing.bytes }
+    field == if i < before.size { before[i] } else { description.missing[0].bytes }
   }
 
   if count > 0 {
     spec fewer = text + markers(description, count - 1)
     markers_are_fields(description, text, count - 1)
     prove text + markers(description, count)
-      == fewer + [description.separator] + description.missing.bytes
-    parts_join(fewer, description.separator, description.missing.bytes)
+      == fewer + [description.separator] + description.missing[0].bytes
+    parts_join(fewer, description.separator, description.missing[0].bytes)
   }
 }
 
@@ -27,7 +27,7 @@ proof fn first_marker(description: Description, count: Int) {
   decreases count
 
   claim markers(description, count)
-    == [description.separator] + description.missing.bytes + markers(description, count - 1)
+    == [description.separator] + description.missing[0].bytes + markers(description, count - 1)
 
   if count > 1 { first_marker(description, count - 1) }
 }
@@ -50,7 +50,7 @@ proof fn finishing_makes_a_line(
   spec record = stump[..size] + markers(description, count)
   if whole.count == 0 {
     first_marker(description, count)
-    markers_are_fields(description, description.missing.bytes, count - 1)
+    markers_are_fields(description, description.missing[0].bytes, count - 1)
   } else {
     markers_are_fields(description, stump[width + 1..][..whole.size], count)
   }

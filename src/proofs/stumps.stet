@@ -18,7 +18,7 @@ proof fn one_more_value(
 
   spec places = description.sensors[first + whole.count].places
   spec fields = text[..at + field.size].parts(description.separator)
-  claim if values.spells_value(field, places, description.missing.bytes) {
+  claim if values.spells_value(field, places, description.missing) {
     fields.size == whole.count + 1
       and fields[whole.count] == field
       and lines.are_values(description, first, fields)
@@ -59,7 +59,7 @@ proof fn last_part_goes_on(text: [u8], more: [u8], separator: u8) {
   if text.cut(separator).1 is some(rest) { last_part_goes_on(rest, more, separator) }
 }
 
-proof fn nothing_follows_every_place(start: [u8], rest: [u8], places: Size, missing: [u8]) {
+proof fn nothing_follows_every_place(start: [u8], rest: [u8], places: Size, missing: [Text]) {
   require values.spells_value(start + rest, places, missing)
 
   claim if values.has_every_place(start, places, missing) { rest.is_empty() }
@@ -79,5 +79,5 @@ proof fn whole_values_were_meant(description: Description, meant: [u8], text: [u
   spec places = description.sensors[sensor].places
   spec kept = text[..size].parts(description.separator)[sensor]
   spec lost = meant[size..].cut(description.separator).0
-  nothing_follows_every_place(kept, lost, places, description.missing.bytes)
+  nothing_follows_every_place(kept, lost, places, description.missing)
 }
