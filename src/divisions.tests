@@ -44,9 +44,9 @@ test "after zeros, a count that looks like a timestamp may run on to the end of 
 }
 
 test "after zeros, the end of a decimal or of the marker may look like a timestamp" {
-  (marker, places) = each(("NA", 10), ("x1800000600", 2))
+  (missing, places) = each((`"NA"`, 10), (`"x1800000600"`, 2), (`["NA", "x1800000600"]`, 2))
   description = described("""
-    \{"time": "unix", "interval_seconds": 60, "missing": "{marker}",
+    \{"time": "unix", "interval_seconds": 60, "missing": {missing},
      "sensors": [\{"name": "a", "places": {places}}, \{"name": "b", "places": 0}]}
     """)
   expect divide(description, "1800000600,7", true) == :several
@@ -137,8 +137,8 @@ fn Model.new(logger: Logger) -> Model {
   }
 
   numbers = logger.places().map(places => with_places("10", places))
-  markers = logger.places().map(_ => Text(logger.marker.text))
-  records = times.flat_map(time => [logger.line(time, numbers), logger.line(time, markers)].list())
+  rows = logger.markers.texts.map(marker => logger.places().map(_ => Text(marker)))
+  records = times.flat_map(time => ([numbers] + rows).map(row => logger.line(time, row)))
   headers = LineEnding.all.map(ending => Logger { ..logger, ending }.header_line())
   Model { logger, width: times[0].size, headers, records }
 }
@@ -173,11 +173,12 @@ fn Model.is_time(self, text: Str) -> Bool {
 fn Model.is_value(self, text: Str, places: Size) -> Bool {
   unsigned = text.trim_prefix("-")
   digits = unsigned.replace(".", "")
-  text == @logger.marker.text or (are_digits(digits) and with_places(digits, places) == unsigned)
+  @logger.markers.texts.has(text)
+    or (are_digits(digits) and with_places(digits, places) == unsigned)
 }
 
 fn Model.could_begin_value(self, text: Str, places: Size) -> Bool {
-  @logger.marker.text.starts_with(text)
+  @logger.markers.texts.any(marker => marker.starts_with(text))
     or ["", "0", "00", ".0", ".00", "0.0", "0.00"].any(ending => @is_value(text + ending, places))
 }
 
@@ -258,7 +259,15 @@ fn Model.doubts_first_timestamp(self, text: Str) -> Bool {
   false
 }
 
-type Bit = timestamp | clock_digits | digit | value | marker | separator | header | carriage_return
+type Bit =
+  | timestamp
+  | clock_digits
+  | digit
+  | value
+  | marker(u8)
+  | separator
+  | header
+  | carriage_return
 
 // Part of a line: the first `size` bytes of a bit, or all of it.
 data Scrawl { bit: Bit, size: Cut? }
@@ -272,7 +281,7 @@ fn Scrawl.text(self, logger: Logger) -> Text {
     :clock_digits => logger.timestamp(61).last_bytes(@size else 10)
     :digit => "7"
     :value => with_places("12", logger.places()[0]) + separator
-    :marker => logger.marker.text + separator
+    :marker(choice) => logger.marker(choice) + separator
     :separator => separator
     :header => logger.header_line().trim_suffix("\n")
     :carriage_return => "\r"

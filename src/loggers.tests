@@ -14,12 +14,15 @@ pub table TimeStyle | pattern: Str {
   five_day_first    | "DD,MM,YYYY,hh,mm"
 }
 
-pub table Marker | text: Str {
-  letters        | "NA"
-  empty          | ""
-  integer        | "-9999"
-  one_place      | "99.9"
-  three_places   | "-99.999"
+// In the lists, one marker may begin or end another, or begin as a number does.
+pub table Markers | texts: [Str] {
+  letters         | ["NA"]
+  empty           | [""]
+  integer         | ["-9999"]
+  one_place       | ["99.9"]
+  three_places    | ["-99.999"]
+  words           | ["NA", "nan", "9.9E+37", "NAN"]
+  numbers         | ["-99", "", "-9999", "9.9", "-99.999"]
 }
 
 pub type Columns = one | weather | counters | decimal_last | six_counts
@@ -38,7 +41,7 @@ pub table Separator | text: Str {
 
 pub data Logger {
   time: TimeStyle,
-  marker: Marker = :letters,
+  markers: Markers = :letters,
   columns: Columns,
   header: Header = :no_header,
   separator: Separator = :comma,
@@ -57,6 +60,9 @@ pub fn Logger.places(self) -> List<Size> {
 
 pub fn Logger.pattern(self) -> Text { @time.pattern.replace(",", @separator.text) }
 
+// Any `choice` picks one of the markers, and 0 picks the first.
+pub fn Logger.marker(self, choice: Size) -> Text { @markers.texts[choice % @markers.texts.size] }
+
 // Returns the header with its ending, or "" if there's none.
 pub fn Logger.header_line(self) -> Text {
   text = @header.text else return ""
@@ -65,9 +71,11 @@ pub fn Logger.header_line(self) -> Text {
 
 pub fn Logger.description(self) -> Description {
   sensors = List.filled_by(@places().size, i => "\{\"name\": \"s{i}\", \"places\": {@places()[i]}}")
+  markers = @markers.texts.map(marker => Text(marker))
+  missing = if markers is [only] { json.encode(only) } else { json.encode(markers) }
   described("""
     \{"time": "{@pattern()}", "interval_seconds": 600, "separator": "{@separator.text}",
-     "missing": "{@marker.text}", "line_ending": "{@ending.name}",
+     "missing": {missing}, "line_ending": "{@ending.name}",
      "header": {json.encode(@header_line().lines().map(line => Text(line)))},
      "sensors": [{sensors.join(", ")}]}
     """)

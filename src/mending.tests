@@ -1,5 +1,5 @@
-import ./loggers { Logger, Marker, TimeStyle, with_places }
-import ./samples { counters, counters_json, described, forest }
+import ./loggers { Logger, Markers, TimeStyle, with_places }
+import ./samples { counters, counters_json, described, forest, forest_json }
 
 // Returns the mended text, and each removal as its reason and its bytes.
 fn outcome(description: Description, text: Str) -> (Text, List<Text>) {
@@ -56,6 +56,14 @@ test "a stump gets the log's own marker and line ending" {
     == "1800000000,5,6\r\n1800000600,7,8\r\n1800001200,-9999,-9999\r\n"
 }
 
+test "a stump keeps its whole markers, and gets the first for a value that may be cut" {
+  description =
+    described(forest_json.replace(`"time":`, `"missing": ["NA", "nan", "9.9E+37"], "time":`))
+  cut = each("", "na", "nan", "9.9", "9.9E+3", "9.9E+37")
+  expect outcome(description, "2027-01-15T08:00,nan,{cut}{good}")
+    == ("2027-01-15T08:00,nan,NA,NA\n{good}", ["cut_short ,{cut}"])
+}
+
 // What follows is a logger that knows what it meant to write, and loses power.
 
 type Small = Int where 0 <= it <= 40
@@ -68,7 +76,7 @@ type Mishap =
   | zeros_over(from: Small, size: Small)
   | cut_header(size: Small)
 
-type Reading = missing | number(u32) | negative(u16)
+type Reading = missing(choice: u8) | number(u32) | negative(u16)
 
 // Readings that repeat the clock's digits are the likeliest to be taken for a timestamp.
 type Readings = drawn([Reading; 6]) | like_the_clock
@@ -82,7 +90,7 @@ fn values_of(logger: Logger, timestamp: Str, readings: Readings) -> List<Text> {
     values.push(match readings {
       :like_the_clock => with_places(clock[column % clock.size], places)
       :drawn(drawn) => match drawn[column] {
-        :missing => Text(logger.marker.text)
+        :missing(choice) => logger.marker(choice)
         :number(number) => with_places("{number}", places)
         :negative(number) => "-{with_places("{number}", places)}"
       }
@@ -112,7 +120,7 @@ fn check_mended(logger: Logger, description: Description, log: Str, meant: Map<T
     truth = meant.get(line[..width]) else panic("a record was made up: {line}")
     values = line[width + 1..].split(logger.separator.text[0]).list()
     expect values.size == truth.size
-    for index, value in values { expect value == logger.marker.text or value == truth[index] }
+    for index, value in values { expect value == logger.marker(0) or value == truth[index] }
   }
 
   // A line that was written whole is still there, unless it was glued into an ambiguous one.
@@ -137,7 +145,7 @@ test "whatever the power does, no reading is wrong, and a second repair changes 
   drawn: Logger,
   attempts: List<Attempt>,
 ) {
-  logger = Logger { ..drawn, time: each(TimeStyle.all), marker: each(Marker.all) }
+  logger = Logger { ..drawn, time: each(TimeStyle.all), markers: each(Markers.all) }
   var log = "", meant = Map<Text, List<Text>>()
   for index, attempt in attempts.first_items(100) {
     timestamp = logger.timestamp(index)

@@ -1,5 +1,7 @@
+import json
 import ./gaps { Silence }
-import ./samples { forest, forest_json }
+import ./loggers { Markers }
+import ./samples { described, forest, forest_json }
 import ./timestamps { show }
 
 const start = 1_800_000_000
@@ -15,13 +17,15 @@ fn time_of(index: Int, slot: Slot) -> Int {
   start + index * 600 + if slot is :written(_, late) { late * 60 } else { 0 }
 }
 
-fn lines_of(slots: [Slot]) -> List<Text> {
+// The missing values take turns at the markers.
+fn lines_of(slots: [Slot], markers: [Str] = ["NA"]) -> List<Text> {
   var written = List<Text>()
   for index, slot in slots {
     :written(has_reading, _) = slot else continue
     var line = Text(show(time_of(index, slot)).trim_suffix(":00"))
     for sensor, value in ["1.25", "3.5", "0"] {
-      line += if has_reading[sensor] { ",{value}" } else { ",NA" }
+      marker = markers[(index + sensor) % markers.size]
+      line += if has_reading[sensor] { ",{value}" } else { ",{marker}" }
     }
 
     written.push("{line}\n")
@@ -49,8 +53,7 @@ fn model_gaps(slots: [Slot], sensor: Size) -> List<Gap> {
   found
 }
 
-fn surveyed(from: Checkpoint, log: [Text]) -> Survey {
-  description = forest()
+fn surveyed(from: Checkpoint, log: [Text], description: Description = forest()) -> Survey {
   var survey = Survey.new(from)
   for line in log { survey.add(description, line) }
   survey
@@ -60,6 +63,15 @@ test "each sensor's gaps hold just the readings that it missed, though records a
   slots: Slots,
 ) {
   survey = surveyed(Checkpoint.at_start(forest()), lines_of(slots))
+  expect survey.changes.is_empty()
+  for sensor in 0..3 { expect survey.gaps_of(sensor) == model_gaps(slots, sensor) }
+}
+
+test "every listed marker counts in its sensor's gaps, and its line is left alone" (slots: Slots) {
+  markers = each(Markers.all).texts
+  missing = json.encode(markers.map(marker => Text(marker)))
+  description = described(forest_json.replace(`"time":`, "\"missing\": {missing}, \"time\":"))
+  survey = surveyed(Checkpoint.at_start(description), lines_of(slots, markers), description)
   expect survey.changes.is_empty()
   for sensor in 0..3 { expect survey.gaps_of(sensor) == model_gaps(slots, sensor) }
 }
