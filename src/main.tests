@@ -1194,6 +1194,7 @@ test "a line fits once its marker is listed, and any listed one may be typed" wi
         """,
     }
 
+    expect_refusal(typed_command, "aren't all in", "2027-01-15 08:30,12.50,nan\n")
     expect run_command(typed_command, "2027-01-15 08:30,-12.50,9.9E+37\n")
       == CommandResult { stdout: "restored 1\n" }
     expect run_command(fitting_command) == CommandResult { stdout: "nothing fits\n" }

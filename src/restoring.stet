@@ -67,42 +67,71 @@ pub fn fitted(description: Description, line: Line) -> Text? {
   mended.into_text() else panic("a whole line is text, as its description is")
 }
 
+// A timestamp or a number that a person typed, which the set-aside line has to hold.
+data Item { bytes: [u8], is_number: Bool }
+
 // A record's timestamp, and then each of its values that isn't a missing marker.
-spec fn held_by(description: Description, record: [u8]) -> [[u8]] {
+spec fn held_by(description: Description, record: [u8]) -> [Item] {
   width = description.time.width
-  if record.size <= width { return [] }
-  [record[..width]] + record[width + 1..].parts(description.separator)
+  if record.size <= width or record.size > Size.max_items() { return [] }
+  numbers = record[width + 1..].parts(description.separator)
     .filter(value => not values.spells_marker(value, description.missing))
+  [Item { bytes: record[..width], is_number: false }]
+    + numbers.map(bytes => Item { bytes, is_number: true })
 }
 
-// Whether `text` holds each of `wanted`, in that order and without overlapping.
-spec fn holds_in_order(text: [u8], wanted: [[u8]]) -> Bool {
+// Whether `item` is at `at` in `text`. A number isn't, if it's just the end of a longer one.
+spec fn holds_at(text: [u8], at: Int, item: Item) -> Bool {
+  0 <= at <= text.size - item.bytes.size
+    and text[at..at + item.bytes.size] == item.bytes
+    and not (item.is_number and at > 0 and text[at - 1] is '0'..='9' | '.' | '-')
+}
+
+// Whether `text` holds each of `wanted` from `from` on, in that order and without overlapping.
+spec fn holds_in_order(text: [u8], from: Int, wanted: [Item]) -> Bool {
   item = wanted.first() else return true
-  any at in 0..=text.size - item.size {
-    text[at..at + item.size] == item and holds_in_order(text[at + item.size..], wanted[1..])
+  any at in from..=text.size {
+    holds_at(text, at, item) and holds_in_order(text, at + item.bytes.size, wanted[1..])
   }
 }
 
-fn timestamp_and_numbers(description: Description, record: [u8]) -> List<[u8]> {
+fn timestamp_and_numbers(description: Description, record: [u8]) -> List<Item> {
   proved require lines.spells_record(description, record)
   claim result == held_by(description, record)
 
   width = description.time.width
   fields = record[width + 1..].split(description.separator).list()
-  [record[..width]] + fields.filter(field => not values.is_marker(field, description.missing))
+  numbers = fields.filter(field => not values.is_marker(field, description.missing))
+  [Item { bytes: record[..width], is_number: false }]
+    + numbers.map(bytes => Item { bytes, is_number: true })
+}
+
+const number_bytes = ascii_set("0123456789.-")
+
+// Returns the first place from `from` on where `text` holds `item`.
+fn find_item(text: [u8], from: Size, item: Item) -> Size? {
+  claim if result is some(at) { at >= from and holds_at(text, at, item) }
+  claim every at in from..(result else text.size + 1) { not holds_at(text, at, item) }
+
+  for at in from..=text.size {
+    if item.is_number and at > 0 and number_bytes.has(text[at - 1]) { continue }
+    if text[at..].starts_with(item.bytes) { return at }
+  }
+
+  none
 }
 
 // Taking the first match of each leaves the most room for the others.
-fn are_found_in_order(wanted: [[u8]], text: [u8]) -> Bool {
-  claim result == holds_in_order(text, wanted)
+fn are_found_in_order(wanted: [Item], text: [u8]) -> Bool {
+  claim result == holds_in_order(text, 0, wanted)
 
-  var rest = text
+  var from = 0
   for index, item in wanted {
-    invariant holds_in_order(text, wanted) == holds_in_order(rest, wanted[index..])
+    invariant holds_in_order(text, 0, wanted) == holds_in_order(text, from, wanted[index..])
 
-    proof first_match_will_do(rest, wanted[index..])
-    at = rest.find_bytes(item) else return false
-    rest = rest[at + item.size..]
+    proof first_match_will_do(text, from, wanted[index..])
+    at = find_item(text, from, item) else return false
+    from = at + item.bytes.size
   }
 
   true
@@ -114,7 +143,11 @@ fn typed(description: Description, removed: [u8], records: [Str]) -> Text {
   claim succeeds
     == (records.size > 0
       and every record in records { lines.spells_record(description, record.bytes) }
-      and holds_in_order(removed, records.flat_map(record => held_by(description, record.bytes))))
+      and holds_in_order(
+        removed,
+        0,
+        records.flat_map(record => held_by(description, record.bytes)),
+      ))
   claim if succeeds {
     result.bytes == records.flat_map(record => record.bytes + description.line_ending.text.bytes)
   }
@@ -123,7 +156,7 @@ fn typed(description: Description, removed: [u8], records: [Str]) -> Text {
   claim if succeeds { are_whole_lines(description, result.bytes) }
 
   if records.is_empty() { fail Refusal.not_records }
-  var text = "", wanted = List<[u8]>()
+  var text = "", wanted = List<Item>()
   for index, record in records {
     invariant wanted == records[..index].flat_map(done => held_by(description, done.bytes))
 

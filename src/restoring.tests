@@ -48,6 +48,35 @@ test "typed records can't add, reorder or reuse what the line holds" {
   expect typed(counters(), glued, records) fails Refusal.not_in_line
 }
 
+test "a typed number isn't found after a digit, a point or a minus sign" {
+  line = "1800000000,{each("25", "2.5", "-5", "2-5")},x\n"
+  expect typed(counters(), line, ["1800000000,5,NA"]) fails Refusal.not_in_line
+  expect typed(counters(), "1800000000,2-5\n", ["1800000000,-5,NA"]) fails Refusal.not_in_line
+}
+
+test "nor is it found just after the number or the timestamp that was typed before it" {
+  expect typed(counters(), "1800000000,57\n", ["1800000000,5,7"]) fails Refusal.not_in_line
+  expect typed(counters(), "18000000005\n", ["1800000000,5,NA"]) fails Refusal.not_in_line
+}
+
+test "a typed number may stop short, follow any other byte or be found further on" {
+  line = "1800000000,{each("57", "5.7", "+5", "x5", " 5", "-5,25,5")}"
+  expect typed(counters(), line, ["1800000000,5,NA"]) == "1800000000,5,NA\n"
+}
+
+test "a typed timestamp is found after any byte" {
+  line = "{each("7", ".", "-")}1800000000,-5"
+  expect typed(counters(), line, ["1800000000,-5,NA"]) == "1800000000,-5,NA\n"
+}
+
+test "any listed marker may be typed, and needn't be found" {
+  description =
+    described(counters_json.replace(`"time":`, `"missing": ["NA", "", "-9999"], "time":`))
+  record = "1800000000,{each("NA", "", "-9999")},5"
+  expect typed(description, glued, [record]) == "{record}\n"
+  expect typed(description, glued, ["1800000000,na,5"]) fails Refusal.not_records
+}
+
 test "only whole records can be typed" {
   expect typed(forest(), good, []) fails Refusal.not_records
   record =

@@ -10,31 +10,31 @@ proof fn one_more_line(description: Description, text: [u8], line: [u8]) {
   prove (text + line)[..text.size] == text and (text + line)[text.size..] == line
 }
 
-proof fn more_text_holds_them_too(text: [u8], from: Int, wanted: [[u8]]) {
-  require 0 <= from <= text.size
+proof fn more_text_holds_them_too(text: [u8], from: Int, later: Int, wanted: [Item]) {
+  require from <= later
 
-  claim if holds_in_order(text[from..], wanted) { holds_in_order(text, wanted) }
+  claim if holds_in_order(text, later, wanted) { holds_in_order(text, from, wanted) }
 }
 
 // A later match of the first item only leaves less text for the others.
-proof fn first_match_will_do(text: [u8], wanted: [[u8]]) {
+proof fn first_match_will_do(text: [u8], from: Int, wanted: [Item]) {
   require wanted.size > 0
 
-  spec size = wanted[0].size
-  claim every first in 0..=text.size - size {
-    if text[first..first + size] == wanted[0]
-        and every at in 0..first { text[at..at + size] != wanted[0] } {
-      holds_in_order(text, wanted) == holds_in_order(text[first + size..], wanted[1..])
+  spec size = wanted[0].bytes.size
+  claim every first in from..=text.size {
+    if holds_at(text, first, wanted[0])
+        and every at in from..first { not holds_at(text, at, wanted[0]) } {
+      holds_in_order(text, from, wanted) == holds_in_order(text, first + size, wanted[1..])
     }
   }
 
-  prove every first in 0..=text.size - size {
-    every at in first..=text.size - size {
-      if holds_in_order(text[at + size..], wanted[1..]) {
-        holds_in_order(text[first + size..], wanted[1..])
+  prove every first in from..=text.size {
+    every at in first..=text.size {
+      if holds_in_order(text, at + size, wanted[1..]) {
+        holds_in_order(text, first + size, wanted[1..])
       }
     }
   } by {
-    more_text_holds_them_too(text[first + size..], at - first, wanted[1..])
+    more_text_holds_them_too(text, first + size, at + size, wanted[1..])
   }
 }
