@@ -48,6 +48,12 @@ pub fn leading_time(description: Description, text: [u8]) -> Seconds? {
 pub fn read_record(description: Description, text: [u8]) -> Record? {
   claim (result is not none) == spells_record(description, text)
 
+  // No listed marker passes for a reading, even if it's a number, and every other value is one.
+  claim if result is some(record) {
+    record.has_reading == text[description.time.width + 1..].parts(description.separator)
+      .map(value => not values.spells_marker(value, description.missing))
+  }
+
   time = try leading_time(description, text)
   var has_reading = List<Bool>()
   has_reading.reserve(description.sensors.size)
@@ -55,6 +61,9 @@ pub fn read_record(description: Description, text: [u8]) -> Record? {
   for field in text[description.time.width + 1..].split(description.separator) {
     invariant has_reading.size <= fields.size and _rest.remaining() == fields[has_reading.size..]
     invariant are_values(description, 0, fields[..has_reading.size])
+    invariant every index, is_reading in has_reading {
+      is_reading == not values.spells_marker(fields[index], description.missing)
+    }
 
     sensor = try description.sensors.get(has_reading.size)
     if not values.is_value(field, sensor.places, description.missing) { return none }

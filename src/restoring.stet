@@ -73,7 +73,8 @@ data Item { bytes: [u8], is_number: Bool }
 // A record's timestamp, and then each of its values that isn't a missing marker.
 spec fn held_by(description: Description, record: [u8]) -> [Item] {
   width = description.time.width
-  if record.size <= width or record.size > Size.max_items() { return [] }
+  if record.size <= width { return [] }
+  if record.size > Size.max_items() { return [] }  // A proof's lists may be longer than code's.
   numbers = record[width + 1..].parts(description.separator)
     .filter(value => not values.spells_marker(value, description.missing))
   [Item { bytes: record[..width], is_number: false }]
