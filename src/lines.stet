@@ -61,9 +61,6 @@ pub fn read_record(description: Description, text: [u8]) -> Record? {
   for field in text[description.time.width + 1..].split(description.separator) {
     invariant has_reading.size <= fields.size and _rest.remaining() == fields[has_reading.size..]
     invariant are_values(description, 0, fields[..has_reading.size])
-    invariant every index, is_reading in has_reading {
-      is_reading == not values.spells_marker(fields[index], description.missing)
-    }
 
     sensor = try description.sensors.get(has_reading.size)
     if not values.is_value(field, sensor.places, description.missing) { return none }

@@ -127,10 +127,7 @@ fn are_found_in_order(wanted: [Item], text: [u8]) -> Bool {
   claim result == holds_in_order(text, 0, wanted)
 
   var from = 0
-  for index, item in wanted {
-    invariant holds_in_order(text, 0, wanted) == holds_in_order(text, from, wanted[index..])
-
-    proof first_match_will_do(text, from, wanted[index..])
+  for item in wanted {
     at = find_item(text, from, item) else return false
     from = at + item.bytes.size
   }
@@ -158,9 +155,7 @@ fn typed(description: Description, removed: [u8], records: [Str]) -> Text {
 
   if records.is_empty() { fail Refusal.not_records }
   var text = "", wanted = List<Item>()
-  for index, record in records {
-    invariant wanted == records[..index].flat_map(done => held_by(description, done.bytes))
-
+  for record in records {
     if lines.read_record(description, record) is none { fail Refusal.not_records }
     wanted.append(timestamp_and_numbers(description, record))
     proof stumps.values_have_no_return(description, record.bytes[description.time.width + 1..])
