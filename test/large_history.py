@@ -17,10 +17,10 @@ RECORDS = [
 ]
 
 
-def describe(name, places):
+def describe(name, places, missing="NA"):
     sensors = [{"name": f"sensor{i}", "places": count} for i, count in enumerate(places)]
     description = {"time": "YYYY-MM-DDThh:mm:ss", "interval_seconds": 60, "sensors": sensors}
-    pathlib.Path(name).write_text(json.dumps(description))
+    pathlib.Path(name).write_text(json.dumps({**description, "missing": missing}))
 
 
 def run(command, typed=b""):
@@ -86,7 +86,40 @@ def changes_at_the_start():
     assert LOG.read_bytes() == b"".join(RECORDS)
 
 
+def several_markers():
+    print("a probe failed in every hundredth record, in words that the description didn't list")
+    markers = ["NA", "nan", "9.9E+37"]
+    describe("markers.json", [2, 1, 0], markers)
+    records = list(RECORDS)
+    for i in range(50, len(records), 100):
+        records[i] = records[i].rsplit(b",", 1)[0] + f",{markers[1 + i // 100 % 2]}\n".encode()
+    LOG.write_bytes(b"".join(records))
+    SIDE.unlink()
+
+    run("repair right.json log")
+    assert run("pending markers.json log").count(b" (fits now)\n") == 10_000
+    assert run("restore markers.json log --fitting").count(b"restored ") == 10_000
+    assert b"nothing to repair" in run("repair markers.json log")
+    assert LOG.read_bytes() == b"".join(records)
+    gaps = run("gaps markers.json log").splitlines()
+    assert gaps[:2] == [b"sensor0: no gaps", b"sensor1: no gaps"] and len(gaps) == 10_002
+    assert all(gap.startswith(b"sensor2: 1 missing between") for gap in gaps[2:])
+
+
+def a_number_that_is_found_late():
+    print("a long typed number matches at each of eight million bytes, but always after a digit")
+    stamp, number = RECORDS[0][:19], b"7" * 100_000
+    LOG.write_bytes(stamp + b",-" + b"7" * (8 << 20) + b",x" + number + b"\n")
+    SIDE.unlink()
+    run("repair right.json log --force")
+    typed = stamp + b",NA,NA," + number + b"\n"
+    assert run("restore right.json log 1", typed) == b"restored 1\n"
+    assert LOG.read_bytes() == typed
+
+
 describe("right.json", [2, 1, 0])
 describe("wrong.json", [3, 1, 0])
 every_command()
 changes_at_the_start()
+several_markers()
+a_number_that_is_found_late()
