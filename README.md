@@ -55,7 +55,7 @@ logger that opens the log in the instant before it's replaced, and keeps it open
 old file, so don't start the two side by side.
 
 ## Putting lines back
-One `nan`, or a wrong description, moves good readings to the side file. Going on from the example:
+One unlisted `nan`, or a wrong description, moves good readings to the side file. Going on from the example:
 ```sh
 printf '2027-01-15 08:50,nan,1\n' >> forest.csv
 logmend repair forest.json forest.csv > /dev/null
@@ -70,10 +70,12 @@ Lines keep their numbers, and go back where the logger wrote them, in whichever 
 them. The log's other bytes stay, even a stump at its end.
 
 - `pending` adds `(fits now)` if a repair with this description would keep some of the line and set
-  none aside. So correct the description, and then use `--fitting`.
+  none aside. So correct the description, as by listing `nan` in `missing`, and then use `--fitting`.
 - What you type has to be whole records. Their timestamps and numbers must all be in the set-aside
-  line, in the same order and without overlapping, but missing markers needn't be. Whether a number
-  was cut short is then your decision.
+  line, in the same order and without overlapping. You may type any listed marker, which needn't be
+  there. Whether a number was cut short is then your decision.
+- A number isn't found just after a digit, a point or a minus sign, so `12.50` for `-12.50` is
+  refused. It may stop short, as `5` for `57`.
 - If the log is rotated or edited after a repair or a restore, the lines set aside up to then are
   listed with `(place lost)`, and can only be dismissed. Later lines can still be restored, but
   `original` refuses. **So rotate the side file with its log.**
@@ -91,14 +93,22 @@ A record is a timestamp, and then one number for each sensor.
 | `interval_seconds` | How often a record is due. If `time` has no `ss`, a short one such as 20 or 70 is refused, since its gaps can't be counted | |
 | `sensors` | Each column's `name`, and its exact count of decimal `places` | |
 | `separator` | One ASCII character | `","` |
-| `missing` | The marker for a missing value. It may be empty, or a number such as `-9999` | `"NA"` |
+| `missing` | The marker for a missing value, or a list of one or more. A marker may be empty, or a number such as `"-9999"` | `"NA"` |
 | `line_ending` | `lf` or `crlf`, for the lines that a repair finishes | `"lf"` |
 | `header` | Lines that the logger writes besides records. They're kept wherever they appear | `[]` |
+
+If the logger has several words for a failed reading, list each of them once:
+```json
+"missing": ["NA", "nan", "9.9E+37"]
+```
+Each means a missing value in any column, and counts in that sensor's gaps. Spelling is exact, so
+`NaN` isn't `nan`. A whole record keeps the markers that it has. Where a repair marks a value missing,
+it writes the first in the list.
 
 **A header mustn't be empty, or look like the end of a record.** With two integer columns and the
 header `1,2`, the stump `1800000000,5` and that header make the good line `1800000000,51,2`. No
 program can tell, so that line is kept. An empty header can likewise end a cut-off integer. Put a
-letter in each header that isn't in the missing marker.
+letter in each header that isn't in any missing marker.
 
 ## What a repair removes
 | Reason | What it was |
@@ -142,9 +152,11 @@ Proved, for every input:
   left any scraps of timestamps or headers, each value that's kept is the one that it meant to write.
   That's proved of the stump that the division gives. That the division is the true one is only
   tested, and so is keeping as many values as it can.
-- **Mending leaves only whole lines,** and adds nothing but missing markers and line endings. A whole
-  line is left as it is. Whether a timestamp is a real time is up to the program's own reader of
-  them, which is only tested.
+- **Mending leaves only whole lines,** and adds nothing but the first missing marker and line
+  endings. A whole line is left as it is, whichever listed markers it holds. Whether a timestamp is a
+  real time is up to the program's own reader of them, which is only tested.
+- **No listed marker is read as a reading,** even if it's a number, and every other value in a record
+  is. Reading the list from the description, and counting those values into gaps, are only tested.
 - **Mending a line never panics and always ends,** as long as there's memory. How long it takes is
   only tested.
 - **Each byte that's examined is kept or removed, once and in order.** Each change holds the very
@@ -165,7 +177,8 @@ Proved, for every input:
 - **A restore adds only whole lines,** which a repair with that description leaves alone. With
   `--fitting` they're what mending leaves of the line, and never of one that it would set aside.
 - **Typed records are accepted just if** they're whole, and the line holds their timestamps and
-  numbers in order. Nothing is added to them but line endings.
+  numbers in order, with no digit, point or minus sign just before a number. Nothing is added to them
+  but line endings.
 - **Only a waiting line is restored,** and the ranges that the new log is copied by give every byte of
   the old one, in order. A side file that ends a line's wait twice is never accepted. That a restore
   or a dismissal is then recorded there, and finding the line's place, are only tested.
@@ -181,12 +194,12 @@ Checked on every run:
 Only tested:
 - Dividing glued lines, and setting aside those with two divisions. That's against slow models, also
   after zeros, and against a simulated logger that knows what it meant to write. They draw on seven
-  time formats, with the day first or the separator inside, and on markers that are empty or numbers.
-  They leave out a header that looks like the end of a record (see above).
+  time formats, with the day first or the separator inside, on markers that are empty or numbers,
+  and on lists of markers. They leave out a header that looks like the end of a record (see above).
 - That a whole second repair changes no file.
-- Each sensor's list of gaps, against a model with late and lost records, and with short
-  intervals. Going on from the verified position at any line, or over many restarts, gives the gaps
-  that the whole log gives.
+- Each sensor's list of gaps, against a model with late and lost records, with several markers and
+  with short intervals. Going on from the verified position at any line, or over many restarts, gives
+  the gaps that the whole log gives.
 - That `original` gives what the logger wrote, that lines go back in its order, and that each is
   waiting, restored or dismissed. That's against a model, over any mix of appends, repairs with two
   descriptions, restores, dismissals, a rotation and power cuts. That every line which fits is said
