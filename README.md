@@ -78,7 +78,10 @@ them. The log's other bytes stay, even a stump at its end.
   refused. It may stop short, as `5` for `57`.
 - If the log is rotated or edited after a repair or a restore, the lines set aside up to then are
   listed with `(place lost)`, and can only be dismissed. Later lines can still be restored, but
-  `original` refuses. **So rotate the side file with its log.**
+  `original` refuses. **So rotate the side file with its log,** as to `old.csv` and `old.csv.removed`.
+- A rotation or an edit is only noticed if the log no longer begins with what the last change left.
+  A side file that's gone, or has lost its last repairs, isn't noticed. In those cases `original`
+  can be wrong without a warning.
 
 A refusal exits with 1, and changes nothing. A restore refuses whatever a repair would. These four
 commands also refuse a side file that can't be understood, and name the line where they found that
@@ -147,44 +150,50 @@ a repair says so and goes on. Files with `.mend-` in their names are left by a c
 those: the next repair, restore or dismissal uses them to finish or undo the work.
 
 ## What's proved, and what isn't
-Proved, for every input:
-- **A stump keeps only whole values.** If the logger lost power at any byte of a record, and then
-  left any scraps of timestamps or headers, each value that's kept is the one that it meant to write.
-  That's proved of the stump that the division gives. That the division is the true one is only
-  tested, and so is keeping as many values as it can.
+Each proof covers one step of a command. Reading your description and your log, and handing one
+step's answer to the next, are only tested. So is telling whether a timestamp is a real time.
+
+Proved of mending, for every input:
+- **A stump keeps only whole values.** Wherever in a record the power failed, and whatever scraps of
+  timestamps or headers follow, each value that's kept is the one that the logger meant to write.
+  The record has to fit your description, so the `9.9` of an unlisted `9.9E+37` may stay. Finding
+  where each stump begins and ends is only tested, and so is keeping as many values as it can.
 - **Mending leaves only whole lines,** and adds nothing but the first missing marker and line
-  endings. A whole line is left as it is, whichever listed markers it holds. Whether a timestamp is a
-  real time is up to the program's own reader of them, which is only tested.
-- **No listed marker is read as a reading,** even if it's a number, and every other value in a record
-  is. Reading the list from the description, and counting those values into gaps, are only tested.
-- **Mending a line never panics and always ends,** as long as there's memory. How long it takes is
-  only tested.
+  endings. A whole line is left as it is, whichever listed markers it holds.
 - **Each byte that's examined is kept or removed, once and in order.** Each change holds the very
-  bytes at its offset, and the ranges that the new log is copied by give all the others. Reading the
-  file's lines, and copying those ranges, are checked and tested as below.
-- Removed bytes, and the side file's line for a change, read back exactly.
-- Between two records that are each less than half an interval late, the count of skipped records is
-  exact. At just half an interval it may be one too many, but never too few. Adding those counts up
-  into gaps is only tested.
-- **The step that renames the new log into place** comes only after the new log and the next side
-  file were written without a failure, and then the check for a writer passed, with no file touched
-  in between. That check fails if Linux reports a writer, which it can't always do, or if the log
-  doesn't look as it did when it was opened. What those files hold is checked and tested as below.
-  Tidying up after a crash, which also renames files, is only tested.
-- Once the log and its side file are replaced, the repair returns no error. The verified position is
-  saved only after a write to standard output has succeeded. That this is the report is only tested.
+  bytes that it removed, and reads back exactly from its line in the side file.
+- **Mending a line never crashes and always ends,** as long as there's memory. How long it takes is
+  only tested.
+
+Proved of gaps (adding these up into each sensor's list is only tested):
+- **No listed marker is read as a reading,** even if it's a number. Every other value in a record is.
+- **The count of records skipped between two others is exact,** if each of the two is less than half
+  an interval late. At just half an interval it may be one too many, but never too few. That's late
+  by their timestamps: if those have no seconds, a smaller delay can hide a miss or add one.
+
+Proved of putting lines back:
+- **Only a waiting line is restored.** A side file that restores or dismisses a line twice is never
+  accepted. Finding the line's place, and recording a restore or a dismissal, are only tested.
+- **A restore adds only whole lines,** which a repair with that description leaves alone. The log's
+  other bytes stay, in order.
+- **`--fitting` puts back what a repair would keep of the line,** and only if it would set none of
+  it aside.
+- **Typed records are accepted if they follow the rules for typing** under "Putting lines back", and
+  refused if they don't. Nothing is added to them but line endings. Those rules don't make a number
+  right: it may come from another column, a marker or a timestamp.
+- **Undoing one repair or restore is exact:** making its changes again would give the same log. Going
+  back through them all, as `original` does, is checked and tested as below.
+
+Proved of the order in which files change (what they hold is checked and tested as below):
 - `gaps`, `pending`, `original` and `--dry-run` change no file.
-- **A restore adds only whole lines,** which a repair with that description leaves alone. With
-  `--fitting` they're what mending leaves of the line, and never of one that it would set aside.
-- **Typed records are accepted just if** they're whole, and the line holds their timestamps and
-  numbers in order, with no digit, point or minus sign just before a number. Nothing is added to them
-  but line endings.
-- **Only a waiting line is restored,** and the ranges that the new log is copied by give every byte of
-  the old one, in order. A side file that ends a line's wait twice is never accepted. That a restore
-  or a dismissal is then recorded there, and finding the line's place, are only tested.
 - A restore or a dismissal changes no file until its number and records have been accepted.
-- Undoing one repair's or restore's changes gives bytes that those changes would turn back into what
-  was there. Going through them all, to give the original, is checked and tested as below.
+- **The log is replaced only after** its new version and the new side file have been written. The last
+  step before that is a check, which fails if the log looks changed or if Linux reports a writer.
+  Linux can't always tell. Tidying up after a crash is only tested.
+- Once replacing the files has succeeded, a repair returns no error. But replacing can fail at its
+  very end, on a disk error or a late append, so a repair that exits with 1 may have mended the log.
+- The verified position is saved only after something was printed. That it's the report is only
+  tested.
 
 Checked on every run:
 - Before the log is replaced, the new one has the size and checksum that were predicted, and the old
