@@ -1216,3 +1216,59 @@ test "a line fits once its marker is listed, and any listed one may be typed" wi
     expect run_command(original_command).stdout == log
   })
 }
+
+// What follows is about a description that fits no line of the log.
+
+const plain_json = """
+  \{"time": "YYYY-MM-DD hh:mm", "interval_seconds": 600,
+   "sensors": [\{"name": "air", "places": 2}, \{"name": "rain", "places": 0}]}
+  """
+
+const unix_json = plain_json.replace("YYYY-MM-DD hh:mm", "unix")
+const booting_json = plain_json.replace(`"time":`, `"header": ["# boot"], "time":`)
+
+// Runs the scene with another description in forest.json.
+fn with_described(source: Str, log: [u8], scene: fn()) {
+  with_log(log, () => {
+    write_file("forest.json", source)
+    scene()
+  })
+}
+
+test "a wrong time doesn't rewrite every timestamp" with scenarios {
+  (source, log) = each(
+    (unix_json, "1801500000000,1.25,0\n1801500600000,1.35,1\n1801501200000,1.45,2\n"),
+    (plain_json, "2027-01-15 08:00,2027-01-15 08:10,1.25,0\n".repeat(2)),
+    (
+      plain_json.replace("YYYY-MM-DD hh:mm", "hh:mm DD.MM.YYYY"),
+      "08:00:00 15.01.2027,1.25,0\n09:00:00 15.01.2027,1.35,1\n",
+    ),
+  )
+  with_described(source, log, () => expect_refusal(repair_command, "description"))
+}
+
+test "a wrong time doesn't empty a log that has a zero after each line" with scenarios {
+  log = "# boot\n\02027-01-15 08:00,1.25,0\n\02027-01-15 08:10,1.35,1\n\0"
+  with_described(booting_json.replace("DD hh", "DDThh"), log, () => {
+    expect_refusal(repair_command, "description")
+
+    write_file("forest.json", booting_json)
+    expect run_command(repair_command) == CommandResult {
+      stdout: """
+        examined 58 bytes from offset 0
+        line 2: zeros: 1 byte removed
+        line 3: zeros: 1 byte removed
+        line 4: zeros: 1 byte removed
+        air: no gaps
+        rain: no gaps
+
+        """,
+    }
+  })
+}
+
+test "a log in UTF-16 isn't emptied" with scenarios {
+  is_big_endian = each(false, true)
+  log = (first + second).bytes.flat_map(byte => if is_big_endian { [0, byte] } else { [byte, 0] })
+  with_log(log, () => expect_refusal(repair_command, "description"))
+}
