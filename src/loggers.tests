@@ -69,16 +69,19 @@ pub fn Logger.header_line(self) -> Text {
   text.replace(",", @separator.text) + @ending.text
 }
 
-pub fn Logger.description(self) -> Description {
+pub fn Logger.description(self) -> Description { described(@source()) }
+
+// Returns the description, in JSON.
+pub fn Logger.source(self) -> Text {
   sensors = List.filled_by(@places().size, i => "\{\"name\": \"s{i}\", \"places\": {@places()[i]}}")
   markers = @markers.texts.map(marker => Text(marker))
   missing = if markers is [only] { json.encode(only) } else { json.encode(markers) }
-  described("""
+  """
     \{"time": "{@pattern()}", "interval_seconds": 600, "separator": "{@separator.text}",
      "missing": {missing}, "line_ending": "{@ending.name}",
      "header": {json.encode(@header_line().lines().map(line => Text(line)))},
      "sensors": [{sensors.join(", ")}]}
-    """)
+    """
 }
 
 // Fills in the pattern with a year, a month, a day, an hour and a minute.

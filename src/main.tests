@@ -9,6 +9,7 @@ import server/scenarios {
   read_file_bytes, run_command, write_file,
 }
 import ./cells { Kind, Model, Places, View }
+import ./loggers { Logger, TimeStyle, with_places }
 import ./samples { counters_json, forest_json }
 import ./side_file { Change, Heading }
 
@@ -1271,4 +1272,46 @@ test "a log in UTF-16 isn't emptied" with scenarios {
   is_big_endian = each(false, true)
   log = (first + second).bytes.flat_map(byte => if is_big_endian { [0, byte] } else { [byte, 0] })
   with_log(log, () => expect_refusal(repair_command, "description"))
+}
+
+// How a line of readings differs from what its description says.
+type Misfit = other_time(TimeStyle) | digits_before(u16) | two_times | more_places | utf16
+
+data MisfitLine { misfit: Misfit, follows_zeros: Bool, follows_header: Bool }
+
+type MisfitLines = List<MisfitLine> where 2 <= it.size <= 5
+
+fn misfit_text(logger: Logger, index: Int, misfit: Misfit) -> Text {
+  timestamp = logger.timestamp(index)
+  values = logger.places().map(places => with_places("125", places))
+  match misfit {
+    :other_time(time) if time != logger.time =>
+      logger.line(Logger { ..logger, time }.timestamp(index), values)
+    :other_time(_) => logger.line("{timestamp}000", values)
+    :digits_before(digits) => logger.line("{digits}{timestamp}", values)
+    :two_times => logger.line(timestamp, [logger.timestamp(index + 1)] + values)
+    :more_places => logger.line(timestamp, logger.places().map(had => with_places("125", had + 1)))
+    :utf16 => logger.line(timestamp, values).char_list().map(char => "{char}\0").join("")
+  }
+}
+
+test "a new description never changes a log with several lines of readings, if none fits it" (
+  logger: Logger,
+  misfits: MisfitLines,
+) with scenarios {
+  var log = ""
+  for index, line in misfits {
+    if line.follows_header { log += logger.header_line() }
+    if line.follows_zeros { log += "\0" }
+    log += misfit_text(logger, index, line.misfit)
+  }
+
+  with_described(logger.source(), log, () => {
+    for command in [repair_command, "{repair_command} --dry-run", gaps_command, fitting_command] {
+      expect_refusal(command, "description")
+    }
+
+    expect run_command("{repair_command} --force").exit_code == 0
+    expect run_command(original_command).stdout == log
+  })
 }
