@@ -1,6 +1,9 @@
 # Notes
 
 ## Open questions about the spec
+- **Does a record that has only markers speak for a new description?** Decided: yes, for the rule on
+  finished lines, since it's a whole record. So one such record lets a repair go ahead though no line
+  of readings fits, as long as those pass for damaged lines. Rule 15 can be read as forbidding that.
 - **Should part of a marker count as a typed number?** Decided: yes, since only a digit, a point or a
   minus sign before a number rules it out, and it may stop short. So a typed `9.9` or `37` is found in
   `9.9E+37`, as `10` is in the `08:10` of a later timestamp. It's up to the person not to type those.
@@ -27,6 +30,8 @@
 13. Every listed marker counts in its sensor's gaps.
 14. With one marker, in a list or not, every repair and list of gaps is as it was before `missing`
     could be a list.
+15. Unless I force it, a new description never changes a log with several finished lines of
+    readings, none of which fits it.
 
 ## Other rules
 - A stump keeps a marker as it was written if its separator or a CR follows. A marker at its very end
@@ -59,9 +64,9 @@
 - A checkpoint that can't be read or saved gives a warning, and never changes the exit code by
   itself. Nor does a repair's report that can't be written. The verified position then stays where
   it was, so the next repair lists those gaps again. What was set aside is in the side file.
-- A repair is refused if unreadable lines outnumber the records that hold a reading, but only until
-  the description has once fitted a log of that name. The checkpoint is what remembers that, so none
-  is saved before the log's first reading.
+- The checkpoint is what makes a description trusted, so none is saved before the log's first reading.
+- When finished lines are counted against a new description, a header or a blank line is left out only
+  if nothing but zeros comes before it.
 - A log that's a symbolic link is refused, in a dry run too. Other hard links to a log keep its old
   contents.
 - A side file that's a symbolic link or a pipe is refused, when there's something to add to it.

@@ -47,7 +47,18 @@ Only `repair` and `restore` need the logger stopped.
 `repair` exits with 0 when the logger may append, even if lines were set aside or there's no log
 yet. It exits with 1 if it failed or refused, and with 2 for a mistake in the command or the
 description. So start the logger with `logmend repair … && exec logger`, or from a systemd unit with
-the repair as its `ExecStartPre`. `gaps` and a dry run refuse a description that the repair would.
+the repair as its `ExecStartPre`.
+
+**A new description is refused if the log doesn't seem to fit it,** by `repair`, a dry run, `gaps` and
+`restore`. That's so in either of these cases:
+- Unreadable lines outnumber the records that hold a reading.
+- Two or more lines end in a newline, and none is a whole record, either as it stands or from its last
+  zeros on. Headers and blank lines don't count, even with zeros before them.
+
+`repair --force` goes ahead anyway. So does a trusted description, which is one that a repair has
+already found a reading with, in a log of that name. **One line can't tell,** since it looks like one
+that a power cut damaged. With `time` as `unix`, a log of just `1801500000000,1.25,0` loses its `180`
+as a scrap, and the description is trusted from then on. So try a new one with `--dry-run`.
 
 Run it as the log's owner or as root. The disk needs room for a second copy of the log. It refuses a
 log that another program has open for writing, where Linux can tell, as it can on a local disk. A
@@ -220,7 +231,8 @@ Only tested:
   can still lose a file.
 - A checkpoint that's damaged, that's a pipe or a folder, or that can't be saved, and output that
   can't be written.
-- That a description which fits no reading is refused, by `gaps` and a dry run too.
+- That a new description is refused in the two cases above, by all four commands. That's on logs with
+  other time formats, more places, two timestamps, zeros or UTF-16.
 - That a symbolic link, put at any of the repair's names at any step, has no other file copied or
   changed.
 - The built program on a million records (35 MB, in under a second), and on very long lines. A

@@ -78,12 +78,16 @@ pub fn without_ending(line: [u8]) -> [u8]? {
   before_newline.strip_suffix("\r") else before_newline
 }
 
+pub fn is_header(description: Description, text: [u8]) -> Bool {
+  description.header.any(header => header.bytes == text)
+}
+
 // Returns none unless `line` is a whole line, with its ending.
 pub fn read(description: Description, line: [u8]) -> Line? {
   claim (result is not none) == spells_line(description, line)
 
   text = try without_ending(line)
-  if description.header.any(header => header.bytes == text) { return :header }
+  if is_header(description, text) { return :header }
   :record(try read_record(description, text))
 }
 

@@ -448,10 +448,14 @@ test "a description that fits none of the readings never takes one out of the lo
         :no_readings => write_file("data/log", concat([was, "2027-01-15T08:10,NA,NA,NA\n"]))
         :stump(size) => write_file("data/log", concat([was, later[..Int(size) % 21]]))
         :restart => {
-          // Without a record, all of it fits, and the logger has to be able to start.
-          has_record = was.contains(first)
-          expect run_command(repair_command).exit_code == if has_record { 1 } else { 0 }
-          if has_record { expect log_bytes() == was }
+          // Without a record, all of it fits, and the logger has to be able to start. The exception
+          // is several lines that were all glued to stumps, which look just like misfits.
+          finished = was[..(was.find_last('\n') else 0)].utf8_lossy()
+          others = finished.lines().filter(line => line != header.trim())
+          are_all_glued = others.size >= 2 and not others.any(line => line[16..] == ",NA,NA,NA")
+          is_refused = was.contains(first) or are_all_glued
+          expect run_command(repair_command).exit_code == if is_refused { 1 } else { 0 }
+          if is_refused { expect log_bytes() == was }
         }
       }
     }
@@ -1313,5 +1317,16 @@ test "a new description never changes a log with several lines of readings, if n
 
     expect run_command("{repair_command} --force").exit_code == 0
     expect run_command(original_command).stdout == log
+  })
+}
+
+test "one line can't tell, and a trusted description goes ahead whatever follows" with scenarios {
+  line = "1801500000000,1.25,0\n"
+  with_described(unix_json, line, () => {
+    expect run_command(repair_command).exit_code == 0
+    write_file("data/log", line + line)
+    for command in [gaps_command, "{repair_command} --dry-run", fitting_command, repair_command] {
+      expect run_command(command).exit_code == 0
+    }
   })
 }

@@ -44,7 +44,7 @@ fn examine(description: Description, file: io.File, from: Checkpoint, is_trusted
     survey.add(description, lines.line_with_ending())
   }
 
-  if survey.is_mostly_unreadable() and not is_trusted { fail replacement.Refusal.wrong_description }
+  if survey.doubts_description() and not is_trusted { fail replacement.Refusal.wrong_description }
   survey
 }
 

@@ -16,6 +16,7 @@ pub type Survey {
   pub readonly changes: List<Change> = [],
   ended_gaps: List<List<Gap>>,
   fitting_count: Size = 0,  // of the examined records that hold a reading
+  misfit_count: Size? = 0,  // of the finished lines, or none once one of them is a whole record
   old_bytes: ProofOnly<List<u8>> = proof_only([]),
   new_bytes: ProofOnly<List<u8>> = proof_only([]),
 }
@@ -57,12 +58,26 @@ pub fn Survey.new(from: Checkpoint) -> Survey {
 pub fn Survey.add(edit self, description: Description, line: [u8]) {
   claim @old_bytes == old @old_bytes + line and @start == old @start
 
+  if @misfit_count is some(count) { @misfit_count = count_misfit(description, line, count) }
   pieces = mending.mend(description, line)
   for index, piece in pieces {
     invariant @old_bytes == old @old_bytes + mending.original(pieces[..index])
 
     @add_piece(description, piece)
   }
+}
+
+// Returns `count` with this line, if it's finished and is neither a header nor blank. Returns none
+// if it's a whole record, from its last zeros on.
+fn count_misfit(description: Description, line: [u8], count: Size) -> Size? {
+  text = lines.without_ending(line) else return count
+
+  // Only zeros may come before a header or a blank line, since each line of UTF-16 ends with one.
+  start = text.find_where(byte => byte != 0) else return count
+  if lines.is_header(description, text[start..]) { return count }
+
+  (before_zero, after_zero) = text.cut_last(0)
+  if lines.read_record(description, after_zero else before_zero) is none { count + 1 } else { none }
 }
 
 fn Survey.add_piece(edit self, description: Description, piece: Piece) {
@@ -167,11 +182,18 @@ pub fn Survey.stretches(self) -> List<Stretch> {
   stretches
 }
 
-// This suggests that the description is at fault, and not the log. Only readings speak for it,
-// since a header or a line of markers fits any count of decimal places.
-pub fn Survey.is_mostly_unreadable(self) -> Bool {
+// Whether the description seems to be at fault, and not the log.
+pub fn Survey.doubts_description(self) -> Bool { @is_mostly_unreadable() or @has_only_misfits() }
+
+// Only readings speak for the description, since a header or a line of markers fits any count of
+// decimal places.
+fn Survey.is_mostly_unreadable(self) -> Bool {
   @changes.count(change => change.reason == :unreadable) > @fitting_count
 }
+
+// A line that doesn't fit can pass for one that a power cut damaged, and then isn't unreadable. One
+// such line tells nothing, but power cuts seldom damage every line.
+fn Survey.has_only_misfits(self) -> Bool { @misfit_count is some(count) and count >= 2 }
 
 // A checkpoint vouches for the description, so the first one has to wait for a reading.
 pub fn Survey.is_worth_a_checkpoint(self) -> Bool {
