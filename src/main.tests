@@ -1330,3 +1330,38 @@ test "one line can't tell, and a trusted description goes ahead whatever follows
     }
   })
 }
+
+// What follows is about rotating a log after a crash.
+
+const new_log = "2027-02-01 00:00,0.75,0\n2027-02-01 00:10,0.70,2\n"
+const restored_log = "2027-01-15 08:00,1.25,0\n2027-01-15 08:10,NA,1\n"
+
+// The next side file of the restore that made `restored_log`.
+const old_entries = """
+  \{"old_size":47,"old_crc32":1197180202,"new_size":24,"new_crc32":3540153}
+  \{"line":2,"offset":24,"reason":"unreadable","removed":\{"text":"2027-01-15 08:10,nan,1\\n"},"added":""}
+  \{"old_size":24,"old_crc32":3540153,"new_size":46,"new_crc32":3131734382}
+  \{"restored":1,"offset":24,"added":"2027-01-15 08:10,NA,1\\n"}
+
+  """
+
+test "a new log doesn't get the entries that a crash left of the old one" with scenarios {
+  with_described(plain_json, new_log, () => {
+    write_file("data/log.removed.mend-next", old_entries)
+    result = run_command(repair_command)
+    expect result.exit_code == 0
+    expect result.stdout
+      == "examined 48 bytes from offset 0\nnothing to repair\nair: no gaps\nrain: no gaps\n"
+    expect run_command(original_command) == CommandResult { stdout: new_log }
+  })
+}
+
+test "the draft of a log that was rotated doesn't keep the logger from starting" with scenarios {
+  with_described(plain_json, "", () => {
+    main_host().run_function(() => io.remove("data/log"))
+    write_file("data/log.mend-draft", restored_log)
+    write_file("data/log.removed.mend-next", old_entries)
+    result = run_command(repair_command)
+    expect result.exit_code == 0 and result.stdout == "there's no log yet\n"
+  })
+}
