@@ -1365,3 +1365,70 @@ test "the draft of a log that was rotated doesn't keep the logger from starting"
     expect result.exit_code == 0 and result.stdout == "there's no log yet\n"
   })
 }
+
+type Crashing = first_repair | later_repair | restore | dismissal
+
+// Cuts the power at one of the job's file operations, and then rotates the log and its side file.
+fn crash_and_rotate(job: Crashing, operation: Int) {
+  write_file("data/log", first + with_nan)
+  if job != :first_repair { expect run_command(repair_command).exit_code == 0 }
+  append("2027")
+  command = match job {
+    :first_repair | :later_repair => repair_command
+    :restore => typed_command
+    :dismissal => "dismiss data/log 1"
+  }
+
+  (_, cut) = sim.pause_at_file_operation(
+    operation,
+    1m,
+    () => run_command(command, with_marker),
+    _ => power_loss(),
+  )
+
+  if operation == 160 { expect cut is none }  // So no operation was left out.
+  main_host().run_function(() => {
+    io.rename("data/log", "old")
+    if io.exists("data/log.removed") { io.rename("data/log.removed", "old.removed") }
+  })
+}
+
+// Returns the files in the log's folder that aren't its own.
+fn kept_files() -> Map<Text, List<u8>> {
+  var files = data_files()
+  for name in ["data/log", "data/log.removed", "data/log.verified"] { _ = files.swap_remove(name) }
+  files
+}
+
+test "whatever a crash left of a rotated log, the next log is treated as in an empty folder"
+    with scenarios {
+  set_time_limit(120s)
+  with_log("", () => {
+    crash_and_rotate(each(Crashing.all), each(1..=160))
+    main_host().run_function(() => io.make_folders("clean"))
+    next_log: Text? = each(none, "{later}oops\n2027")
+    if next_log is some(log) {
+      for path in ["data/log", "clean/log"] { write_file(path, log) }
+    }
+
+    // A draft beside a log is from a run that changed nothing, so its files are just dropped.
+    var left = kept_files()
+    if left.has("data/log.mend-draft") {
+      if next_log is not none { left.clear() }
+    } else {
+      left.retain((name, _) => name == "data/log.removed.mend-next")
+    }
+
+    var warnings = ""
+    for command in read_commands + ["dismiss data/log 1", repair_command] + read_commands {
+      (result, clean) = (run_command(command), run_command(command.replace("data/", "clean/")))
+      expect result.exit_code == clean.exit_code and result.stdout == clean.stdout
+      if command == repair_command { warnings = result.stderr }
+    }
+
+    var kept = kept_files()
+    _ = kept.swap_remove("data/log.verified.mend-draft")  // This stays until a checkpoint is saved.
+    expect kept.values().sorted() == left.values().sorted()
+    expect kept.all((name, _) => warnings.contains(name) and not name.contains(".mend-"))
+  })
+}
