@@ -32,6 +32,7 @@
     could be a list.
 15. Unless I force it, a new description never changes a log with several finished lines of
     readings, none of which fits it.
+16. What a crash left of a rotated log never stops the next log's repair.
 
 ## Other rules
 - A stump keeps a marker as it was written if its separator or a CR follows. A marker at its very end
@@ -70,6 +71,10 @@
 - A log that's a symbolic link is refused, in a dry run too. Other hard links to a log keep its old
   contents.
 - A side file that's a symbolic link or a pipe is refused, when there's something to add to it.
+- A repair that's refused has still finished or undone its own log's crashed run. It leaves another
+  log's files where they are. A disk error while those are renamed fails the run, as any other does.
+- If a new log is already there, a crash's draft and the entries beside it are dropped, since that run
+  changed nothing.
 - A dry run needs a log. It doesn't check for a writer, for room on the disk or for the log's owner.
 - Repairs, restores and dismissals in one folder wait for each other, and that includes printing a
   repair's report. Nothing waits for a person to type. `gaps`, `pending` and `original` never wait.

@@ -89,7 +89,7 @@ them. The log's other bytes stay, even a stump at its end.
   refused. It may stop short, as `5` for `57`.
 - If the log is rotated or edited after a repair or a restore, the lines set aside up to then are
   listed with `(place lost)`, and can only be dismissed. Later lines can still be restored, but
-  `original` refuses. **So rotate the side file with its log,** as to `old.csv` and `old.csv.removed`.
+  `original` refuses. So rotate the side file with its log, as "Rotating a log" shows.
 - A rotation or an edit is only noticed if the log no longer begins with what the last change left.
   A side file that's gone, or has lost its last repairs, isn't noticed. In those cases `original`
   can be wrong without a warning.
@@ -160,6 +160,34 @@ lines back in the log by hand, since that spoils its offsets.
 a repair says so and goes on. Files with `.mend-` in their names are left by a crash. Don't delete
 those: the next repair, restore or dismissal uses them to finish or undo the work.
 
+## Rotating a log
+**Repair just before you rotate,** so that nothing is left of a crash, and move the side file too:
+```sh
+logmend repair forest.json forest.csv && mv forest.csv old.csv &&
+  if [ -e forest.csv.removed ]; then mv forest.csv.removed old.csv.removed; fi
+```
+Otherwise a run that crashed may have replaced the log but not yet its side file, and **the rotated
+files can't show that.** `original old.csv` then prints a restored line as well, or leaves out what a
+repair removed, and that line can be restored twice.
+
+The new log doesn't suffer, since these are taken to belong to another log:
+- all of a crash's files, if there's a draft of the log and the log is gone;
+- the entries of a run that did replace the log, if there's no side file, and the log is gone or
+  doesn't begin with what that run left.
+
+The next repair, restore or dismissal keeps them under new names, gives those in a warning, and goes
+on without them. The commands that only read ignore them. No run overwrites or deletes a kept file,
+since N is the first number that's free:
+
+| Name | What it was |
+|-|-|
+| `LOG.kept-N.entries` | The old log's next side file. If no draft was kept with it, and you've changed neither rotated file since, move it to `old.csv.removed` to put them right |
+| `LOG.kept-N.draft` | A draft that never replaced the old log, and may be unfinished. If you didn't move the log yourself, it may be the only copy |
+| `LOG.kept-N.partial`, `LOG.kept-N.position` | Drafts of the side file and of `LOG.verified` |
+
+If the new log happens to begin with all that the run left, as any does if that was nothing, it gets
+those entries. So does a new log that has a side file.
+
 ## What's proved, and what isn't
 Each proof covers one step of a command. Reading your description and your log, and handing one
 step's answer to the next, are only tested. So is telling whether a timestamp is a real time.
@@ -203,6 +231,8 @@ Proved of the order in which files change (what they hold is checked and tested 
   Linux can't always tell. Tidying up after a crash is only tested.
 - Once replacing the files has succeeded, a repair returns no error. But replacing can fail at its
   very end, on a disk error or a late append, so a repair that exits with 1 may have mended the log.
+- Keeping another log's files only renames them, and never onto a name that's taken. Telling which
+  files those are is only tested.
 - The verified position is saved only after something was printed. That it's the report is only
   tested.
 
@@ -229,6 +259,8 @@ Only tested:
 - A kill, a power cut, a failing disk, a second repair, an append or a logger that opens the log, at
   each file operation, on a simulated disk. FAT has no journal, so there a power cut during a rename
   can still lose a file.
+- That after a power cut at each file operation and a rotation, every command treats the next log as
+  it would in an empty folder.
 - A checkpoint that's damaged, that's a pipe or a folder, or that can't be saved, and output that
   can't be written.
 - That a new description is refused in the two cases above, by all four commands. That's on logs with

@@ -17,8 +17,10 @@ claim never uses files except [
   files.read,
   replacement.take_turn,
   replacement.settle,
+  replacement.keep_strays,
   replacement.commit,
   replacement.rescue_late_bytes,
+  replacement.rename_over_side,
   replacement.add_to_side_file,
   replacement.save_checkpoint,
 ]

@@ -244,8 +244,8 @@ test "the logger may start if it has no log yet, but not if it has no folder" wi
 test "a draft is kept if the log is gone" with scenarios {
   with_log("", () => {
     write_file("data/lost.mend-draft", repaired)
-    expect run_command("repair forest.json data/lost").stderr.contains("may be the only copy")
-    expect read_file("data/lost.mend-draft") == repaired
+    expect run_command("repair forest.json data/lost").stderr.contains("data/lost.kept-1.draft")
+    expect read_file("data/lost.kept-1.draft") == repaired
   })
 }
 
@@ -1430,5 +1430,100 @@ test "whatever a crash left of a rotated log, the next log is treated as in an e
     _ = kept.swap_remove("data/log.verified.mend-draft")  // This stays until a checkpoint is saved.
     expect kept.values().sorted() == left.values().sorted()
     expect kept.all((name, _) => warnings.contains(name) and not name.contains(".mend-"))
+  })
+}
+
+// Leaves each file of a crash, with `text` and its own name in it, and no log.
+fn leave_all_files(text: Str) {
+  main_host().run_function(() => io.remove("data/log"))
+  for name in ["mend-draft", "removed.mend-draft", "removed.mend-next", "verified.mend-draft"] {
+    write_file("data/log.{name}", "{text} {name}")
+  }
+}
+
+test "no later crash or run overwrites or deletes the files that were kept" with scenarios {
+  with_log("", () => {
+    write_file("data/log.kept-2.draft", "mine")
+    for round in ["one", "two"] {
+      leave_all_files(round)
+      expect run_command(repair_command).exit_code == 0
+      write_file("data/log", damaged)
+      expect run_command(repair_command).exit_code == 0
+    }
+
+    expect kept_files().map((name, bytes) => "{name}: {bytes.utf8_lossy()}").sorted() == [
+      "data/log.kept-1.draft: one mend-draft",
+      "data/log.kept-1.entries: one removed.mend-next",
+      "data/log.kept-1.partial: one removed.mend-draft",
+      "data/log.kept-1.position: one verified.mend-draft",
+      "data/log.kept-2.draft: mine",
+      "data/log.kept-3.draft: two mend-draft",
+      "data/log.kept-3.entries: two removed.mend-next",
+      "data/log.kept-3.partial: two removed.mend-draft",
+      "data/log.kept-3.position: two verified.mend-draft",
+    ]
+  })
+}
+
+test "whatever fails while another log's files are moved, each is kept once" with scenarios {
+  with_repaired(first + with_nan, () => {
+    side = read_file("data/log.removed")
+    leave_all_files("old")
+    left = kept_files().values().sorted()
+    command = each(repair_command, fitting_command, "dismiss data/log 1")
+    _ = simulate(() => run_command(command))
+    expect run_command(repair_command).exit_code == 0
+    power_loss()
+    expect kept_files().values().sorted() == left
+    expect kept_files().keys().all(name => name.contains(".kept-"))
+    expect read_file("data/log.removed")?.trim_suffix("\{\"dismissed\":1}\n") == side
+  })
+}
+
+test "entries are another log's just if there's no side file, and the log isn't what they left"
+    with scenarios {
+  (log, is_what_they_left) = each(
+    (Text(restored_log), true),
+    ("{restored_log}{new_log}", true),
+    (Text(restored_log[..24]), false),
+    (restored_log.replace("1.25", "1.26"), false),
+    (Text(""), false),
+  )
+  with_described(plain_json, log, () => {
+    entries = each("", "checked by Ann\n") + old_entries
+    write_file("data/log.removed.mend-next", entries)
+    has_side_file = each(false, true)
+    if has_side_file { write_file("data/log.removed", "") }
+    result = run_command(each(repair_command, fitting_command))
+    if result.exit_code != 0 {
+      expect result.stderr.contains("can't be understood") and entries != old_entries
+      expect run_command(repair_command).exit_code == 0
+    }
+
+    is_its_own = has_side_file or is_what_they_left
+    expect read_file(if is_its_own { "data/log.removed" } else { "data/log.kept-1.entries" })
+      == entries
+    expect kept_files().size == if is_its_own { 0 } else { 1 }
+  })
+}
+
+test "a refusal leaves another log's entries alone, and no command that reads takes them"
+    with scenarios {
+  with_described(unix_json, new_log, () => {
+    write_file("data/log.removed.mend-next", old_entries)
+    for command in [repair_command, fitting_command] { expect_refusal(command, "description") }
+    write_file("forest.json", plain_json)
+    check_concurrent(repair_command, each([repair_command] + read_commands))
+  })
+}
+
+test "the entries that were kept make a rotated log whole again" with scenarios {
+  with_described(plain_json, new_log, () => {
+    write_file("data/old", restored_log)
+    write_file("data/log.removed.mend-next", old_entries)
+    _ = run_command(repair_command)
+    main_host().run_function(() => io.rename("data/log.kept-1.entries", "data/old.removed"))
+    expect run_command("original data/old").stdout == restored_log.replace("NA", "nan")
+    expect_refusal("restore forest.json data/old 1", "no line", "2027-01-15 08:10,NA,1")
   })
 }

@@ -3,7 +3,7 @@ import file_details
 import io
 import streams
 import system
-import ./checkpoints { Checkpoint, Extent }
+import ./checkpoints { Checkpoint }
 import ./description { Description }
 import ./replacement
 import ./report
@@ -21,10 +21,8 @@ fn load_checkpoint(description: Description, log: Path) -> Checkpoint? {
 
 // The log may have been rotated, edited or damaged since the checkpoint was saved.
 fn starting_point(description: Description, file: io.File, saved: Checkpoint?) -> Checkpoint {
-  if saved is some(checkpoint) {
-    var extent = Extent {}
-    file.read_with(max_bytes: checkpoint.extent.size, chunk => extent.add(chunk))
-    if extent == checkpoint.extent { return checkpoint }
+  if saved is some(checkpoint) and replacement.begins_with(file, checkpoint.extent) {
+    return checkpoint
   }
 
   Checkpoint.at_start(description)
@@ -88,14 +86,19 @@ pub fn repair(description: Description, folder: Path, log: Path, force: Bool) {
   // Once the log is mended, nothing keeps the logger from starting.
   claim if replacement.replace returned _ { succeeds }
 
+  // Another log's files are out of the way before any is written that could take their names.
+  claim before replacement.replace(_, _, _) { replacement.keep_strays returned _ }
+
   _turn = replacement.take_turn(folder)
-  replacement.settle(log)
+  strays = replacement.settle(log)
   opened = replacement.open(log) else {
+    replacement.keep_strays(log, strays)
     _ = deliver("there's no log yet\n")
     return
   }
 
   survey = examine_unverified(description, log, opened.file, force)
+  replacement.keep_strays(log, strays)  // Only now, so that a refusal leaves them alone.
   if not survey.changes.is_empty() { replacement.replace(log, opened, survey.rewrite()) }
   if deliver(report.full(description, survey)) and survey.is_worth_a_checkpoint() {
     // The log is sound by now, so the logger may start with or without a checkpoint.

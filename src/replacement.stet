@@ -2,10 +2,12 @@
 //
 // The log's draft is written first, and then the next side file. Renaming the draft over the log
 // commits both. So after a crash, a next side file is to be dropped if the draft is still there,
-// and put in place if it isn't.
+// and put in place if it isn't. But if the log was rotated since, they're strays, which belong to
+// another log.
 import file_details
 import io
 import ./checkpoints { Extent }
+import ./side_file { Entry }
 import ./survey { Rewrite }
 
 pub table Refusal   | message: Str {
@@ -14,7 +16,6 @@ pub table Refusal   | message: Str {
   symbolic_link     | "the log is a symbolic link, so name the file that it leads to"
   wrong_description | "most lines don't fit the description, so correct it, or repair with --force"
   not_the_owner     | "the log's owner and permissions can't be kept, so run as its owner or as root"
-  only_draft_left   | "the log is gone, and its .mend-draft file may be the only copy"
 }
 
 fn log_draft(log: Path) -> Path { "{log}.mend-draft" }
@@ -28,6 +29,21 @@ fn next_side(log: Path) -> Path { "{log}.removed.mend-next" }
 pub fn checkpoint_file(log: Path) -> Path { "{log}.verified" }
 
 fn checkpoint_draft(log: Path) -> Path { "{log}.verified.mend-draft" }
+
+// The files that a crash can leave, by the ending that each gets as a stray. The log's draft has to
+// be moved last, since the next side file would look committed without it.
+pub type Leftover = position | partial | entries | draft
+
+fn Leftover.path(self, log: Path) -> Path {
+  match self {
+    :position => checkpoint_draft(log)
+    :partial => side_draft(log)
+    :entries => next_side(log)
+    :draft => log_draft(log)
+  }
+}
+
+fn Leftover.kept_path(self, log: Path, number: Size) -> Path { "{log}.kept-{number}.{@name}" }
 
 // Root may be running this in the logger's folder, so a link there mustn't choose the file.
 fn open_no_follow(path: Path) -> io.File {
@@ -72,17 +88,63 @@ fn check_undisturbed(log: Path, opened: OpenLog) {
   }
 }
 
-// Finishes a repair that was committed, and undoes one that wasn't.
-pub fn settle(log: Path) {
+pub fn begins_with(file: io.File, extent: Extent) -> Bool {
+  var found = Extent {}
+  file.read_with(max_bytes: extent.size, chunk => found.add(chunk))
+  found == extent
+}
+
+// Whether a committed next side file is another log's.
+fn has_stray_entries(log: Path) -> Bool {
+  if io.exists(side(log)) or io.stat_no_follow(next_side(log))?.kind != :file { return false }
+  file = file_details.open_regular_file(log) catch io.Error { reason: :missing, .. } { return true }
+  next = open_if_there(next_side(log)) else return false
+
+  // Only the last run's heading matters, so earlier lines needn't be understood.
+  var left = Extent {}
+  next.each_line(line => if Entry.read(line) is some(:heading(heading)) {
+    left = Extent { size: heading.new_size, crc32: heading.new_crc32 }
+  })
+
+  not begins_with(file, left)
+}
+
+// Finishes a repair that was committed, and undoes one that wasn't. Returns the strays, which it
+// leaves alone.
+pub fn settle(log: Path) -> List<Leftover> {
   io.sync_parent(log)  // The last run may have ended between a rename and its sync.
+  has_draft = io.exists(log_draft(log))
+  if has_draft and not io.exists(log) {
+    return Leftover.all.filter(each => io.exists(each.path(log)))
+  }
+
   if io.exists(side_draft(log)) { io.remove(side_draft(log)) }
-  if io.exists(log_draft(log)) {
-    // On FAT, a power cut during a rename can lose the name that it was replacing.
-    if not io.exists(log) { fail Refusal.only_draft_left }
+  if has_draft {
     io.remove(next_side(log))
     io.remove(log_draft(log))
   } else if io.exists(next_side(log)) {
-    io.rename(next_side(log), side(log))
+    if has_stray_entries(log) { return [:entries] }
+    rename_over_side(log)
+  }
+
+  []
+}
+
+fn rename_over_side(log: Path) { io.rename(next_side(log), side(log)) }
+
+// Moves the strays to names that no run uses. A draft may even be the only copy of its log, since
+// on FAT a power cut during a rename can lose the name that it was replacing.
+pub fn keep_strays(log: Path, strays: [Leftover]) {
+  // Nothing is overwritten or deleted.
+  claim never uses files except [files.read, io.rename_new]
+
+  if strays.is_empty() { return }
+  var number = 1
+  while Leftover.all.any(each => io.exists(each.kept_path(log, number))) { number += 1 }
+  for stray in strays {
+    (path, kept_path) = (stray.path(log), stray.kept_path(log, number))
+    io.rename_new(path, kept_path)
+    Log.line("logmend: a crash left {path} of another log, so it's kept as {kept_path}")
   }
 }
 
@@ -104,9 +166,10 @@ fn is_named(path: Path, file: io.File) -> Bool {
 
 // Opens the side file that `settle` would leave, if there is one, and changes nothing.
 pub fn open_side(log: Path) -> io.File? {
-  // If it has lost its name since, its draft may be gone because both were dropped.
+  // If it has lost its name since, it may have been dropped with its draft, or kept as a stray.
   if open_if_there(next_side(log)) is some(next)
       and not io.exists(log_draft(log))
+      and not has_stray_entries(log)
       and is_named(next_side(log), next) {
     return next
   }
@@ -243,29 +306,30 @@ fn rescue_late_bytes(log: Path, old_log: OpenLog) {
   fail Refusal.written_late
 }
 
-// `old_log` is the file that was read. The caller has settled any earlier repair. If this fails
-// with `written_late`, the log has been replaced all the same.
+// `old_log` is the file that was read. The caller has settled any earlier repair, and kept its
+// strays. If this fails with `written_late`, the log has been replaced all the same.
 pub fn replace(log: Path, old_log: OpenLog, rewrite: Rewrite) {
   {
     commit(log, old_log, rewrite)
     rescue_late_bytes(log, old_log)
   } catch e {
     // The drafts may be what filled the disk. If they can't be removed now, the next run tries.
-    settle(log) catch _ {}
+    _ = settle(log) catch _ {}
     fail e
   }
 
-  settle(log)
+  rename_over_side(log)
 }
 
-// Adds entries that leave the log alone. The caller has settled any earlier repair.
+// Adds entries that leave the log alone. The caller has settled any earlier repair, and kept its
+// strays.
 pub fn add_to_side_file(log: Path, entries: Str) {
   {
     write_side_draft(log, entries)
     check_permissions_kept(side_draft(log), open_no_follow(side(log)))
     io.rename(side_draft(log), side(log))
   } catch e {
-    settle(log) catch _ {}
+    _ = settle(log) catch _ {}
     fail e
   }
 }

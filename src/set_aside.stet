@@ -99,11 +99,13 @@ pub fn dismiss(folder: Path, log: Path, number: Int) {
     files.read,
     replacement.take_turn,
     replacement.settle,
+    replacement.keep_strays,
     replacement.add_to_side_file,
   ]
 
   claim before replacement.settle(_) { History.is_waiting(_, number) returned true }
-  claim before replacement.add_to_side_file(_, _) { replacement.settle returned _ }
+  claim before replacement.keep_strays(_, _) { replacement.settle returned _ }
+  claim before replacement.add_to_side_file(_, _) { replacement.keep_strays returned _ }
 
   _turn = replacement.take_turn(folder)
   (file, side) = replacement.open_with_side(log)
@@ -111,7 +113,7 @@ pub fn dismiss(folder: Path, log: Path, number: Int) {
     fail restoring.Refusal.not_waiting
   }
 
-  replacement.settle(log)
+  replacement.keep_strays(log, replacement.settle(log))
   replacement.add_to_side_file(log, side_file.dismissal_line(number))
 }
 
@@ -122,12 +124,14 @@ pub fn restore(description: Description, folder: Path, log: Path, request: Reque
     files.read,
     replacement.take_turn,
     replacement.settle,
+    replacement.keep_strays,
     replacement.replace,
   ]
 
   claim before replacement.settle(_) { restoring.choose returned _ }
+  claim before replacement.keep_strays(_, _) { replacement.settle returned _ }
   claim before replacement.replace(_, _, _) {
-    replacement.settle returned _ and repair.examine_unverified(force: false) returned _
+    replacement.keep_strays returned _ and repair.examine_unverified(force: false) returned _
   }
 
   _turn = replacement.take_turn(folder)
@@ -140,7 +144,7 @@ pub fn restore(description: Description, folder: Path, log: Path, request: Reque
   restorations = restoring.choose(description, files.history, files.places, request)
 
   // What a crash left is only tidied up now, since a refusal changes nothing.
-  replacement.settle(log)
+  replacement.keep_strays(log, replacement.settle(log))
   if opened is some(old_log) and not restorations.is_empty() {
     rewrite = restoring.rewrite(files.log, restorations)
     replacement.replace(log, old_log, rewrite) catch replacement.Refusal(:written_late) {
