@@ -1527,3 +1527,38 @@ test "the entries that were kept make a rotated log whole again" with scenarios 
     expect_refusal("restore forest.json data/old 1", "no line", "2027-01-15 08:10,NA,1")
   })
 }
+
+// What follows is about records that repeat a time.
+
+test "a record that's written again after its stump leaves no gap" with scenarios {
+  log = """
+    2027-01-15 08:00,1.25,0
+    2027-01-15 08:10,1.32027-01-15 08:10,1.35,1
+    2027-01-15 08:20,1.40,0
+    2027-01-15 08:20,NA,NA
+    2027-01-15 08:30,NA,2
+    2027-01-15 08:30,NA,NA
+    2027-01-15 08:50,1.50,NA
+    2027-01-15 08:50,1.55,3
+
+    """
+  gaps = """
+    air: 2 missing between 2027-01-15T08:20:00 and 2027-01-15T08:50:00
+    rain: 1 missing between 2027-01-15T08:30:00 and 2027-01-15T08:50:00
+
+    """
+  with_described(plain_json, log, () => {
+    expect run_command(gaps_command) == CommandResult { stdout: gaps }
+    expect run_command(repair_command).stdout.ends_with("removed\n{gaps}")
+    expect read_file("data/log") == log.replace(",1.32027", ",NA,NA\n2027")
+  })
+}
+
+test "nor does it if a restart comes between the two" with scenarios {
+  with_described(plain_json, "2027-01-15 08:00,1.25,0\n2027-01-15 08:10,1.3", () => {
+    expect run_command(repair_command).stdout.contains("air: 1 missing since")
+    append("2027-01-15 08:10,1.35,1\n")
+    expect run_command(repair_command).stdout
+      == "examined 24 bytes from offset 47\nnothing to repair\nair: no new gaps\nrain: no new gaps\n"
+  })
+}
