@@ -78,6 +78,11 @@ pub proof fn no_skipped_record_is_hidden(
 
 // Calls `found` with the number of the sensor and the gap, for each gap that this record ends.
 pub fn Tracker.add(edit self, record: Record, interval: Int, found: fn(Size, Gap)) {
+  // A record that repeats the time of the one before it never adds a missed reading.
+  claim if old @last_time == record.time {
+    every sensor, was in old @silences { @silences[sensor].missed <= was.missed }
+  }
+
   step = record.time - (@last_time else record.time)
   skipped = if step < 0 { 0 } else { records_skipped(step, interval) }
   @last_time = record.time

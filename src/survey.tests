@@ -1,3 +1,4 @@
+import arrays
 import json
 import ./description { LineEnding }
 import ./gaps { Silence }
@@ -162,4 +163,38 @@ test "a log has only misfits just if two or more lines count, and none is a whol
   verdicts = finished.map(line => line.shape.verdict)
   expect surveyed(Checkpoint.at_start(forest()), log + [Text(unfinished.text)]).has_only_misfits()
     == (verdicts.count(verdict => verdict == :misfit) >= 2 and not verdicts.has(:fits))
+}
+
+// Records in a row, each with the sensors that it has a reading for. Its time is any of a few, so
+// the clock may skip, stand or go back.
+data Run { slot: Minutes, records: Records }
+
+type Records = List<[Bool; 3]> where 1 <= it.size <= 3
+type Runs = List<Run> where it.size <= 8
+
+fn line_at(slot: Int, has_reading: [Bool; 3]) -> Text {
+  lines_of(List.filled(slot, Slot.lost) + [Slot.written(has_reading, 0)])[0]
+}
+
+test "records in a row with one time give the gaps of one that has all their readings" (
+  runs: Runs,
+) {
+  var log = List<Text>(), merged = List<Text>()
+  for same_time in runs.chunks_by(run => run.slot) {
+    records = same_time.flat_map(run => run.records)
+    log.append(records.map(has_reading => line_at(same_time[0].slot, has_reading)))
+    has_any = arrays.map([0, 1, 2], sensor => records.any(has_reading => has_reading[sensor]))
+    merged.push(line_at(same_time[0].slot, has_any))
+  }
+
+  expected = surveyed(Checkpoint.at_start(forest()), merged)
+  for stop in 0..=log.size {
+    before = surveyed(Checkpoint.at_start(forest()), log[..stop])
+    after = surveyed(before.repaired, log[stop..])
+    expect after.repaired.line_count == log.size
+    for sensor in 0..3 {
+      ended = before.gaps_of(sensor).filter(gap => gap.until is not none)
+      expect ended + after.gaps_of(sensor) == expected.gaps_of(sensor)
+    }
+  }
 }
