@@ -28,11 +28,11 @@
     `gaps`.
 12. A whole record stays as my logger wrote it, whichever listed markers it holds.
 13. Every listed marker counts in its sensor's gaps.
-14. With one marker, in a list or not, every repair and list of gaps is as it was before `missing`
-    could be a list.
+14. With one marker, every repair and list of gaps is the same whether or not it's in a list.
 15. Unless I force it, a new description never changes a log with several finished lines of
     readings, none of which fits it.
 16. What a crash left of a rotated log never stops the next log's repair.
+17. A record that repeats the time of the one before it never adds a missed reading.
 
 ## Other rules
 - A stump keeps a marker as it was written if its separator or a CR follows. A marker at its very end
@@ -57,7 +57,8 @@
 - A byte-order mark makes its line unreadable.
 - A whole line may end with LF or CR LF, whatever the description says.
 - A record counts as missing once it's half an interval late, measured from the record before it.
-  Two records with the same time leave no gap.
+- A header or a set-aside line between two records with the same time doesn't keep them from counting
+  as one.
 - A clock that goes back is a gap of unknown length. No time zone is applied, so the start of summer
   time shows as a gap.
 - The verified part is still read for its checksum. If it or the description has changed, the whole

@@ -29,6 +29,10 @@ rain: 3 missing between 2027-01-15T08:00:00 and 2027-01-15T08:40:00
 ```
 The second line of the log is now `2027-01-15 08:10,1.35,NA`, since that 1 may have been 12.
 
+For gaps, records in a row with the same time count as one, in either order and also across a
+restart. A sensor misses that time once if none of them has its reading, and otherwise not at all.
+The log keeps them all.
+
 ## Commands
 | Command | What it does |
 |-|-|
@@ -209,6 +213,8 @@ Proved of gaps (adding these up into each sensor's list is only tested):
 - **The count of records skipped between two others is exact,** if each of the two is less than half
   an interval late. At just half an interval it may be one too many, but never too few. That's late
   by their timestamps: if those have no seconds, a smaller delay can hide a miss or add one.
+- **A record that repeats the time before it never raises a sensor's count** of missed readings. If
+  it has the reading, the count ends. That this time is then left out of the gap is only tested.
 
 Proved of putting lines back:
 - **Only a waiting line is restored.** A side file that restores or dismisses a line twice is never
@@ -247,9 +253,9 @@ Only tested:
   time formats, with the day first or the separator inside, on markers that are empty or numbers,
   and on lists of markers. They leave out a header that looks like the end of a record (see above).
 - That a whole second repair changes no file.
-- Each sensor's list of gaps, against a model with late and lost records, with several markers and
-  with short intervals. Going on from the verified position at any line, or over many restarts, gives
-  the gaps that the whole log gives.
+- Each sensor's list of gaps, against a model with late, lost and repeated records, with several
+  markers and with short intervals. Going on from the verified position at any line, or over many
+  restarts, gives the gaps that the whole log gives.
 - That `original` gives what the logger wrote, that lines go back in its order, and that each is
   waiting, restored or dismissed. That's against a model, over any mix of appends, repairs with two
   descriptions, restores, dismissals, a rotation and power cuts. That every line which fits is said

@@ -5,8 +5,8 @@ import ./lines { Record }
 import ./timestamps { Seconds, show }
 
 // What has happened to a sensor since its last reading. `missed` counts the records that have no
-// value for it, and the records that were due and aren't there. It starts again if the clock goes
-// back, since the true number is then unknown.
+// value for it, and the records that were due and aren't there. Records in a row with the same time
+// count as one. It starts again if the clock goes back, since the true number is then unknown.
 pub data Silence is Json { since: Seconds? = none, missed: Size = 0, clock_went_back: Bool = false }
 
 fn Silence.is_gap(self) -> Bool { @missed > 0 or @clock_went_back }
@@ -83,11 +83,24 @@ pub fn Tracker.add(edit self, record: Record, interval: Int, found: fn(Size, Gap
     every sensor, was in old @silences { @silences[sensor].missed <= was.missed }
   }
 
+  // It ends the count of each sensor whose reading it has, and leaves the others' as they were.
+  claim if old @last_time == record.time {
+    every sensor, has_reading in record.has_reading {
+      @silences[sensor].missed == if has_reading { 0 } else { (old @silences)[sensor].missed }
+    }
+  }
+
   step = record.time - (@last_time else record.time)
   skipped = if step < 0 { 0 } else { records_skipped(step, interval) }
+  is_repeat = @last_time == record.time
   @last_time = record.time
   for sensor, has_reading in record.has_reading {
     edit silence = @silences[sensor]
+    if is_repeat {
+      if silence.missed == 0 { continue }  // The sensor already has a reading for this time.
+      silence.missed -= 1                  // This record decides anew whether that time was missed.
+    }
+
     silence.missed += skipped
     if step < 0 {
       silence = Silence { since: silence.since, clock_went_back: true }
