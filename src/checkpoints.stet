@@ -20,8 +20,9 @@ pub fn Checkpoint.at_start(description: Description) -> Checkpoint {
   Checkpoint { extent: Extent {}, line_count: 0, tracker: Tracker.new(description) }
 }
 
-// The seal breaks if the file is damaged, or if the description changes.
-data Sealed { checkpoint: Checkpoint, seal: u32 }
+// The seal breaks if the file is damaged, or if the description changes. Unless it
+// `counts_repeats_once`, it's from an older version, whose open gaps may be too long.
+pub data Sealed { checkpoint: Checkpoint, seal: u32, counts_repeats_once: Bool = false }
 
 Sealed is Json { is_saved = true }
 
@@ -30,10 +31,11 @@ fn seal_of(description: Description, checkpoint: Checkpoint) -> u32 {
 }
 
 pub fn Checkpoint.encode(self, description: Description) -> Text {
-  "{json.encode(Sealed { checkpoint: self, seal: seal_of(description, self) })}\n"
+  sealed = Sealed { checkpoint: self, seal: seal_of(description, self), counts_repeats_once: true }
+  "{json.encode(sealed)}\n"
 }
 
-pub fn Checkpoint.decode(description: Description, saved: [u8]) -> Checkpoint? {
+pub fn Sealed.decode(description: Description, saved: [u8]) -> Sealed? {
   sealed = json.decode_saved<Sealed>(saved) catch _ { return none }
-  if sealed.seal == seal_of(description, sealed.checkpoint) { sealed.checkpoint } else { none }
+  if sealed.seal == seal_of(description, sealed.checkpoint) { sealed } else { none }
 }

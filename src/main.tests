@@ -1562,3 +1562,26 @@ test "nor does it if a restart comes between the two" with scenarios {
       == "examined 24 bytes from offset 47\nnothing to repair\nair: no new gaps\nrain: no new gaps\n"
   })
 }
+
+test "an older version's checkpoint keeps its position, but not its counts of repeats"
+    with scenarios {
+  times = ["08:00,1.25,0", "08:00,NA,0", "08:10,NA,NA", "08:10,NA,NA", "08:20,1.40,0"]
+  with_described(plain_json, times.map(rest => "2027-01-15 {rest}\n").join(""), () => {
+    write_file(
+      "data/log.verified",
+      `{"checkpoint":{"extent":{"size":92,"crc32":1905955578},"line_count":4,"tracker":`
+        + `{"last_time":1800000600,"silences":[{"since":1800000000,"missed":3,`
+        + `"clock_went_back":false},{"since":1800000000,"missed":2,"clock_went_back":false}]}},`
+        + `"seal":2518287224}`,
+    )
+    expect run_command(repair_command) == CommandResult {
+      stdout: """
+        examined 24 bytes from offset 92
+        nothing to repair
+        air: 1 missing between 2027-01-15T08:00:00 and 2027-01-15T08:20:00
+        rain: 1 missing between 2027-01-15T08:00:00 and 2027-01-15T08:20:00
+
+        """,
+    }
+  })
+}

@@ -3,45 +3,50 @@ import file_details
 import io
 import streams
 import system
-import ./checkpoints { Checkpoint }
+import ./checkpoints { Checkpoint, Sealed }
 import ./description { Description }
 import ./replacement
 import ./report
 import ./survey { Survey }
 
 // Anything may have the checkpoint's name, and opening a pipe would wait for a writer forever.
-fn load_checkpoint(description: Description, log: Path) -> Checkpoint? {
+fn load_checkpoint(description: Description, log: Path) -> Sealed? {
   saved = file_details.open_regular_file(replacement.checkpoint_file(log)).read_all() catch e {
     if e.reason is not :missing { Log.line("logmend: examining the whole log: {e}") }
     return none
   }
 
-  Checkpoint.decode(description, saved)
+  Sealed.decode(description, saved)
 }
 
-// The log may have been rotated, edited or damaged since the checkpoint was saved.
-fn starting_point(description: Description, file: io.File, saved: Checkpoint?) -> Checkpoint {
-  if saved is some(checkpoint) and replacement.begins_with(file, checkpoint.extent) {
-    return checkpoint
-  }
-
-  Checkpoint.at_start(description)
-}
-
-// Refuses a log that the description doesn't fit, unless it `is_trusted`. It is once it has a
-// checkpoint, so that garbage can't then keep the logger from starting.
-fn examine(description: Description, file: io.File, from: Checkpoint, is_trusted: Bool) -> Survey {
-  var survey = Survey.new(from)
-  var input = file.reader(at: survey.start), lines = streams.LineReader.new(system.no_limit)
+// `input` is the log from the checkpoint on.
+fn survey_of(description: Description, from: Checkpoint, take input: io.Reader) -> Survey {
+  var survey = Survey.new(from), lines = streams.LineReader.new(system.no_limit)
   loop {
     has_line = lines.next(() => input.next()) catch streams.LineTooLong(_) {
       panic("lines have no limit")
     }
 
-    if not has_line { break }
+    if not has_line { return survey }
     survey.add(description, lines.line_with_ending())
   }
+}
 
+// The log may have been rotated, edited or damaged since the checkpoint was saved.
+fn starting_point(description: Description, file: io.File, saved: Sealed?) -> Checkpoint {
+  start = Checkpoint.at_start(description)
+  some(Sealed { checkpoint, counts_repeats_once, .. }) = saved else return start
+  if not replacement.begins_with(file, checkpoint.extent) { return start }
+  if counts_repeats_once { return checkpoint }
+
+  // The position holds, but the gaps that are open there have to be counted again.
+  survey_of(description, start, file.reader(max_bytes: checkpoint.extent.size)).repaired
+}
+
+// Refuses a log that the description doesn't fit, unless it `is_trusted`. It is once it has a
+// checkpoint, so that garbage can't then keep the logger from starting.
+fn examine(description: Description, file: io.File, from: Checkpoint, is_trusted: Bool) -> Survey {
+  survey = survey_of(description, from, file.reader(at: from.extent.size))
   if survey.doubts_description() and not is_trusted { fail replacement.Refusal.wrong_description }
   survey
 }

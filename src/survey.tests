@@ -1,5 +1,6 @@
 import arrays
 import json
+import ./checkpoints { Sealed }
 import ./description { LineEnding }
 import ./gaps { Silence }
 import ./loggers { Markers }
@@ -86,8 +87,8 @@ test "going on from a checkpoint at any line gives what the whole log gives" (
   whole = surveyed(Checkpoint.at_start(forest()), log)
   for stop in 0..=log.size {
     before = surveyed(Checkpoint.at_start(forest()), log[..stop])
-    saved = Checkpoint.decode(forest(), before.repaired.encode(forest())) else panic("a bad seal")
-    after = surveyed(saved, log[stop..])
+    saved = Sealed.decode(forest(), before.repaired.encode(forest())) else panic("a bad seal")
+    after = surveyed(saved.checkpoint, log[stop..])
     expect after.repaired == whole.repaired
     for sensor in 0..3 {
       ended = before.gaps_of(sensor).filter(gap => gap.until is not none)
