@@ -1585,3 +1585,20 @@ test "an older version's checkpoint keeps its position, but not its counts of re
     }
   })
 }
+
+// What follows is about sizes in a damaged side file.
+
+test "a count of zeros that was raised with its old size isn't understood" with scenarios {
+  with_described(plain_json, "2027-01-15 08:00,1.25,0\n", () => {
+    write_file(
+      "data/log.removed",
+      """
+        \{"old_size":900000000000027,"old_crc32":2652392464,"new_size":24,"new_crc32":3540153}
+        \{"line":2,"offset":24,"reason":"zeros","removed":\{"zeros":900000000000003},"added":""}
+
+        """,
+    )
+    command = each(original_command, pending_command, fitting_command, "dismiss data/log 1")
+    expect_refusal(command, "can't be understood, at its line 1")
+  })
+}
