@@ -1602,3 +1602,46 @@ test "a count of zeros that was raised with its old size isn't understood" with 
     expect_refusal(command, "can't be understood, at its line 1")
   })
 }
+
+const decimal_digits = ascii_set("0123456789")
+
+// Adds `amount` to the sizes, offsets and counts that have these positions among the side file's.
+fn with_raised(side: Str, positions: [Int], amount: Int) -> Text {
+  var parts = List<Text>(), position = 0
+  for part in side.split_text(`":`) {
+    is_size = ["_size", "offset", "zeros"].any(name => (parts.last() else "").ends_with(name))
+    if is_size { position += 1 }
+    if is_size and positions.has(position) {
+      end = part.skip(0, decimal_digits)
+      parts.push("{(part[..end].to_int() else panic("not a size")) + amount}{part[end..]}")
+    } else {
+      parts.push(part)
+    }
+  }
+
+  parts.join(`":`)
+}
+
+test "whichever sizes in a side file are raised together, it's refused and nothing crashes"
+    with scenarios {
+  with_repaired("{first}{with_nan}\0\0", () => {
+    append("\0{later}\0\0\0")
+    expect run_command(repair_command).exit_code == 0
+    side = read_file("data/log.removed") else panic("there's no side file")
+    count = 11
+    expect with_raised(side, [count], 1) != side and with_raised(side, [count + 1], 1) == side
+    amount = each(1, 900_000_000_000_000)
+    for one in 1..=count {
+      for two in one..=count {
+        for three in two..=count {
+          write_file("data/log.removed", with_raised(side, [one, two, three], amount))
+
+          // A raised new size can't be told from a log that was cut since.
+          result = run_command(original_command)
+          expect result.exit_code == 1 and result.stdout == ""
+          expect result.stderr.contains("can't be understood") or result.stderr.contains("edited")
+        }
+      }
+    }
+  })
+}

@@ -64,3 +64,29 @@ test "a section that was altered isn't taken for an edit of the log" {
   )
   expect rewind(log, [section]) fails Damaged { line: 1 }
 }
+
+// CRC-32 comes round again after 2^32 - 1 zeros, so a real log could have had that many more.
+type Extra = Int where 1 <= it <= 1 << 55 and it % 0xffff_ffff != 0
+
+test "whatever a section removed, it's damaged once that's said to be a longer run of zeros" (
+  rounds: List<Round>,
+  choice: u8,
+  extra: Extra,
+  block_size: BlockSize,
+) {
+  var log = List<u8>(), sections = List<Section>()
+  for round in rounds {
+    log.extend(round.appended)
+    sections.push(rewrite(edit log, round.cuts))
+  }
+
+  for index, section in sections {
+    if section.splices.is_empty() { continue }
+    var altered = copy sections, at = Int(choice) % section.splices.size
+    altered[index].line = 2
+    altered[index].heading.old_size += extra
+    altered[index].splices[at].removed = :zeros(section.splices[at].removed.size() + extra)
+    for edit splice in altered[index].splices[at + 1..] { splice.offset += extra }
+    expect rewind(log, altered, block_size) fails Damaged { line: 2 }
+  }
+}
