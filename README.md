@@ -245,7 +245,9 @@ Proved of the order in which files change (what they hold is checked and tested 
 Checked on every run:
 - Before the log is replaced, the new one has the size and checksum that were predicted, and the old
   one's owner and permissions.
-- Each repair or restore that's undone has the side file's checksums, before and after.
+- Each repair or restore that's undone has the side file's checksums, before and after. A count of
+  zeros is checked that way before any memory is taken for it. One that was altered so that the
+  checksum still holds can't be told from a real one, and needs that much memory.
 
 Only tested:
 - Dividing glued lines, and setting aside those with two divisions. That's against slow models, also

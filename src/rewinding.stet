@@ -1,19 +1,45 @@
 // Undoes the side file's sections, last first, to get back to what the logger wrote.
 import crc
 import ./history { Damaged, Section, Splice }
+import ./zero_runs
 
 // The log as it was at some time. A section usually changes just its end, so `checksums` has the
 // checksum of each whole number of blocks from its start, as far as those have been worked out.
 type Version { bytes: List<u8>, block_size: Size, checksums: List<u32> = [0] }
 
-fn Version.begins_with(edit self, size: Size, crc32: u32) -> Bool {
-  if size > @bytes.size { return false }
+fn Version.checksum_up_to(edit self, size: Size) -> u32 {
+  require size <= @bytes.size
+
   block_count = size / @block_size
   for block in @checksums.size - 1..block_count {
     @checksums.push(crc.crc32(@checksums[block], @bytes[block * @block_size..][..@block_size]))
   }
 
-  crc.crc32(@checksums[block_count], @bytes[block_count * @block_size..size]) == crc32
+  crc.crc32(@checksums[block_count], @bytes[block_count * @block_size..size])
+}
+
+fn Version.begins_with(edit self, size: Size, crc32: u32) -> Bool {
+  size <= @bytes.size and @checksum_up_to(size) == crc32
+}
+
+// Returns the checksum that the log would have with the splices undone, and takes no room for their
+// zeros. Returns none if they don't fit in it.
+fn Version.checksum_without(edit self, start: Size, splices: [Splice]) -> u32? {
+  var checksum = @checksum_up_to(start), at = start, old_at = start
+  for splice in splices {
+    kept = try @bytes.slice(at, at + splice.offset - old_at)
+    checksum = crc.crc32(checksum, kept)
+    checksum = if splice.removed is :zeros(count) {
+      zero_runs.crc32(checksum, count)
+    } else {
+      crc.crc32(checksum, try splice.removed.bytes())
+    }
+
+    at += kept.size + splice.added.size
+    old_at = splice.end()
+  }
+
+  crc.crc32(checksum, try @bytes.slice(at, @bytes.size))
 }
 
 fn Version.replace_from(edit self, start: Size, bytes: [u8]) {
@@ -76,8 +102,15 @@ pub fn rewind(take log: List<u8>, sections: [Section], block_size: Size = 4096) 
     parts.push(version.bytes.split_off(heading.new_size))  // The logger appended these afterward.
 
     start = section.splices.first()?.offset else heading.new_size
-    after = version.bytes.slice(start, heading.new_size) else fail Damaged { line: section.line }
-    if not unsplice(after, start, section.splices, edit before) {
+    if start > heading.new_size { fail Damaged { line: section.line } }
+
+    // A few digits can ask for any amount of memory, so zeros are checked before they're put back.
+    if section.splices.any(splice => splice.removed is :zeros(_))
+        and version.checksum_without(start, section.splices) != heading.old_crc32 {
+      fail Damaged { line: section.line }
+    }
+
+    if not unsplice(version.bytes[start..], start, section.splices, edit before) {
       fail Damaged { line: section.line }
     }
 
