@@ -23,10 +23,11 @@ def describe(name, places, missing="NA"):
     pathlib.Path(name).write_text(json.dumps({**description, "missing": missing}))
 
 
-def run(command, typed=b""):
+def run(command, typed=b"", exit_code=0):
     began = time.monotonic()
     arguments = [PROGRAM, *command.split()]
-    done = subprocess.run(arguments, input=typed, stdout=subprocess.PIPE, check=True, timeout=60)
+    done = subprocess.run(arguments, input=typed, stdout=subprocess.PIPE, timeout=60)
+    assert done.returncode == exit_code, command
     print(f"  {command}: {time.monotonic() - began:.2f} s", flush=True)
     return done.stdout
 
@@ -117,9 +118,39 @@ def a_number_that_is_found_late():
     assert LOG.read_bytes() == typed
 
 
+def a_zero_before_each_line():
+    print("no line fits the time, and each would be headless")
+    written = b"".join(b"\0" + record.replace(b"T", b" ") for record in RECORDS)
+    LOG.write_bytes(written)
+    SIDE.unlink()
+    pathlib.Path("log.verified").unlink(missing_ok=True)
+    run("repair right.json log", exit_code=1)
+    assert LOG.read_bytes() == written
+
+    print("they all fit, and so does a long run of zeros, until its count is raised")
+    written = b"".join(b"\0" + record for record in RECORDS) + bytes(64 << 20)
+    LOG.write_bytes(written)
+    run("repair right.json log")
+    assert run("original log") == written
+    entries = SIDE.read_text()
+    damaged = entries
+    for name, size in [("old_size", len(written)), ("zeros", 64 << 20)]:
+        damaged = damaged.replace(f'"{name}":{size}', f'"{name}":{size + 900_000_000_000_000}')
+    SIDE.write_text(damaged)
+    run("original log", exit_code=1)
+
+    print("a crash left those entries, and the log was rotated")
+    SIDE.unlink()
+    pathlib.Path("log.removed.mend-next").write_text(entries)
+    LOG.write_bytes(RECORDS[1])
+    run("repair right.json log")
+    assert pathlib.Path("log.kept-1.entries").read_text() == entries and not SIDE.exists()
+
+
 describe("right.json", [2, 1, 0])
 describe("wrong.json", [3, 1, 0])
 every_command()
 changes_at_the_start()
 several_markers()
 a_number_that_is_found_late()
+a_zero_before_each_line()

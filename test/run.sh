@@ -130,3 +130,18 @@ for name in piped linked; do
   grep -q 'lines may be waiting' err
   expect_exit 1 timeout 20 "$PROGRAM" pending air.json $name
 done
+
+echo "what a crash left of another log is kept, whatever the log's path and whatever is in the way"
+mkdir rotated
+ln -s rotated via
+ln -s /nowhere rotated/log.kept-1.draft
+number=1
+for path in rotated/log "$PWD/rotated/log" via/log rotated/../via/log; do
+  number=$((number + 1))
+  cp repaired rotated/log.mend-draft
+  cp log.removed rotated/log.removed.mend-next
+  expect_exit 0 "$PROGRAM" repair air.json "$path"
+  grep -q "log.kept-$number.draft" err
+  cmp repaired rotated/log.kept-$number.draft
+  cmp log.removed rotated/log.kept-$number.entries
+done
