@@ -4,17 +4,17 @@
 - **Does a record that has only markers speak for a new description?** Decided: yes, for the rule on
   finished lines, since it's a whole record. So one such record lets a repair go ahead though no line
   of readings fits, as long as those pass for damaged lines. Rule 15 can be read as forbidding that.
-- **Should part of a marker count as a typed number?** Decided: yes, since only a digit, a point or a
-  minus sign before a number rules it out, and it may stop short. So a typed `9.9` or `37` is found in
-  `9.9E+37`, as `10` is in the `08:10` of a later timestamp. It's up to the person not to type those.
 
 ## Rules that must always hold
+Rules 1, 2, 7, 9 and 10 stop where the files can't show what happened, as README.md says under "Where
+it can be fooled" and "Rotating a log".
+
 1. A number that may have been cut short never stays in my log, unless I typed it in a restore, and
    no reading is made up.
 2. After any mix of appends, repairs, restores, dismissals and power cuts, `original` gives exactly
    what my logger wrote. That's how each byte is accounted for once.
 3. A line that can be divided in two ways is left for me to decide.
-4. A good line is never changed, and repairing twice changes nothing further.
+4. A line that fits the description is never changed, and repairing twice changes nothing further.
 5. If the power fails during a repair or a restore, I have the old log or the new one, and the next
    run finishes.
 6. The log is never replaced under a logger that's seen to be writing to it.
@@ -46,7 +46,7 @@
 - Two divisions differ when they disagree about where a record begins. If they only disagree about
   where a number was cut, that number is marked missing.
 - A timestamp's year is from 1970 to 2099. A Unix time has ten digits, and begins with 1 or 2. A
-  line with any other time is unreadable.
+  line with any other time is unreadable, unless it passes for a damaged line with a time that fits.
 - Timestamps needn't be in order, and their order never decides a division.
 - A stump with a whole timestamp and a separator stays as a record, even if every value is missing.
 - A line that ends with a newline but lacks a field or a decimal place is set aside, not finished.
@@ -63,14 +63,14 @@
   time shows as a gap.
 - The verified part is still read for its checksum. If it or the description has changed, the whole
   log is examined.
-- A checkpoint that can't be read or saved gives a warning, and never changes the exit code by
-  itself. Nor does a repair's report that can't be written. The verified position then stays where
-  it was, so the next repair lists those gaps again. What was set aside is in the side file.
+- A checkpoint that can't be read or saved gives a warning, and only changes the exit code if the
+  description, which is then new, is refused. A repair's report that can't be written never does. The
+  verified position then stays where it was, so the next repair lists those gaps again. What was set
+  aside is in the side file.
 - The checkpoint is what makes a description trusted, so none is saved before the log's first reading.
 - When finished lines are counted against a new description, a header or a blank line is left out only
   if nothing but zeros comes before it.
-- A log that's a symbolic link is refused, in a dry run too. Other hard links to a log keep its old
-  contents.
+- A log that's a symbolic link is refused, in a dry run too.
 - A side file that's a symbolic link or a pipe is refused, when there's something to add to it.
 - A repair that's refused has still finished or undone its own log's crashed run. It leaves another
   log's files where they are. A disk error while those are renamed fails the run, as any other does.
@@ -83,16 +83,17 @@
 - A restored line that a later repair sets aside again gets a new number.
 - A typed number isn't found where the line's byte before it is a digit, a point or a minus sign, even
   if that byte ends the number typed before it. It may be found further on, and it may stop short. A
-  timestamp is found after any byte.
+  timestamp is found after any byte. So `9.9` and `37` are both found in `9.9E+37`, and it's up to the
+  person not to type those.
 - If the side file's entries were altered and the log wasn't, that side file can't be understood, so
   its lines aren't listed as `(place lost)`. `gaps` doesn't compare checksums, and still counts them.
 - The last typed record needs no newline. A typed header or blank line is a bad record.
 - A restore or a dismissal that's done exits with 0, even if it can't print that. So does a restore
-  that a logger appended to in its last instant. Both warn.
+  that a logger appended to in its last instant. Both warn. Only a disk error after its rename makes
+  one that's done exit with 1.
 - A restore leaves the verified position alone, so the next repair usually examines the whole log.
 - If the log is gone, its lines have lost their places. If the side file is gone too, `pending`,
   `restore`, `dismiss` and `original` fail.
-- Those four refuse a log or a side file that's a symbolic link. `gaps` follows a link to the log, but
-  only looks for a side file beside the name that it was given.
+- Those four refuse a log or a side file that's a symbolic link.
 - If `gaps` can't read or understand the side file, it warns, and leaves out the count of waiting
   lines. That count includes lines that have lost their places.

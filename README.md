@@ -64,10 +64,18 @@ already found a reading with, in a log of that name. **One line can't tell,** si
 that a power cut damaged. With `time` as `unix`, a log of just `1801500000000,1.25,0` loses its `180`
 as a scrap, and the description is trusted from then on. So try a new one with `--dry-run`.
 
+`LOG.verified` is what remembers that trust. **Any edit of the description, even a blank line, or the
+loss of that file makes the description new again.** A log that the old one would have repaired, such
+as one record and two `ERR` lines, is then refused, and the logger doesn't start until you force it.
+
 Run it as the log's owner or as root. The disk needs room for a second copy of the log. It refuses a
 log that another program has open for writing, where Linux can tell, as it can on a local disk. A
 logger that opens the log in the instant before it's replaced, and keeps it open, would write to the
-old file, so don't start the two side by side.
+old file, so don't start the two side by side. A repair waits, with no time limit, for any lock that
+another program has on the log's folder, and says so after ten seconds.
+
+Give a log just one name. Another hard link keeps the old contents, stump and all. `gaps` follows a
+symbolic link, but looks for the side file beside the link, and so leaves out the lines that wait.
 
 ## Putting lines back
 One unlisted `nan`, or a wrong description, moves good readings to the side file. Going on from the example:
@@ -86,9 +94,12 @@ them. The log's other bytes stay, even a stump at its end.
 
 - `pending` adds `(fits now)` if a repair with this description would keep some of the line and set
   none aside. So correct the description, as by listing `nan` in `missing`, and then use `--fitting`.
+  That still refuses a description that a repair of the log would.
 - What you type has to be whole records. Their timestamps and numbers must all be in the set-aside
   line, in the same order and without overlapping. You may type any listed marker, which needn't be
   there. Whether a number was cut short is then your decision.
+- **Type every record that you want from the line.** Nothing warns if you leave out a good one that
+  was glued to a bad one. The wait ends for good, and then only `original` has it.
 - A number isn't found just after a digit, a point or a minus sign, so `12.50` for `-12.50` is
   refused. It may stop short, as `5` for `57`.
 - If the log is rotated or edited after a repair or a restore, the lines set aside up to then are
@@ -96,11 +107,14 @@ them. The log's other bytes stay, even a stump at its end.
   `original` refuses. So rotate the side file with its log, as "Rotating a log" shows.
 - A rotation or an edit is only noticed if the log no longer begins with what the last change left.
   A side file that's gone, or has lost its last repairs, isn't noticed. In those cases `original`
-  can be wrong without a warning.
+  can be wrong without a warning, and a line can be restored into the wrong log.
 
 A refusal exits with 1, and changes nothing. A restore refuses whatever a repair would. These four
 commands also refuse a side file that can't be understood, and name the line where they found that
 out. It never stops `repair` or `gaps`.
+
+**A restore or a dismissal can be done and still exit with 1,** if the disk fails after its rename. The
+files are consistent either way, and `pending` shows whether the line still waits.
 
 ## The description
 A record is a timestamp, and then one number for each sensor.
@@ -123,6 +137,12 @@ Each means a missing value in any column, and counts in that sensor's gaps. Spel
 `NaN` isn't `nan`. A whole record keeps the markers that it has. Where a repair marks a value missing,
 it writes the first in the list.
 
+**Rotate the log before you add a column.** A new description is tried on the whole log, verified or
+not. The repair is refused while the old records outnumber the new, and after that it sets all the
+old ones aside. With the old description `pending` says that they fit, but `--fitting` refuses, and
+the forced repair that it advises would set aside the new ones. What's left is to type each old line,
+with a marker in the new column.
+
 **A header mustn't be empty, or look like the end of a record.** With two integer columns and the
 header `1,2`, the stump `1800000000,5` and that header make the good line `1800000000,51,2`. No
 program can tell, so that line is kept. An empty header can likewise end a cut-off integer. Put a
@@ -143,6 +163,21 @@ The last value of a stump is kept only if it has all its decimal places, and its
 be the start of another line. So `12.34` stays, but `12.32` may be `12.3` and the 2 of 2027. An
 integer there is always marked missing.
 
+## Where it can be fooled
+None of these gives a warning.
+- **A time that doesn't fit can borrow a digit from a stump.** After a power cut resets the clock, the
+  stump `1800000600,1.35,1` and the nine-digit `946684842,1.45,2` leave the record
+  `1946684842,1.45,2`, in 2031, with a long gap before it. Only the order of the times could tell, and
+  that never decides a division.
+- **What follows zeros is `headless` if its time doesn't fit,** and doesn't wait for a person. So a
+  trusted description empties a log that's saved again as UTF-16. `original` still has it.
+- **A marker that isn't listed may be cut into a reading,** as `9.9E+37` into `9.9` in a column with one
+  place. Listing it later doesn't mend that line.
+- **A cut integer stays if the logger ends the stump** with a newline of its own, or with a header like
+  those above.
+- **Gaps go by the timestamps alone.** One record dated 2000 between two of 2027 gives over a million
+  missing. If `time` has no seconds, a late record can hide a miss, as at an interval of 90 seconds.
+
 ## The files beside the log
 `LOG.removed` is the side file. It has a line of JSON for each repair, and one for each change:
 ```text
@@ -160,9 +195,10 @@ has just one:
 Entries are only ever added, and `original` undoes them, last first. Don't edit the side file, or put
 lines back in the log by hand, since that spoils its offsets.
 
-`LOG.verified` holds the last verified position, and is safe to delete. If it can't be read or saved,
-a repair says so and goes on. Files with `.mend-` in their names are left by a crash. Don't delete
-those: the next repair, restore or dismissal uses them to finish or undo the work.
+`LOG.verified` holds the last verified position. Deleting it loses no data, but the description is then
+new again, and may be refused. If it can't be read or saved, a repair says so and goes on without it.
+Files with `.mend-` in their names are left by a crash. Don't delete those: the next repair, restore or
+dismissal uses them to finish or undo the work.
 
 ## Rotating a log
 **Repair just before you rotate,** so that nothing is left of a crash, and move the side file too:
@@ -170,9 +206,11 @@ those: the next repair, restore or dismissal uses them to finish or undo the wor
 logmend repair forest.json forest.csv && mv forest.csv old.csv &&
   if [ -e forest.csv.removed ]; then mv forest.csv.removed old.csv.removed; fi
 ```
-Otherwise a run that crashed may have replaced the log but not yet its side file, and **the rotated
-files can't show that.** `original old.csv` then prints a restored line as well, or leaves out what a
-repair removed, and that line can be restored twice.
+The side file's name has to be the log's and then `.removed`, so `log.removed.1` isn't found for `log.1`.
+
+Without that repair, a run that crashed may have replaced the log but not yet its side file, and **the
+rotated files can't show that.** If it was a repair, `original old.csv` leaves out what it removed. If
+it was a restore, `original` prints the restored line as well, and that line can be restored twice.
 
 The new log doesn't suffer, since these are taken to belong to another log:
 - all of a crash's files, if there's a draft of the log and the log is gone;

@@ -1645,3 +1645,49 @@ test "whichever sizes in a side file are raised together, it's refused and nothi
     }
   })
 }
+
+// What follows is about limits that README.md gives.
+
+test "a time that's a digit short borrows one from the stump before it" with scenarios {
+  with_described(unix_json, "1800000000,1.25,0\n1800000600,1.35,1946684842,1.45,2\n", () => {
+    expect run_command(repair_command).exit_code == 0
+    expect read_file("data/log") == "1800000000,1.25,0\n1800000600,1.35,NA\n1946684842,1.45,2\n"
+  })
+}
+
+test "a typed restore ends the wait, even if it leaves out a good record" with scenarios {
+  with_repaired(first + with_nan.trim() + later, () => {
+    expect run_command(typed_command, with_marker) == CommandResult { stdout: "restored 1\n" }
+    expect read_file("data/log") == first + with_marker
+    expect run_command(pending_command).stdout == "nothing waits\n"
+  })
+}
+
+test "a new column sets the old records aside, and they can then only be typed" with scenarios {
+  with_described(plain_json, new_log, () => {
+    expect run_command(repair_command).exit_code == 0
+    describe("wider.json", [("air", 2), ("rain", 0), ("wind", 0)], `"NA"`)
+    append("2027-02-01 00:20,0.65,0,7\n")
+    expect_refusal("repair wider.json data/log", "description")
+    append("2027-02-01 00:30,0.60,0,8\n")
+    expect run_command("repair wider.json data/log").exit_code == 0
+
+    expect run_command(pending_command).stdout.count("(fits now)") == 2
+    expect_refusal(fitting_command, "description")
+    expect run_command("restore wider.json data/log 1", "2027-02-01 00:00,0.75,0,NA").exit_code == 0
+  })
+}
+
+test "an edit of the description, or the checkpoint's loss, makes it new again" with scenarios {
+  with_repaired(first, () => {
+    append("ERR\nERR\n")
+    expect run_command("{repair_command} --dry-run").exit_code == 0
+    if each(true, false) {
+      write_file("forest.json", "{forest_json}\n")
+    } else {
+      main_host().run_function(() => io.remove("data/log.verified"))
+    }
+
+    expect_refusal(repair_command, "description")
+  })
+}
