@@ -79,6 +79,7 @@ pub proof fn no_skipped_record_is_hidden(
 // Calls `found` with the number of the sensor and the gap, for each gap that this record ends.
 pub fn Tracker.add(edit self, record: Record, interval: Int, found: fn(Size, Gap)) {
   // A record that repeats the time of the one before it never adds a missed reading.
+  claim @last_time == record.time
   claim if old @last_time == record.time {
     every sensor, was in old @silences { @silences[sensor].missed <= was.missed }
   }

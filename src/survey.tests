@@ -1,4 +1,3 @@
-import arrays
 import json
 import ./checkpoints { Sealed }
 import ./description { LineEnding }
@@ -184,7 +183,11 @@ test "records in a row with one time give the gaps of one that has all their rea
   for same_time in runs.chunks_by(run => run.slot) {
     records = same_time.flat_map(run => run.records)
     log.append(records.map(has_reading => line_at(same_time[0].slot, has_reading)))
-    has_any = arrays.map([0, 1, 2], sensor => records.any(has_reading => has_reading[sensor]))
+    var has_any = [false; 3]
+    for sensor in 0..3 {
+      has_any[sensor] = records.any(has_reading => has_reading[sensor])
+    }
+
     merged.push(line_at(same_time[0].slot, has_any))
   }
 
