@@ -432,6 +432,14 @@ test "a dry run and gaps foretell what the repair does" (entries: Entries, is_li
   })
 }
 
+// Whether the log has two or more finished lines besides its headers, and each follows a stump.
+fn has_only_glued_lines(log: [u8]) -> Bool {
+  finished = log[..(log.find_last('\n') else 0)].utf8_lossy()
+  others = finished.lines().filter(line => line != header.trim())
+  others.size >= 2
+    and others.all(line => line.ends_with(header.trim()) or line.find_last('T') != 10)
+}
+
 type Output = header | record | no_readings | stump(size: u8) | restart
 type Outputs = List<Output> where it.size <= 10
 
@@ -450,10 +458,7 @@ test "a description that fits none of the readings never takes one out of the lo
         :restart => {
           // Without a record, all of it fits, and the logger has to be able to start. The exception
           // is several lines that were all glued to stumps, which look just like misfits.
-          finished = was[..(was.find_last('\n') else 0)].utf8_lossy()
-          others = finished.lines().filter(line => line != header.trim())
-          are_all_glued = others.size >= 2 and not others.any(line => line[16..] == ",NA,NA,NA")
-          is_refused = was.contains(first) or are_all_glued
+          is_refused = was.contains(first) or has_only_glued_lines(was)
           expect run_command(repair_command).exit_code == if is_refused { 1 } else { 0 }
           if is_refused { expect log_bytes() == was }
         }
@@ -579,7 +584,9 @@ test "over many restarts, the reports list the same gaps as the whole log does" 
         :cut(size) => write_file("data/log", concat([log_bytes(), line[..Int(size) % line.size]]))
         :outage | :clock_reset => {}
         :restart => {
-          report = run_command(repair_command).stdout
+          is_refused = verified == 0 and has_only_glued_lines(log_bytes())
+          if is_refused { expect_refusal(repair_command, "description") }
+          report = run_command(repair_command + if is_refused { " --force" } else { "" }).stdout
           expect report.contains(" from offset {verified}\n")
           if log_bytes().contains(",1.25") or log_bytes().contains(",3.5") {
             verified = log_bytes().size
