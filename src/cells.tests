@@ -46,7 +46,13 @@ pub fn Model.write(edit self, kind: Kind) -> Text {
   cell.text()
 }
 
-pub fn Model.rotate(edit self) {
+// The side file stays. If there's none yet, what a crashed run did belongs to the old log.
+pub fn Model.rotate(edit self, has_side_file: Bool) {
+  if not has_side_file {
+    @lines = []
+    @was_rewritten = false
+  }
+
   for edit line in @lines { line.cell = none }
   @is_original_lost = @was_rewritten
   @cells = []

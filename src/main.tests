@@ -1093,17 +1093,14 @@ fn foretell(edit model: Model, job: Job) -> (Text, Text?) {
   }
 }
 
-test "any mix of appends, jobs and power cuts does what the model does" (
-  visits: Visits,
-  rotates_at: u8,
-) with scenarios {
+fn check_visits(visits: [Visit], rotates_at: u8) {
   with_log(Model.new().view().log, () => {
     write_file("two.json", forest_json)
     write_file("three.json", forest_json.replace(`"places": 2`, `"places": 3`))
     var model = Model.new()
     for index, visit in visits {
       if index > 0 and index == Int(rotates_at) % 24 {
-        model.rotate()
+        model.rotate(has_side_file: read_file("data/log.removed") is not none)
         write_file("data/log", model.view().log)
       }
 
@@ -1128,6 +1125,18 @@ test "any mix of appends, jobs and power cuts does what the model does" (
       expect view() == model.view()
     }
   })
+}
+
+test "any mix of appends, jobs and power cuts does what the model does" (
+  visits: Visits,
+  rotates_at: u8,
+) with scenarios {
+  check_visits(visits, rotates_at)
+}
+
+test "so does a rotation just after a power cut in the first repair" with scenarios {
+  crashing = Visit { writes: [:stump, :nan], job: :repair(:two), power_cut: each(1..=100) }
+  check_visits([crashing, Visit { writes: [:nan], job: :repair(:two), power_cut: none }], 1)
 }
 
 // What follows is about several markers for a missing value.
