@@ -307,6 +307,7 @@ Only tested:
   can still lose a file.
 - That after a power cut at each file operation and a rotation, every command treats the next log as
   it would in an empty folder.
+- That a side file is refused if any of its sizes, offsets or counts of zeros are raised together.
 - A checkpoint that's damaged, that's a pipe or a folder, or that can't be saved, and output that
   can't be written.
 - That a new description is refused in the two cases above, by all four commands. That's on logs with
