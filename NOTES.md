@@ -1,10 +1,5 @@
 # Notes
 
-## Open questions about the spec
-- **Does a record that has only markers speak for a new description?** Decided: yes, for the rule on
-  finished lines, since it's a whole record. So one such record lets a repair go ahead though no line
-  of readings fits, as long as those pass for damaged lines. Rule 15 can be read as forbidding that.
-
 ## Rules that must always hold
 Rules 1, 2, 7, 9 and 10 stop where the files can't show what happened, as README.md says under "Where
 it can be fooled" and "Rotating a log".
@@ -14,11 +9,14 @@ it can be fooled" and "Rotating a log".
 2. After any mix of appends, repairs, restores, dismissals and power cuts, `original` gives exactly
    what my logger wrote. That's how each byte is accounted for once.
 3. A line that can be divided in two ways is left for me to decide.
-4. A line that fits the description is never changed, and repairing twice changes nothing further.
+4. A line that fits the description stays as my logger wrote it, whichever listed markers it holds,
+   and repairing twice changes nothing further.
 5. If the power fails during a repair or a restore, I have the old log or the new one, and the next
-   run finishes.
+   run finishes. If I rotate the log first, what the crash left never stops the next log's repair.
 6. The log is never replaced under a logger that's seen to be writing to it.
-7. Every reading that a sensor missed, between the log's first record and its last, is in its gaps.
+7. Every reading that a sensor missed, between the log's first record and its last, is in its gaps,
+   whichever listed marker stands for it. A record that repeats the time of the one before it never
+   adds a missed reading.
 8. A restore adds no timestamp or number that the line didn't hold, and nothing that a repair with
    that description would change.
 9. A line is waiting, restored or dismissed: just one of those, even after a power cut, and never
@@ -26,13 +24,9 @@ it can be fooled" and "Rotating a log".
 10. Restored lines go where my logger wrote them, and the log's other bytes stay.
 11. A refusal changes nothing, and a side file that can't be understood never stops `repair` or
     `gaps`.
-12. A whole record stays as my logger wrote it, whichever listed markers it holds.
-13. Every listed marker counts in its sensor's gaps.
-14. With one marker, every repair and list of gaps is the same whether or not it's in a list.
-15. Unless I force it, a new description never changes a log with several finished lines of
-    readings, none of which fits it.
-16. What a crash left of a rotated log never stops the next log's repair.
-17. A record that repeats the time of the one before it never adds a missed reading.
+12. Unless I force it, a new description never changes a log that has several finished lines,
+    besides headers and blank ones, if none of them is a whole record. A record of only markers is a
+    whole record, so one is enough to lift this refusal.
 
 ## Other rules
 - A stump keeps a marker as it was written if its separator or a CR follows. A marker at its very end

@@ -57,7 +57,8 @@ the repair as its `ExecStartPre`.
 `restore`. That's so in either of these cases:
 - Unreadable lines outnumber the records that hold a reading.
 - Two or more lines end in a newline, and none is a whole record, either as it stands or from its last
-  zeros on. Headers and blank lines don't count, even with zeros before them.
+  zeros on. Headers and blank lines don't count, even with zeros before them. A record of only markers
+  is a whole record, so one is enough to lift this refusal, even if no line of readings fits.
 
 `repair --force` goes ahead anyway. So does a trusted description, which is one that a repair has
 already found a reading with, in a log of that name. **One line can't tell,** since it looks like one
