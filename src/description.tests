@@ -1,12 +1,14 @@
-import ./samples { described, forest, forest_json }
+import ./samples { Sample, forest, forest_sample }
 
-// Returns why the sample is refused once `from` has been changed to `to`.
-fn refusal(from: Str, to: Str) -> Text {
-  _ = Description.parse(forest_json.replace(from, to)) catch e { return e.why }
+// Returns why the sample is refused.
+fn refusal(sample: Sample) -> Text {
+  _ = Description.parse(sample.source()) catch e { return e.why }
   "it was accepted"
 }
 
-fn refusal_with(member: Str) -> Text { refusal(`"time":`, "{member}, \"time\":") }
+fn with_member(raw_member: Str) -> Sample { Sample { ..forest_sample, raw_member } }
+
+fn refusal_with(member: Str) -> Text { refusal(with_member(member)) }
 
 test "what's left out has a default" {
   description = forest()
@@ -15,9 +17,7 @@ test "what's left out has a default" {
   expect description.line_ending == :lf
 }
 
-fn with_missing(value: Str) -> Description {
-  described(forest_json.replace(`"time":`, "\"missing\": {value}, \"time\":"))
-}
+fn with_missing(value: Str) -> Description { with_member("\"missing\": {value}").description() }
 
 test "missing is a marker, or a list of them in its order" {
   expect with_missing(each(`"nan"`, `["nan"]`)).missing == ["nan"]
@@ -35,21 +35,23 @@ test "a list needs a marker, has none twice, and has only those that could stand
 }
 
 test "an interval that the timestamps are too coarse for is refused" {
-  expect refusal("600", each("20", "70")).contains("without ss")
+  expect refusal(Sample { ..forest_sample, interval_seconds: each(20, 70) }).contains("without ss")
 }
 
 test "a description that couldn't be followed is refused" {
-  expect refusal("YYYY", "YY").starts_with(`"time" has to be unix`)
-  expect refusal("600", "0").contains("interval_seconds")
-  expect refusal(`"places": 2`, `"places": -1`).contains("places")
-  expect refusal(`"soil"`, `"air"`) == "two sensors have the same name"
-  expect refusal(`"soil"`, `""`).contains("needs a name")
-  expect refusal("time,air", `time\nair`).contains("has to be one line")
+  expect refusal(Sample { ..forest_sample, time: "YY-MM-DDThh:mm" })
+    .starts_with(`"time" has to be unix`)
+  expect refusal(Sample { ..forest_sample, interval_seconds: 0 }).contains("interval_seconds")
+  expect refusal(Sample { ..forest_sample, sensors: [("air", -1)] }).contains("places")
+  expect refusal(Sample { ..forest_sample, sensors: [("air", 2), ("air", 1), ("rain", 0)] })
+    == "two sensors have the same name"
+  expect refusal(Sample { ..forest_sample, sensors: [("air", 2), ("", 1)] })
+    .contains("needs a name")
+  expect refusal(Sample { ..forest_sample, header: ["time\nair"] }).contains("has to be one line")
   expect refusal_with(each(`"separator": "."`, `"separator": ""`, `"separator": "é"`))
     .contains("one ASCII character")
   expect refusal_with(`"missing": "N,A"`) == `"missing" can't contain the separator`
   expect refusal_with(`"seperator": ";"`).contains("seperator")
-  expect Description.parse(`{"time": "unix", "interval_seconds": 1, "sensors": []}`) fails Invalid {
-    why: `"sensors" can't be empty`,
-  }
+  expect refusal(Sample { time: "unix", interval_seconds: 1, sensors: [] })
+    == `"sensors" can't be empty`
 }

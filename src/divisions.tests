@@ -1,6 +1,6 @@
 import ./description { LineEnding }
 import ./loggers { Logger, TimeStyle, with_places }
-import ./samples { counters, counters_json, described, forest }
+import ./samples { Sample, counters, counters_sample, forest }
 
 test "a glued line divides at its timestamps" {
   text = "2027-01-15T08:00,12.32027-01-15T08:10,12.34,5.6,72027-01-15T08:20,12.34,5.6,7\n"
@@ -39,23 +39,31 @@ test "after zeros, a count that looks like a timestamp may run on to the end of 
   expect divide(counters(), "1800000600,7x\n", true) == :impossible
 
   // Here that's one way, and a stump with a header after it is another.
-  numbered = described(counters_json.replace(`"time":`, `"header": ["0"], "time":`))
+  numbered = Sample { ..counters_sample, header: ["0"] }.description()
   expect divide(numbered, "1800000600,70\n", true) == :several
 }
 
 test "after zeros, the end of a decimal or of the marker may look like a timestamp" {
-  (missing, places) = each((`"NA"`, 10), (`"x1800000600"`, 2), (`["NA", "x1800000600"]`, 2))
-  description = described("""
-    \{"time": "unix", "interval_seconds": 60, "missing": {missing},
-     "sensors": [\{"name": "a", "places": {places}}, \{"name": "b", "places": 0}]}
-    """)
+  (missing, places): (List<Text>, Int) =
+    each((["NA"], 10), (["x1800000600"], 2), (["NA", "x1800000600"], 2))
+  description = Sample {
+    time: "unix",
+    interval_seconds: 60,
+    sensors: [("a", places), ("b", 0)],
+    missing,
+  }.description()
+
   expect divide(description, "1800000600,7", true) == :several
 }
 
 test "a cut number and a scrap of a header don't pass for a timestamp" {
-  channels = described(
-    `{"time": "unix", "interval_seconds": 60, "header": ["0,1"], "sensors": [{"name": "1", "places": 2}]}`
-  )
+  channels = Sample {
+    time: "unix",
+    interval_seconds: 60,
+    sensors: [("1", 2)],
+    header: ["0,1"],
+  }.description()
+
   expect divide(channels, "1800000000,1800000060,1800000120,1.25\n", false) == :several
   expect divide(channels, "1800000060,1800000120,1.25\n", true) == :several
 }

@@ -1,4 +1,4 @@
-import ./samples { described, forest }
+import ./samples { Sample, forest }
 
 test "a whole line is a header or a record" {
   ending = each("\n", "\r\n")
@@ -24,9 +24,13 @@ test "a line needs its ending, every field and every decimal place" {
 
 test "a timestamp may span two fields, and the marker may be empty or a number" {
   (marker, line) = each(("", "15.01.2027;08:00;\n"), ("-9999", "15.01.2027;08:00;-9999\n"))
-  description = described("""
-    \{"time": "DD.MM.YYYY;hh:mm", "interval_seconds": 60, "separator": ";", "missing": "{marker}",
-     "sensors": [\{"name": "rain", "places": 0}]}
-    """)
+  description = Sample {
+    time: "DD.MM.YYYY;hh:mm",
+    interval_seconds: 60,
+    sensors: [("rain", 0)],
+    separator: ";",
+    missing: [marker],
+  }.description()
+
   expect read(description, line) == :record(Record { time: 1_800_000_000, has_reading: [false] })
 }

@@ -1,8 +1,7 @@
 // Loggers of many kinds, for tests to draw from. Each writes its lines with none of the program's
 // code. A comma below stands for the logger's separator.
-import json
 import ./description { Description, LineEnding }
-import ./samples { described }
+import ./samples { Sample }
 
 pub table TimeStyle | pattern: Str {
   unix              | "unix"
@@ -69,20 +68,18 @@ pub fn Logger.header_line(self) -> Text {
   text.replace(",", @separator.text) + @ending.text
 }
 
-pub fn Logger.description(self) -> Description { described(@source()) }
-
-// Returns the description, in JSON.
-pub fn Logger.source(self) -> Text {
-  sensors = List.filled_by(@places().size, i => "\{\"name\": \"s{i}\", \"places\": {@places()[i]}}")
-  markers = @markers.texts.map(marker => Text(marker))
-  missing = if markers is [only] { json.encode(only) } else { json.encode(markers) }
-  """
-    \{"time": "{@pattern()}", "interval_seconds": 600, "separator": "{@separator.text}",
-     "missing": {missing}, "line_ending": "{@ending.name}",
-     "header": {json.encode(@header_line().lines().map(line => Text(line)))},
-     "sensors": [{sensors.join(", ")}]}
-    """
+pub fn Logger.sample(self) -> Sample {
+  Sample {
+    time: @pattern(),
+    sensors: List.filled_by(@places().size, i => ("s{i}", Int(@places()[i]))),
+    separator: @separator.text,
+    missing: @markers.texts.map(marker => Text(marker)),
+    line_ending: @ending,
+    header: @header_line().lines().map(line => Text(line)),
+  }
 }
+
+pub fn Logger.description(self) -> Description { @sample().description() }
 
 // Fills in the pattern with a year, a month, a day, an hour and a minute.
 pub fn Logger.calendar_time(self, parts: [Int; 5]) -> Text {

@@ -10,7 +10,7 @@ import server/scenarios {
 }
 import ./cells { Kind, Model, Places, View }
 import ./loggers { Logger, TimeStyle, with_places }
-import ./samples { counters_json, forest_json }
+import ./samples { Sample, counters_sample, forest_sample, plain_sample, unix_sample, wrong_sample }
 import ./side_file { Change, Heading }
 
 const header = "time,air,soil,rain\n"
@@ -40,10 +40,16 @@ const gap_list = """
 
   """
 
-fn with_log(log: [u8], scene: fn()) {
-  files: [(Str, [u8])] = [("forest.json", forest_json), ("data/log", log)]
+// Runs the scene with the description in forest.json, and the log in data/log.
+fn with_described(sample: Sample, log: [u8], scene: fn()) {
+  source = sample.source()
+  files: [(Str, [u8])] = [("forest.json", source), ("data/log", log)]
   scenarios.run(main, autostart: false, files: files, scene)
 }
+
+fn with_log(log: [u8], scene: fn()) { with_described(forest_sample, log, scene) }
+
+fn describe(file: Str, sample: Sample) { write_file(file, sample.source()) }
 
 test "gaps lists what will be missing, and changes nothing" with scenarios {
   with_log(damaged, () => {
@@ -126,9 +132,8 @@ test "a second repair changes nothing" with scenarios {
 }
 
 test "a line with two divisions is set aside, and the logger may go on" with scenarios {
-  with_log("1800000000,1,2\n1800000600,51800001200,7", () => {
-    write_file("counters.json", counters_json)
-    expect run_command("repair counters.json data/log") == CommandResult {
+  with_described(counters_sample, "1800000000,1,2\n1800000600,51800001200,7", () => {
+    expect run_command(repair_command) == CommandResult {
       stdout: "examined 39 bytes from offset 0\nline 2: two divisions: 24 bytes set aside for a person\nwind: no gaps\nrain: no gaps\n",
     }
 
@@ -330,7 +335,7 @@ test "the whole log is examined if the checkpoint no longer holds" with scenario
       ("data/log", Text(first)),
       ("data/log", repaired.replace("1.25", "\0\0\0\0")),
       ("data/log.verified", "\0\0"),
-      ("forest.json", forest_json.replace("600", "60")),
+      ("forest.json", Sample { ..forest_sample, interval_seconds: 60 }.source()),
     )
     write_file(path, contents)
     expect run_command(repair_command).stdout.contains(" bytes from offset 0\n")
@@ -351,7 +356,7 @@ test "a dry run gives the same report, and changes nothing" with scenarios {
 test "the wrong description doesn't empty the log, unless it's forced to" with scenarios {
   with_log(repaired, () => {
     if each(true, false) { _ = run_command(repair_command) }
-    write_file("forest.json", forest_json.replace(`"places": 2`, `"places": 3`))
+    describe("forest.json", wrong_sample)
     before = data_files()
     result = run_command(repair_command)
     expect result.exit_code == 1 and result.stderr.contains("most lines don't fit")
@@ -372,8 +377,7 @@ test "garbage doesn't stop a repair once the description has fitted the log" wit
 }
 
 test "a header doesn't vouch for the wrong description" with scenarios {
-  with_log(header, () => {
-    write_file("forest.json", forest_json.replace(`"places": 2`, `"places": 3`))
+  with_described(wrong_sample, header, () => {
     expect run_command(repair_command).exit_code == 0
     write_file("data/log", header + first + later)
     expect run_command(repair_command).stderr.contains("most lines don't fit")
@@ -382,8 +386,7 @@ test "a header doesn't vouch for the wrong description" with scenarios {
 }
 
 test "a log that the description doesn't fit isn't said to have no gaps" with scenarios {
-  with_log(first + later, () => {
-    write_file("forest.json", forest_json.replace(`"places": 2`, `"places": 3`))
+  with_described(wrong_sample, first + later, () => {
     result = run_command(each("gaps forest.json data/log", "{repair_command} --dry-run"))
     expect result.exit_code == 1 and result.stdout == ""
     expect result.stderr.contains("most lines don't fit")
@@ -446,8 +449,7 @@ type Outputs = List<Output> where it.size <= 10
 test "a description that fits none of the readings never takes one out of the log" (
   outputs: Outputs,
 ) with scenarios {
-  with_log("", () => {
-    write_file("forest.json", forest_json.replace(`"places": 2`, `"places": 3`))
+  with_described(wrong_sample, "", () => {
     for output in outputs + [Output.restart] {
       was = log_bytes()
       match output {
@@ -612,6 +614,7 @@ const fitting_command = "restore forest.json data/log --fitting"
 const no_gaps = "air: no gaps\nsoil: no gaps\nrain: no gaps\n"
 const second = "2027-01-15T08:10,1.35,3.6,1\n"
 const with_nan = "2027-01-15T08:10,nan,3.6,1\n"
+const nan_sample = Sample { ..forest_sample, missing: ["nan"] }
 
 // Runs the scene once `log` has been repaired.
 fn with_repaired(log: [u8], scene: fn()) {
@@ -708,7 +711,7 @@ test "pending lists the lines that wait, and those that fit another description"
     expect run_command(pending_command) == CommandResult { stdout: "nothing waits\n" }
     append("{with_nan}\0\02027-01-15T08:20,1.2,3.5,0\n2027")
     _ = run_command("{repair_command} --force")
-    write_file("nan.json", forest_json.replace(`"time":`, `"missing": "nan", "time":`))
+    describe("nan.json", nan_sample)
     before = data_files()
     expect run_command("pending nan.json data/log") == CommandResult {
       stdout: """
@@ -725,7 +728,7 @@ test "pending lists the lines that wait, and those that fit another description"
 test "a line whose log was rotated, edited or removed has lost its place, and never fits"
     with scenarios {
   with_repaired(first + with_nan, () => {
-    write_file("forest.json", forest_json.replace(`"time":`, `"missing": "nan", "time":`))
+    describe("forest.json", nan_sample)
     match each("", later, none) {
       some(log) => write_file("data/log", log)
       none => main_host().run_function(() => io.remove("data/log"))
@@ -745,8 +748,7 @@ test "a line whose log was rotated, edited or removed has lost its place, and ne
 
 test "a side file of an older version is read, and only its lines before a rotation are lost"
     with scenarios {
-  with_log("1799999400,4,4\n", () => {
-    write_file("ridge.json", counters_json)
+  with_described(counters_sample, "1799999400,4,4\n", () => {
     write_file(
       "data/log.removed",
       """
@@ -757,7 +759,7 @@ test "a side file of an older version is read, and only its lines before a rotat
 
         """,
     )
-    expect run_command("pending ridge.json data/log") == CommandResult {
+    expect run_command(pending_command) == CommandResult {
       stdout: """
         1 unreadable \{"hex":"ffff0a"} (place lost)
         2 two_divisions \{"text":"1800000000,51800000600,7"}
@@ -825,7 +827,7 @@ test "a user who would take over the side file can't dismiss a line" with scenar
 
 // Forces a repair with a description that no record of the forest's fits.
 fn repair_wrongly() {
-  write_file("wrong.json", forest_json.replace(`"places": 2`, `"places": 3`))
+  describe("wrong.json", wrong_sample)
   expect run_command("repair wrong.json data/log --force").exit_code == 0
 }
 
@@ -850,7 +852,7 @@ test "what a wrong description set aside goes back as the right one would have l
 test "lines go back in the logger's order, and are reported in their own" with scenarios {
   with_repaired(later + with_nan + first, () => {
     repair_wrongly()
-    write_file("forest.json", forest_json.replace(`"time":`, `"missing": "nan", "time":`))
+    describe("forest.json", nan_sample)
     expect run_command(fitting_command).stdout == "restored 1\nrestored 2\nrestored 3\n"
     expect read_file("data/log") == later + with_nan + first
   })
@@ -980,14 +982,7 @@ test "a side file of an older version is worked through, as in the ticket" with 
     "08:00,1.25,0\n", "08:20,1.40,0\n", "08:40,1.50,0\n", "08:50,NA,NA\n", "09:00,1.60,2\n",
     "09:20,1.70,0\n", "09:30,1.75,1",
   ]
-  with_log(kept.map(line => "2027-01-15 {line}").join(""), () => {
-    write_file(
-      "forest.json",
-      """
-        \{"time": "YYYY-MM-DD hh:mm", "interval_seconds": 600, "header": ["# boot"],
-         "sensors": [\{"name": "air", "places": 2}, \{"name": "rain", "places": 0}]}
-        """,
-    )
+  with_described(booting_sample, kept.map(line => "2027-01-15 {line}").join(""), () => {
     write_file(
       "data/log.removed",
       """
@@ -1095,8 +1090,8 @@ fn foretell(edit model: Model, job: Job) -> (Text, Text?) {
 
 fn check_visits(visits: [Visit], rotates_at: u8) {
   with_log(Model.new().view().log, () => {
-    write_file("two.json", forest_json)
-    write_file("three.json", forest_json.replace(`"places": 2`, `"places": 3`))
+    describe("two.json", forest_sample)
+    describe("three.json", wrong_sample)
     var model = Model.new()
     for index, visit in visits {
       if index > 0 and index == Int(rotates_at) % 24 {
@@ -1141,20 +1136,17 @@ test "so does a rotation just after a power cut in the first repair" with scenar
 
 // What follows is about several markers for a missing value.
 
-// `missing` is in JSON.
-fn describe(file: Str, sensors: [(Str, Int)], missing: Str) {
-  columns = sensors.map(((name, places)) => "\{\"name\": \"{name}\", \"places\": {places}}")
-  write_file(file, """
-    \{"time": "YYYY-MM-DD hh:mm", "interval_seconds": 600, "missing": {missing},
-     "sensors": [{columns.join(", ")}]}
-    """)
-}
-
 test "markers may be numbers or empty, and a repair writes the first" with scenarios {
   whole = "2027-01-15 08:00,41,3.5\n2027-01-15 08:10,,-9999\n2027-01-15 08:20,NA,\n"
-  with_log("{whole}2027-01-15 08:30,4\0\0\02027-01-15 08:40,43,2.0\n", () => {
-    describe("ridge.json", [("snow", 0), ("wind", 1)], `["-9999", "", "NA"]`)
-    expect run_command("repair ridge.json data/log") == CommandResult {
+  log = "{whole}2027-01-15 08:30,4\0\0\02027-01-15 08:40,43,2.0\n"
+  sample = Sample {
+    ..plain_sample,
+    sensors: [("snow", 0), ("wind", 1)],
+    missing: ["-9999", "", "NA"],
+  }
+
+  with_described(sample, log, () => {
+    expect run_command(repair_command) == CommandResult {
       stdout: """
         examined 114 bytes from offset 0
         line 4: cut short: 2 bytes removed
@@ -1166,7 +1158,7 @@ test "markers may be numbers or empty, and a repair writes the first" with scena
     }
 
     expect read_file("data/log") == "{whole}2027-01-15 08:30,-9999,-9999\n2027-01-15 08:40,43,2.0\n"
-    expect run_command("repair ridge.json data/log") == CommandResult {
+    expect run_command(repair_command) == CommandResult {
       stdout: """
         examined 0 bytes from offset 122
         nothing to repair
@@ -1179,10 +1171,9 @@ test "markers may be numbers or empty, and a repair writes the first" with scena
 }
 
 test "a mistake in the list of markers exits with 2" with scenarios {
-  with_log("2027-01-15 08:00,1.25,0\n", () => {
-    missing = each(`["NA", "nan", "NA"]`, "[]", `["NA", "n,a"]`)
-    describe("twice.json", [("air", 2), ("rain", 0)], missing)
-    result = run_command("repair twice.json data/log")
+  missing: List<Text> = each(["NA", "nan", "NA"], [], ["NA", "n,a"])
+  with_described(Sample { ..plain_sample, missing }, "2027-01-15 08:00,1.25,0\n", () => {
+    result = run_command(repair_command)
     expect result.exit_code == 2 and result.stdout == "" and result.stderr.contains("missing")
   })
 }
@@ -1198,9 +1189,8 @@ test "a line fits once its marker is listed, and any listed one may be typed" wi
     2027-01-15 09:10,1.50,nan
 
     """
-  with_log(log, () => {
-    describe("forest.json", [("air", 2), ("rain", 0)], `["NA", "nan", "9.9E+37"]`)
-    describe("wider.json", [("air", 2), ("rain", 0)], `["NA", "nan", "9.9E+37", "ovf"]`)
+  with_described(Sample { ..plain_sample, missing: ["NA", "nan", "9.9E+37"] }, log, () => {
+    describe("wider.json", Sample { ..plain_sample, missing: ["NA", "nan", "9.9E+37", "ovf"] })
     expect run_command(repair_command) == CommandResult {
       stdout: """
         examined 198 bytes from offset 0
@@ -1240,40 +1230,26 @@ test "a line fits once its marker is listed, and any listed one may be typed" wi
 
 // What follows is about a description that fits no line of the log.
 
-const plain_json = """
-  \{"time": "YYYY-MM-DD hh:mm", "interval_seconds": 600,
-   "sensors": [\{"name": "air", "places": 2}, \{"name": "rain", "places": 0}]}
-  """
-
-const unix_json = plain_json.replace("YYYY-MM-DD hh:mm", "unix")
-const booting_json = plain_json.replace(`"time":`, `"header": ["# boot"], "time":`)
-
-// Runs the scene with another description in forest.json.
-fn with_described(source: Str, log: [u8], scene: fn()) {
-  with_log(log, () => {
-    write_file("forest.json", source)
-    scene()
-  })
-}
+const booting_sample = Sample { ..plain_sample, header: ["# boot"] }
 
 test "a wrong time doesn't rewrite every timestamp" with scenarios {
-  (source, log) = each(
-    (unix_json, "1801500000000,1.25,0\n1801500600000,1.35,1\n1801501200000,1.45,2\n"),
-    (plain_json, "2027-01-15 08:00,2027-01-15 08:10,1.25,0\n".repeat(2)),
+  (sample, log) = each(
+    (unix_sample, "1801500000000,1.25,0\n1801500600000,1.35,1\n1801501200000,1.45,2\n"),
+    (plain_sample, "2027-01-15 08:00,2027-01-15 08:10,1.25,0\n".repeat(2)),
     (
-      plain_json.replace("YYYY-MM-DD hh:mm", "hh:mm DD.MM.YYYY"),
+      Sample { ..plain_sample, time: "hh:mm DD.MM.YYYY" },
       "08:00:00 15.01.2027,1.25,0\n09:00:00 15.01.2027,1.35,1\n",
     ),
   )
-  with_described(source, log, () => expect_refusal(repair_command, "description"))
+  with_described(sample, log, () => expect_refusal(repair_command, "description"))
 }
 
 test "a wrong time doesn't empty a log that has a zero after each line" with scenarios {
   log = "# boot\n\02027-01-15 08:00,1.25,0\n\02027-01-15 08:10,1.35,1\n\0"
-  with_described(booting_json.replace("DD hh", "DDThh"), log, () => {
+  with_described(Sample { ..booting_sample, time: "YYYY-MM-DDThh:mm" }, log, () => {
     expect_refusal(repair_command, "description")
 
-    write_file("forest.json", booting_json)
+    describe("forest.json", booting_sample)
     expect run_command(repair_command) == CommandResult {
       stdout: """
         examined 58 bytes from offset 0
@@ -1326,7 +1302,7 @@ test "a new description never changes a log with several lines of readings, if n
     log += misfit_text(logger, index, line.misfit)
   }
 
-  with_described(logger.source(), log, () => {
+  with_described(logger.sample(), log, () => {
     for command in [repair_command, "{repair_command} --dry-run", gaps_command, fitting_command] {
       expect_refusal(command, "description")
     }
@@ -1338,7 +1314,7 @@ test "a new description never changes a log with several lines of readings, if n
 
 test "one line can't tell, and a trusted description goes ahead whatever follows" with scenarios {
   line = "1801500000000,1.25,0\n"
-  with_described(unix_json, line, () => {
+  with_described(unix_sample, line, () => {
     expect run_command(repair_command).exit_code == 0
     write_file("data/log", line + line)
     for command in [gaps_command, "{repair_command} --dry-run", fitting_command, repair_command] {
@@ -1362,7 +1338,7 @@ const old_entries = """
   """
 
 test "a new log doesn't get the entries that a crash left of the old one" with scenarios {
-  with_described(plain_json, new_log, () => {
+  with_described(plain_sample, new_log, () => {
     write_file("data/log.removed.mend-next", old_entries)
     result = run_command(repair_command)
     expect result.exit_code == 0
@@ -1373,7 +1349,7 @@ test "a new log doesn't get the entries that a crash left of the old one" with s
 }
 
 test "the draft of a log that was rotated doesn't keep the logger from starting" with scenarios {
-  with_described(plain_json, "", () => {
+  with_described(plain_sample, "", () => {
     main_host().run_function(() => io.remove("data/log"))
     write_file("data/log.mend-draft", restored_log)
     write_file("data/log.removed.mend-next", old_entries)
@@ -1505,7 +1481,7 @@ test "entries are another log's just if there's no side file, and the log isn't 
     (restored_log.replace("1.25", "1.26"), false),
     (Text(""), false),
   )
-  with_described(plain_json, log, () => {
+  with_described(plain_sample, log, () => {
     entries = each("", "checked by Ann\n") + old_entries
     write_file("data/log.removed.mend-next", entries)
     has_side_file = each(false, true)
@@ -1525,16 +1501,16 @@ test "entries are another log's just if there's no side file, and the log isn't 
 
 test "a refusal leaves another log's entries alone, and no command that reads takes them"
     with scenarios {
-  with_described(unix_json, new_log, () => {
+  with_described(unix_sample, new_log, () => {
     write_file("data/log.removed.mend-next", old_entries)
     for command in [repair_command, fitting_command] { expect_refusal(command, "description") }
-    write_file("forest.json", plain_json)
+    describe("forest.json", plain_sample)
     check_concurrent(repair_command, each([repair_command] + read_commands))
   })
 }
 
 test "the entries that were kept make a rotated log whole again" with scenarios {
-  with_described(plain_json, new_log, () => {
+  with_described(plain_sample, new_log, () => {
     write_file("data/old", restored_log)
     write_file("data/log.removed.mend-next", old_entries)
     _ = run_command(repair_command)
@@ -1563,7 +1539,7 @@ test "a record that's written again after its stump leaves no gap" with scenario
     rain: 1 missing between 2027-01-15T08:30:00 and 2027-01-15T08:50:00
 
     """
-  with_described(plain_json, log, () => {
+  with_described(plain_sample, log, () => {
     expect run_command(gaps_command) == CommandResult { stdout: gaps }
     expect run_command(repair_command).stdout.ends_with("removed\n{gaps}")
     expect read_file("data/log") == log.replace(",1.32027", ",NA,NA\n2027")
@@ -1571,7 +1547,7 @@ test "a record that's written again after its stump leaves no gap" with scenario
 }
 
 test "nor does it if a restart comes between the two" with scenarios {
-  with_described(plain_json, "2027-01-15 08:00,1.25,0\n2027-01-15 08:10,1.3", () => {
+  with_described(plain_sample, "2027-01-15 08:00,1.25,0\n2027-01-15 08:10,1.3", () => {
     expect run_command(repair_command).stdout.contains("air: 1 missing since")
     append("2027-01-15 08:10,1.35,1\n")
     expect run_command(repair_command).stdout
@@ -1582,7 +1558,15 @@ test "nor does it if a restart comes between the two" with scenarios {
 test "an older version's checkpoint keeps its position, but not its counts of repeats"
     with scenarios {
   times = ["08:00,1.25,0", "08:00,NA,0", "08:10,NA,NA", "08:10,NA,NA", "08:20,1.40,0"]
-  with_described(plain_json, times.map(rest => "2027-01-15 {rest}\n").join(""), () => {
+  with_log(times.map(rest => "2027-01-15 {rest}\n").join(""), () => {
+    // The seal covers the description's very bytes, so both are as that version had them.
+    write_file(
+      "forest.json",
+      """
+        \{"time": "YYYY-MM-DD hh:mm", "interval_seconds": 600,
+         "sensors": [\{"name": "air", "places": 2}, \{"name": "rain", "places": 0}]}
+        """,
+    )
     write_file(
       "data/log.verified",
       `{"checkpoint":{"extent":{"size":92,"crc32":1905955578},"line_count":4,"tracker":`
@@ -1605,7 +1589,7 @@ test "an older version's checkpoint keeps its position, but not its counts of re
 // What follows is about sizes in a damaged side file.
 
 test "a count of zeros that was raised with its old size isn't understood" with scenarios {
-  with_described(plain_json, "2027-01-15 08:00,1.25,0\n", () => {
+  with_described(plain_sample, "2027-01-15 08:00,1.25,0\n", () => {
     write_file(
       "data/log.removed",
       """
@@ -1665,7 +1649,7 @@ test "whichever sizes in a side file are raised together, it's refused and nothi
 // What follows is about limits that README.md gives.
 
 test "a time that's a digit short borrows one from the stump before it" with scenarios {
-  with_described(unix_json, "1800000000,1.25,0\n1800000600,1.35,1946684842,1.45,2\n", () => {
+  with_described(unix_sample, "1800000000,1.25,0\n1800000600,1.35,1946684842,1.45,2\n", () => {
     expect run_command(repair_command).exit_code == 0
     expect read_file("data/log") == "1800000000,1.25,0\n1800000600,1.35,NA\n1946684842,1.45,2\n"
   })
@@ -1680,9 +1664,13 @@ test "a typed restore ends the wait, even if it leaves out a good record" with s
 }
 
 test "a new column sets the old records aside, and they can then only be typed" with scenarios {
-  with_described(plain_json, new_log, () => {
+  with_described(plain_sample, new_log, () => {
     expect run_command(repair_command).exit_code == 0
-    describe("wider.json", [("air", 2), ("rain", 0), ("wind", 0)], `"NA"`)
+    describe("wider.json", Sample {
+      ..plain_sample,
+      sensors: [("air", 2), ("rain", 0), ("wind", 0)],
+    })
+
     append("2027-02-01 00:20,0.65,0,7\n")
     expect_refusal("repair wider.json data/log", "description")
     append("2027-02-01 00:30,0.60,0,8\n")
@@ -1699,7 +1687,7 @@ test "an edit of the description, or the checkpoint's loss, makes it new again" 
     append("ERR\nERR\n")
     expect run_command("{repair_command} --dry-run").exit_code == 0
     if each(true, false) {
-      write_file("forest.json", "{forest_json}\n")
+      write_file("forest.json", "{forest_sample.source()}\n")
     } else {
       main_host().run_function(() => io.remove("data/log.verified"))
     }

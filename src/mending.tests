@@ -1,5 +1,5 @@
 import ./loggers { Logger, Markers, TimeStyle, with_places }
-import ./samples { counters, counters_json, described, forest, forest_json }
+import ./samples { Sample, counters, counters_sample, forest, forest_sample }
 
 // Returns the mended text, and each removal as its reason and its bytes.
 fn outcome(description: Description, text: Str) -> (Text, List<Text>) {
@@ -49,16 +49,13 @@ test "a line with two divisions, or none, is set aside whole" {
 }
 
 test "a stump gets the log's own marker and line ending" {
-  description = described(
-    counters_json.replace(`"time":`, `"missing": "-9999", "line_ending": "crlf", "time":`)
-  )
+  description = Sample { ..counters_sample, missing: ["-9999"], line_ending: :crlf }.description()
   expect outcome(description, "1800000000,5,6\r1800000600,7,8\r\n1800001200,").0
     == "1800000000,5,6\r\n1800000600,7,8\r\n1800001200,-9999,-9999\r\n"
 }
 
 test "a stump keeps its whole markers, and gets the first for a value that may be cut" {
-  description =
-    described(forest_json.replace(`"time":`, `"missing": ["NA", "nan", "9.9E+37"], "time":`))
+  description = Sample { ..forest_sample, missing: ["NA", "nan", "9.9E+37"] }.description()
   cut = each("", "na", "nan", "9.9", "9.9E+3", "9.9E+37")
   expect outcome(description, "2027-01-15T08:00,nan,{cut}{good}")
     == ("2027-01-15T08:00,nan,NA,NA\n{good}", ["cut_short ,{cut}"])

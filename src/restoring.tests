@@ -1,4 +1,4 @@
-import ./samples { counters, counters_json, described, forest }
+import ./samples { Sample, counters, counters_sample, forest }
 
 const good = "2027-01-15T08:10,12.34,5.6,7\n"
 
@@ -70,8 +70,7 @@ test "a typed timestamp is found after any byte" {
 }
 
 test "any listed marker may be typed, and needn't be found" {
-  description =
-    described(counters_json.replace(`"time":`, `"missing": ["NA", "", "-9999"], "time":`))
+  description = Sample { ..counters_sample, missing: ["NA", "", "-9999"] }.description()
   record = "1800000000,{each("NA", "", "-9999")},5"
   expect typed(description, glued, [record]) == "{record}\n"
   expect typed(description, glued, ["1800000000,na,5"]) fails Refusal.not_records
@@ -85,14 +84,12 @@ test "only whole records can be typed" {
 }
 
 test "a marker that's a number needn't be found, and each record gets the line ending" {
-  description = described(
-    counters_json.replace(`"time":`, `"missing": "-9999", "line_ending": "crlf", "time":`)
-  )
+  description = Sample { ..counters_sample, missing: ["-9999"], line_ending: :crlf }.description()
   expect typed(description, glued, ["1800000000,-9999,5"]) == "1800000000,-9999,5\r\n"
 }
 
 test "a timestamp that holds the separator has to be found in one piece" {
-  description = described(counters_json.replace("unix", "DD/MM/YYYY,hh:mm"))
+  description = Sample { ..counters_sample, time: "DD/MM/YYYY,hh:mm" }.description()
   record = "15/01/2027,08:10,NA,1"
   expect typed(description, "15/01/2027,08:10,nan,1\n", [record]) == "{record}\n"
   expect typed(description, "15/01/2027,07:5,08:10,1\n", [record]) fails Refusal.not_in_line

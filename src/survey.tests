@@ -1,9 +1,8 @@
-import json
 import ./checkpoints { Sealed }
 import ./description { LineEnding }
 import ./gaps { Silence }
 import ./loggers { Markers }
-import ./samples { described, forest, forest_json }
+import ./samples { Sample, forest, forest_sample }
 import ./timestamps { show }
 
 const start = 1_800_000_000
@@ -71,8 +70,8 @@ test "each sensor's gaps hold just the readings that it missed, though records a
 
 test "every listed marker counts in its sensor's gaps, and its line is left alone" (slots: Slots) {
   markers = each(Markers.all).texts
-  missing = json.encode(markers.map(marker => Text(marker)))
-  description = described(forest_json.replace(`"time":`, "\"missing\": {missing}, \"time\":"))
+  missing = markers.map(marker => Text(marker))
+  description = Sample { ..forest_sample, missing }.description()
   survey = surveyed(Checkpoint.at_start(description), lines_of(slots, markers), description)
   expect survey.changes.is_empty()
   for sensor in 0..3 { expect survey.gaps_of(sensor) == model_gaps(slots, sensor) }
@@ -105,9 +104,8 @@ test "at any interval that's accepted, the gaps hold just the records that were 
   are_lost: [Bool; 20],
 ) {
   has_seconds = each(false, true)
-  source = forest_json
-    .replace("600", "{interval}")
-    .replace("hh:mm", if has_seconds { "hh:mm:ss" } else { "hh:mm" })
+  pattern = if has_seconds { "YYYY-MM-DDThh:mm:ss" } else { "YYYY-MM-DDThh:mm" }
+  source = Sample { ..forest_sample, time: pattern, interval_seconds: interval }.source()
   description = Description.parse(source) catch _ {
     expect not has_seconds and interval < 120 and interval != 60 and interval != 90
     return
