@@ -1,4 +1,4 @@
-// A model of the commands, from the ticket's words. It has no offsets or checksums. Each thing that
+// A model of the commands, from README.md's words. It has no offsets or checksums. Each thing that
 // the logger wrote has a cell for good, which is empty while its line is set aside.
 
 // The places that a description gives the first sensor.

@@ -13,9 +13,24 @@ import ./loggers { Logger, TimeStyle, with_places }
 import ./samples { Sample, counters_sample, forest_sample, plain_sample, unix_sample, wrong_sample }
 import ./side_file { Change, Heading }
 
+const repair_command = "repair forest.json data/log"
+const gaps_command = "gaps forest.json data/log"
+const pending_command = "pending forest.json data/log"
+const fitting_command = "restore forest.json data/log --fitting"
+const typed_command = "restore forest.json data/log 1"
+const dismiss_command = "dismiss data/log 1"
+const original_command = "original data/log"
+const read_commands: List<Text> = [pending_command, original_command, gaps_command]
+
+// Lines of the forest's log.
 const header = "time,air,soil,rain\n"
 const first = "2027-01-15T08:00,1.25,3.5,0\n"
+const second = "2027-01-15T08:10,1.35,3.6,1\n"
+const with_nan = "2027-01-15T08:10,nan,3.6,1\n"
+const with_marker = "2027-01-15T08:10,NA,3.6,1\n"
 const later = "2027-01-15T08:40,1.50,3.7,4\n"
+
+// A log after some power cuts, and what a repair leaves and prints.
 const damaged = "{header}{first}2027-01-15T08:10,1.35,3.{later}\0\0\02027-01-15T08:50,1.75,3.8,1"
 
 const repaired = """
@@ -40,6 +55,9 @@ const gap_list = """
 
   """
 
+const wrong_description = "most lines don't fit the description"
+const no_gaps = "air: no gaps\nsoil: no gaps\nrain: no gaps\n"
+
 // Runs the scene with the description in forest.json, and the log in data/log.
 fn with_described(sample: Sample, log: [u8], scene: fn()) {
   source = sample.source()
@@ -49,36 +67,42 @@ fn with_described(sample: Sample, log: [u8], scene: fn()) {
 
 fn with_log(log: [u8], scene: fn()) { with_described(forest_sample, log, scene) }
 
+// Runs the scene once `log` has been repaired, even if most of it is unreadable.
+fn with_repaired(log: [u8], scene: fn()) {
+  with_log(log, () => {
+    expect run_command("{repair_command} --force").exit_code == 0
+    scene()
+  })
+}
+
 fn describe(file: Str, sample: Sample) { write_file(file, sample.source()) }
 
-test "gaps lists what will be missing, and changes nothing" with scenarios {
-  with_log(damaged, () => {
-    expect run_command("gaps forest.json data/log") == CommandResult { stdout: gap_list }
-    expect read_file("data/log") == damaged
-
-    write_file("data/log", first)
-    expect run_command("gaps forest.json data/log").stdout
-      == "air: no gaps\nsoil: no gaps\nrain: no gaps\n"
-  })
+// Forces a repair that sets aside each of the forest's readings.
+fn repair_wrongly() {
+  describe("wrong.json", wrong_sample)
+  expect run_command("repair wrong.json data/log --force").exit_code == 0
 }
 
-test "a mistake in the command or the description exits with 2" with scenarios {
-  with_log(damaged, () => {
-    result = run_command(each("", "gaps forest.json", "gaps none.json data/log", "gaps data/log x"))
-    expect result.exit_code == 2 and result.stdout == "" and result.stderr != ""
-  })
+// What this adds to the log survives a power cut.
+fn append(bytes: [u8]) { write_file("data/log", concat([log_bytes(), bytes])) }
+
+// Appends as a running logger does, to the very file that a command may have open.
+fn append_in_place(bytes: [u8]) {
+  main_host().run_function(() => file_details.append("data/log", bytes, 0o644))
 }
 
-test "gaps fails if there's no log" with scenarios {
-  with_log("", () => {
-    expect run_command("gaps forest.json data/x")
-      == CommandResult { exit_code: 1, stderr: "logmend: \"data/x\": no such file or folder\n" }
-  })
-}
+// The log is open for writing until the result is dropped.
+fn start_logger() -> io.File { main_host().run_function(() => io.open_to_write("data/log")) }
 
-const repair_command = "repair forest.json data/log"
+fn remove_file(path: Path) { main_host().run_function(() => io.remove(path)) }
+
+fn rename_file(from: Path, to: Path) { main_host().run_function(() => io.rename(from, to)) }
 
 fn log_bytes() -> List<u8> { read_file_bytes("data/log") else panic("there's no log") }
+
+fn side_text() -> Text {
+  read_file("data/log.removed") else panic("there's no side file")
+}
 
 // Returns each file in the log's folder, with its contents.
 fn data_files() -> Map<Text, List<u8>> {
@@ -113,6 +137,67 @@ fn original_bytes(side_path: Str = "data/log.removed") -> List<u8> {
   log
 }
 
+// The command has to exit with 1, say `why` and change nothing.
+fn expect_refusal(command: Str, why: Str, input: [u8] = []) {
+  before = data_files()
+  result = run_command(command, input)
+  expect result.exit_code == 1 and result.stdout == "" and result.stderr.contains(why)
+  expect data_files() == before
+}
+
+fn check_either_order(one: Str, other: Str) {
+  if each(true, false) { check_concurrent(one, other) } else { check_concurrent(other, one) }
+}
+
+// Runs the command, and calls `interruption` just before that one of its file operations. Its
+// result is none if the command ended sooner.
+fn interrupt_at<T>(
+  operation: Int,
+  command: Str,
+  input: [u8],
+  interruption: concurrent fn() -> T,
+) -> (CommandResult, T?) {
+  sim.pause_at_file_operation(operation, 1m, () => run_command(command, input), _ => interruption())
+}
+
+const past_last_operation = 160
+
+// Like `interrupt_at`, but the test is run once for each of the command's file operations.
+fn interrupt_anywhere<T>(
+  command: Str,
+  interruption: concurrent fn() -> T,
+  input: [u8] = [],
+) -> (CommandResult, T?) {
+  operation = each(1..=past_last_operation)
+  (result, outcome) = interrupt_at(operation, command, input, interruption)
+  if operation == past_last_operation { expect outcome is none }  // So none was left out.
+  (result, outcome)
+}
+
+test "gaps lists what will be missing, and changes nothing" with scenarios {
+  with_log(damaged, () => {
+    expect run_command(gaps_command) == CommandResult { stdout: gap_list }
+    expect read_file("data/log") == damaged
+
+    write_file("data/log", first)
+    expect run_command(gaps_command).stdout == no_gaps
+  })
+}
+
+test "a mistake in the command or the description exits with 2" with scenarios {
+  with_log(damaged, () => {
+    result = run_command(each("", "gaps forest.json", "gaps none.json data/log", "gaps data/log x"))
+    expect result.exit_code == 2 and result.stdout == "" and result.stderr != ""
+  })
+}
+
+test "gaps fails if there's no log" with scenarios {
+  with_log("", () => {
+    expect run_command("gaps forest.json data/x")
+      == CommandResult { exit_code: 1, stderr: "logmend: \"data/x\": no such file or folder\n" }
+  })
+}
+
 test "a repair mends the log, keeps what it removed and lists the gaps" with scenarios {
   with_log(damaged, () => {
     expect run_command(repair_command) == CommandResult { stdout: summary + gap_list }
@@ -122,8 +207,7 @@ test "a repair mends the log, keeps what it removed and lists the gaps" with sce
 }
 
 test "a second repair changes nothing" with scenarios {
-  with_log(damaged, () => {
-    _ = run_command(repair_command)
+  with_repaired(damaged, () => {
     before = data_files()
     expect run_command(repair_command).stdout
       .starts_with("examined 0 bytes from offset 132\nnothing to repair\n")
@@ -138,7 +222,7 @@ test "a line with two divisions is set aside, and the logger may go on" with sce
     }
 
     expect read_file("data/log") == "1800000000,1,2\n"
-    expect (read_file("data/log.removed") else "").contains(`{"text":"1800000600,51800001200,7"}`)
+    expect side_text().contains(`{"text":"1800000600,51800001200,7"}`)
   })
 }
 
@@ -146,8 +230,7 @@ type Write = line | part_of_line(size: u8) | zeros | noise(List<u8>) | restart
 
 test "over many restarts, every byte that was written can be rebuilt" (writes: List<Write>)
     with scenarios {
-  with_log(header + first, () => {
-    _ = run_command(repair_command)  // From here on, the description is trusted.
+  with_repaired(header + first, () => {
     var written = log_bytes()
     for write in writes.first_items(12) + [Write.restart] {
       bytes = match write {
@@ -159,7 +242,7 @@ test "over many restarts, every byte that was written can be rebuilt" (writes: L
       }
 
       written.extend(bytes)
-      write_file("data/log", log_bytes() + bytes)
+      append(bytes)
       if write is :restart { expect run_command(repair_command).exit_code == 0 }
     }
 
@@ -171,14 +254,13 @@ test "a side file that a person left without a newline is still added to" with s
   with_log(damaged, () => {
     write_file("data/log.removed", "checked by Ann")
     _ = run_command(repair_command)
-    expect (read_file("data/log.removed") else "").starts_with("checked by Ann\n\{")
+    expect side_text().starts_with("checked by Ann\n\{")
   })
 }
 
 test "whatever fails, no byte is lost, and the next run finishes the repair" with scenarios {
-  with_log("{first}2027-01", () => {
-    _ = run_command(repair_command)
-    write_file("data/log", first + damaged)
+  with_repaired("{first}2027-01", () => {
+    append(damaged)
     written = "{first}2027-01{damaged}"
 
     result = simulate(() => run_command(repair_command))
@@ -201,15 +283,12 @@ test "whatever fails, no byte is lost, and the next run finishes the repair" wit
 }
 
 test "whatever fails while a crash is tidied up, each fragment is kept once" with scenarios {
-  with_log(damaged, () => {
-    _ = run_command(repair_command)
-    side = read_file("data/log.removed") else panic("there's no side file")
+  with_repaired(damaged, () => {
+    side = side_text()
 
     // This is what a crash leaves just after the log's rename, or else just before it.
-    main_host().run_function(() => {
-      io.remove("data/log.verified")
-      io.rename("data/log.removed", "data/log.removed.mend-next")
-    })
+    remove_file("data/log.verified")
+    rename_file("data/log.removed", "data/log.removed.mend-next")
 
     if each(false, true) {
       write_file("data/log.mend-draft", repaired)
@@ -223,17 +302,14 @@ test "whatever fails while a crash is tidied up, each fragment is kept once" wit
 }
 
 test "the same files come of a repair that's cut off twice" with scenarios {
-  with_log(damaged, () => check_all_or_nothing(repair_command, reads: [
-    "gaps forest.json data/log",
-  ]))
+  with_log(damaged, () => check_all_or_nothing(repair_command, reads: [gaps_command]))
 }
 
 test "a full disk leaves the log as it was, and no drafts" with scenarios {
   with_log(damaged, () => {
     room = each(0, repaired.size + 10)
     main_host().edit_disk(disk => disk.free_bytes = room)
-    expect run_command(repair_command).exit_code == 1
-    expect read_file("data/log") == damaged and data_files().keys() == ["data/log"]
+    expect_refusal(repair_command, "the disk is full")
   })
 }
 
@@ -255,27 +331,13 @@ test "a draft is kept if the log is gone" with scenarios {
 }
 
 test "two commands at once act as if one ran after the other" with scenarios {
-  other = each(repair_command, "gaps forest.json data/log")
-  with_log(damaged, () => {
-    if each(true, false) {
-      check_concurrent(repair_command, other)
-    } else {
-      check_concurrent(other, repair_command)
-    }
-  })
+  other = each(repair_command, gaps_command)
+  with_log(damaged, () => { check_either_order(repair_command, other) })
 }
 
 test "a line that's appended at any point of a repair isn't lost" with scenarios {
   with_log(damaged, () => {
-    operation = each(1..=160)
-    (result, appended) = sim.pause_at_file_operation(
-      operation,
-      1m,
-      () => run_command(repair_command),
-      _ => main_host().run_function(() => file_details.append("data/log", later, 0o644)),
-    )
-
-    if operation == 160 { expect appended is none }  // So no operation was left out.
+    (result, appended) = interrupt_anywhere(repair_command, () => append_in_place(later))
     expect result.exit_code == 0 or result.stderr.contains("another program is writing")
     expect run_command(repair_command).exit_code == 0
     expect original_bytes() == concat([damaged, if appended is none { "" } else { later }])
@@ -284,28 +346,20 @@ test "a line that's appended at any point of a repair isn't lost" with scenarios
 
 test "a log that's open for writing is refused, even if it needs no repair" with scenarios {
   with_log(repaired, () => {
-    logger = main_host().run_function(() => io.open_to_write("data/log"))
-    result = run_command(repair_command)
-    expect result.exit_code == 1 and result.stderr.contains("another program is writing")
-    expect logger.name == "data/log" and data_files().keys() == ["data/log"]
+    logger = start_logger()
+    expect_refusal(repair_command, "another program is writing")
+    expect logger.name == "data/log"
   })
 }
 
 test "a logger that opens the log while the drafts are written keeps its file" with scenarios {
   with_log(damaged, () => {
-    operation = each(1..=160)
-    (result, opened) = sim.pause_at_file_operation(
-      operation,
-      1m,
-      () => run_command(repair_command),
-      _ => {
-        is_too_late =
-          read_file("data/log.removed.mend-next") is not none or read_file("data/log") == repaired
-        (main_host().run_function(() => io.open_to_write("data/log")), is_too_late)
-      },
-    )
+    (result, opened) = interrupt_anywhere(repair_command, () => {
+      is_too_late =
+        read_file("data/log.removed.mend-next") is not none or read_file("data/log") == repaired
+      (start_logger(), is_too_late)
+    })
 
-    if operation == 160 { expect opened is none }  // So no operation was left out.
     if opened is some((_, false)) {
       expect result.exit_code == 1 and result.stderr.contains("another program is writing")
       expect read_file("data/log") == damaged and data_files().keys() == ["data/log"]
@@ -314,9 +368,8 @@ test "a logger that opens the log while the drafts are written keeps its file" w
 }
 
 test "a repair starts at the verified position, and ends the gaps that were open" with scenarios {
-  with_log(damaged, () => {
-    _ = run_command(repair_command)
-    write_file("data/log", "{repaired}2027-01-15T09:00,1.80,3.9,2\n2027")
+  with_repaired(damaged, () => {
+    append("2027-01-15T09:00,1.80,3.9,2\n2027")
     expect run_command(repair_command).stdout == """
       examined 32 bytes from offset 132
       line 7: scrap: 4 bytes removed
@@ -329,8 +382,7 @@ test "a repair starts at the verified position, and ends the gaps that were open
 }
 
 test "the whole log is examined if the checkpoint no longer holds" with scenarios {
-  with_log(damaged, () => {
-    _ = run_command(repair_command)
+  with_repaired(damaged, () => {
     (path, contents) = each(
       ("data/log", Text(first)),
       ("data/log", repaired.replace("1.25", "\0\0\0\0")),
@@ -357,10 +409,7 @@ test "the wrong description doesn't empty the log, unless it's forced to" with s
   with_log(repaired, () => {
     if each(true, false) { _ = run_command(repair_command) }
     describe("forest.json", wrong_sample)
-    before = data_files()
-    result = run_command(repair_command)
-    expect result.exit_code == 1 and result.stderr.contains("most lines don't fit")
-    expect data_files() == before
+    expect_refusal(repair_command, wrong_description)
 
     expect run_command("{repair_command} --force").exit_code == 0
     expect read_file("data/log") == header and original_bytes() == repaired.bytes
@@ -368,9 +417,8 @@ test "the wrong description doesn't empty the log, unless it's forced to" with s
 }
 
 test "garbage doesn't stop a repair once the description has fitted the log" with scenarios {
-  with_log(first, () => {
-    _ = run_command(repair_command)
-    write_file("data/log", "{first}a\nb\nc\n")
+  with_repaired(first, () => {
+    append("a\nb\nc\n")
     expect run_command(repair_command).exit_code == 0
     expect read_file("data/log") == first
   })
@@ -379,17 +427,14 @@ test "garbage doesn't stop a repair once the description has fitted the log" wit
 test "a header doesn't vouch for the wrong description" with scenarios {
   with_described(wrong_sample, header, () => {
     expect run_command(repair_command).exit_code == 0
-    write_file("data/log", header + first + later)
-    expect run_command(repair_command).stderr.contains("most lines don't fit")
-    expect read_file("data/log") == header + first + later
+    append(first + later)
+    expect_refusal(repair_command, wrong_description)
   })
 }
 
 test "a log that the description doesn't fit isn't said to have no gaps" with scenarios {
   with_described(wrong_sample, first + later, () => {
-    result = run_command(each("gaps forest.json data/log", "{repair_command} --dry-run"))
-    expect result.exit_code == 1 and result.stdout == ""
-    expect result.stderr.contains("most lines don't fit")
+    expect_refusal(each(gaps_command, "{repair_command} --dry-run"), wrong_description)
   })
 }
 
@@ -406,10 +451,10 @@ test "a dry run and gaps foretell what the repair does" (entries: Entries, is_li
   with_log("", () => {
     for entry in entries {
       match entry {
-        :good_line => write_file("data/log", concat([log_bytes(), first]))
-        :garbage => write_file("data/log", concat([log_bytes(), "oops\n"]))
-        :stump => write_file("data/log", concat([log_bytes(), later[..22]]))
-        :header => write_file("data/log", concat([log_bytes(), header]))
+        :good_line => append(first)
+        :garbage => append("oops\n")
+        :stump => append(later[..22])
+        :header => append(header)
         :restart => _ = run_command(repair_command)
       }
     }
@@ -417,7 +462,7 @@ test "a dry run and gaps foretell what the repair does" (entries: Entries, is_li
     main_host().run_function(() => file_details.make_symlink("log", at: "data/link"))
     command =
       (if is_link { "repair forest.json data/link" } else { repair_command }) + each("", " --force")
-    gaps = run_command("gaps forest.json data/log")
+    gaps = run_command(gaps_command)
     waited = waiting_line()
     dry_run = run_command("{command} --dry-run")
     result = run_command(command)
@@ -429,7 +474,7 @@ test "a dry run and gaps foretell what the repair does" (entries: Entries, is_li
 
       // Only the count of waiting lines may differ, since the repair may have added to them.
       gap_text = gaps.stdout.trim_suffix(waited)
-      expect run_command("gaps forest.json data/log")
+      expect run_command(gaps_command)
         == CommandResult { ..gaps, stdout: gap_text + waiting_line() }
     }
   })
@@ -451,18 +496,19 @@ test "a description that fits none of the readings never takes one out of the lo
 ) with scenarios {
   with_described(wrong_sample, "", () => {
     for output in outputs + [Output.restart] {
-      was = log_bytes()
       match output {
-        :header => write_file("data/log", concat([was, header]))
-        :record => write_file("data/log", concat([was, first]))
-        :no_readings => write_file("data/log", concat([was, "2027-01-15T08:10,NA,NA,NA\n"]))
-        :stump(size) => write_file("data/log", concat([was, later[..Int(size) % 21]]))
+        :header => append(header)
+        :record => append(first)
+        :no_readings => append("2027-01-15T08:10,NA,NA,NA\n")
+        :stump(size) => append(later[..Int(size) % 21])
         :restart => {
           // Without a record, all of it fits, and the logger has to be able to start. The exception
           // is several lines that were all glued to stumps, which look just like misfits.
-          is_refused = was.contains(first) or has_only_glued_lines(was)
-          expect run_command(repair_command).exit_code == if is_refused { 1 } else { 0 }
-          if is_refused { expect log_bytes() == was }
+          if log_bytes().contains(first) or has_only_glued_lines(log_bytes()) {
+            expect_refusal(repair_command, wrong_description)
+          } else {
+            expect run_command(repair_command).exit_code == 0
+          }
         }
       }
     }
@@ -477,8 +523,7 @@ test "a user who would take over the log is refused" with scenarios {
     })
 
     main_host().edit_disk(disk => disk.user = 1001)
-    expect run_command(repair_command).stderr.contains("run as its owner")
-    expect read_file("data/log") == damaged and data_files().keys() == ["data/log"]
+    expect_refusal(repair_command, "run as its owner")
   })
 }
 
@@ -489,9 +534,7 @@ test "a link in place of the side file is refused" with scenarios {
       file_details.make_symlink("../private/notes", at: "data/log.removed")
     })
 
-    result = run_command(repair_command)
-    expect result.exit_code == 1 and result.stderr.contains("symbolic link")
-    expect read_file("data/log") == damaged and data_files().keys() == ["data/log"]
+    expect_refusal(repair_command, "symbolic link")
   })
 }
 
@@ -508,20 +551,13 @@ test "no link that's planted during a repair has another file copied or changed"
   with_log(damaged, () => {
     write_file("private/notes", "secret\n")
     main_host().run_function(() => file_details.make_hard_link("data/log", at: "old"))
-    operation = each(1..=160)
-    (_, planted) = sim.pause_at_file_operation(
-      operation,
-      1m,
-      () => run_command(repair_command),
-      _ => main_host().run_function(() => {
-        // Bytes that come late to the old log are added to whatever has its name.
-        if name == "log" { file_details.append("old", later, 0o644) }
-        io.remove("data/{name}")
-        file_details.make_symlink("../private/notes", at: "data/{name}")
-      }),
-    )
+    _ = interrupt_anywhere(repair_command, () => main_host().run_function(() => {
+      // Bytes that come late to the old log are added to whatever has its name.
+      if name == "log" { file_details.append("old", later, 0o644) }
+      io.remove("data/{name}")
+      file_details.make_symlink("../private/notes", at: "data/{name}")
+    }))
 
-    if operation == 160 { expect planted is none }  // So no operation was left out.
     expect read_file("private/notes") == "secret\n"
     expect not data_files().any((_, contents) => contents.contains("secret"))
   })
@@ -582,12 +618,12 @@ test "over many restarts, the reports list the same gaps as the whole log does" 
       air = if event is :record(false) { "NA" } else { "1.25" }
       line = "2027-01-15T{(minute / 60).zero_pad(2)}:{(minute % 60).zero_pad(2)},{air},3.5,7\n"
       match event {
-        :record(_) => write_file("data/log", concat([log_bytes(), line]))
-        :cut(size) => write_file("data/log", concat([log_bytes(), line[..Int(size) % line.size]]))
+        :record(_) => append(line)
+        :cut(size) => append(line[..Int(size) % line.size])
         :outage | :clock_reset => {}
         :restart => {
           is_refused = verified == 0 and has_only_glued_lines(log_bytes())
-          if is_refused { expect_refusal(repair_command, "description") }
+          if is_refused { expect_refusal(repair_command, wrong_description) }
           report = run_command(repair_command + if is_refused { " --force" } else { "" }).stdout
           expect report.contains(" from offset {verified}\n")
           if log_bytes().contains(",1.25") or log_bytes().contains(",3.5") {
@@ -596,7 +632,7 @@ test "over many restarts, the reports list the same gaps as the whole log does" 
 
           ended.append(gap_lines(report, are_open: false))
 
-          whole = run_command("gaps forest.json data/log").stdout
+          whole = run_command(gaps_command).stdout
           expect ended.sorted() == gap_lines(whole, are_open: false).sorted()
           expect gap_lines(report, are_open: true) == gap_lines(whole, are_open: true)
         }
@@ -606,23 +642,6 @@ test "over many restarts, the reports list the same gaps as the whole log does" 
 }
 
 // What follows is about the lines that were set aside.
-
-const gaps_command = "gaps forest.json data/log"
-const original_command = "original data/log"
-const pending_command = "pending forest.json data/log"
-const fitting_command = "restore forest.json data/log --fitting"
-const no_gaps = "air: no gaps\nsoil: no gaps\nrain: no gaps\n"
-const second = "2027-01-15T08:10,1.35,3.6,1\n"
-const with_nan = "2027-01-15T08:10,nan,3.6,1\n"
-const nan_sample = Sample { ..forest_sample, missing: ["nan"] }
-
-// Runs the scene once `log` has been repaired.
-fn with_repaired(log: [u8], scene: fn()) {
-  with_log(log, () => {
-    expect run_command("{repair_command} --force").exit_code == 0
-    scene()
-  })
-}
 
 test "gaps ends with the count of lines that wait, so that no gaps can't hide them" with scenarios {
   with_repaired("{first}{with_nan}oops\n2027", () => {
@@ -643,23 +662,14 @@ test "a side file that can't be read or understood stops neither gaps nor a repa
 
 test "the side file is read rightly during a repair, and after a crash" with scenarios {
   with_repaired("{first}oops\n", () => {
-    write_file("data/log", first + with_nan)
+    append(with_nan)
     if each(true, false) {
-      check_all_or_nothing(repair_command, reads: [gaps_command, original_command, pending_command])
+      check_all_or_nothing(repair_command, reads: read_commands)
     } else {
-      check_concurrent(repair_command, each(gaps_command, original_command, pending_command))
+      check_concurrent(repair_command, each(read_commands))
     }
   })
 }
-
-fn expect_refusal(command: Str, why: Str, input: [u8] = []) {
-  before = data_files()
-  result = run_command(command, input)
-  expect result.exit_code == 1 and result.stdout == "" and result.stderr.contains(why)
-  expect data_files() == before
-}
-
-fn append(bytes: [u8]) { write_file("data/log", concat([log_bytes(), bytes])) }
 
 test "original prints what the logger wrote, before and after each repair" with scenarios {
   with_log(damaged, () => {
@@ -686,12 +696,12 @@ test "original refuses once the log was rotated or edited, even after more repai
 
 test "a side file that can't be understood is refused" with scenarios {
   with_repaired("{first}{with_nan}2027", () => {
-    side = read_file("data/log.removed") else panic("there's no side file")
+    side = side_text()
     write_file(
       "data/log.removed",
       each("checked by Ann\n{side}", Text(side[..side.size - 9]), side.replace("nan", "1.3")),
     )
-    command = each(original_command, pending_command, fitting_command, "dismiss data/log 1")
+    command = each(original_command, pending_command, fitting_command, dismiss_command)
     expect_refusal(command, "can't be understood")
   })
 }
@@ -700,7 +710,7 @@ test "a link isn't taken for a log that has no side file, and nor is a mistyped 
     with scenarios {
   with_repaired(first + with_nan, () => {
     main_host().run_function(() => file_details.make_symlink("log", at: "data/link"))
-    command = each(original_command, pending_command, fitting_command, "dismiss data/log 1")
+    command = each(original_command, pending_command, fitting_command, dismiss_command)
     expect_refusal(command.replace("data/log", "data/link"), "symbolic link")
     expect_refusal(command.replace("data/log", "data/lgo"), "no such file")
   })
@@ -711,7 +721,7 @@ test "pending lists the lines that wait, and those that fit another description"
     expect run_command(pending_command) == CommandResult { stdout: "nothing waits\n" }
     append("{with_nan}\0\02027-01-15T08:20,1.2,3.5,0\n2027")
     _ = run_command("{repair_command} --force")
-    describe("nan.json", nan_sample)
+    describe("nan.json", Sample { ..forest_sample, missing: ["nan"] })
     before = data_files()
     expect run_command("pending nan.json data/log") == CommandResult {
       stdout: """
@@ -728,20 +738,16 @@ test "pending lists the lines that wait, and those that fit another description"
 test "a line whose log was rotated, edited or removed has lost its place, and never fits"
     with scenarios {
   with_repaired(first + with_nan, () => {
-    describe("forest.json", nan_sample)
+    describe("forest.json", Sample { ..forest_sample, missing: ["nan"] })
     match each("", later, none) {
       some(log) => write_file("data/log", log)
-      none => main_host().run_function(() => io.remove("data/log"))
+      none => remove_file("data/log")
     }
 
     expect run_command(pending_command).stdout.ends_with("3.6,1\\n\"} (place lost)\n")
     expect run_command(fitting_command) == CommandResult { stdout: "nothing fits\n" }
-    expect_refusal(
-      "restore forest.json data/log 1",
-      "only be dismissed",
-      "2027-01-15T08:10,nan,3.6,1",
-    )
-    expect run_command("dismiss data/log 1") == CommandResult { stdout: "dismissed 1\n" }
+    expect_refusal(typed_command, "only be dismissed", "2027-01-15T08:10,nan,3.6,1")
+    expect run_command(dismiss_command) == CommandResult { stdout: "dismissed 1\n" }
     expect run_command(pending_command).stdout == "nothing waits\n"
   })
 }
@@ -772,9 +778,9 @@ test "a side file of an older version is read, and only its lines before a rotat
 test "a dismissal ends one line's wait, once, while the logger runs" with scenarios {
   with_repaired("{first}one\ntwo\n", () => {
     append("2027")
-    logger = main_host().run_function(() => io.open_to_write("data/log"))
-    side = read_file("data/log.removed") else panic("there's no side file")
-    expect run_command("dismiss data/log 1") == CommandResult { stdout: "dismissed 1\n" }
+    logger = start_logger()
+    side = side_text()
+    expect run_command(dismiss_command) == CommandResult { stdout: "dismissed 1\n" }
     expect read_file("data/log.removed") == "{side}\{\"dismissed\":1}\n"
     expect read_file("data/log") == "{first}2027" and logger.stat().size == first.size + 4
 
@@ -785,27 +791,25 @@ test "a dismissal ends one line's wait, once, while the logger runs" with scenar
   })
 }
 
-const read_commands: List<Text> = [pending_command, original_command, gaps_command]
-
 test "a dismissal happens whole or not at all" with scenarios {
   with_repaired(first + with_nan, () => {
-    check_all_or_nothing("dismiss data/log 1", reads: read_commands)
+    check_all_or_nothing(dismiss_command, reads: read_commands)
   })
 }
 
 test "a dismissal takes turns with a repair and with other dismissals" with scenarios {
   with_repaired("{first}one\ntwo\n", () => {
     append("three\n")
-    other = each(repair_command, "dismiss data/log 1", "dismiss data/log 2", pending_command)
-    check_concurrent("dismiss data/log 1", other)
+    other = each(repair_command, dismiss_command, "dismiss data/log 2", pending_command)
+    check_concurrent(dismiss_command, other)
   })
 }
 
 test "a dismissal finishes a repair that a crash left, unless it's refused" with scenarios {
   with_repaired(first + with_nan, () => {
-    main_host().run_function(() => io.rename("data/log.removed", "data/log.removed.mend-next"))
+    rename_file("data/log.removed", "data/log.removed.mend-next")
     expect_refusal("dismiss data/log 2", "no line")
-    expect run_command("dismiss data/log 1").exit_code == 0
+    expect run_command(dismiss_command).exit_code == 0
     expect run_command(repair_command).exit_code == 0
     expect run_command(pending_command).stdout == "nothing waits\n"
     expect run_command(original_command).stdout == first + with_nan
@@ -821,14 +825,8 @@ test "a user who would take over the side file can't dismiss a line" with scenar
     })
 
     main_host().edit_disk(disk => disk.user = 1001)
-    expect_refusal("dismiss data/log 1", "run as its owner")
+    expect_refusal(dismiss_command, "run as its owner")
   })
-}
-
-// Forces a repair with a description that no record of the forest's fits.
-fn repair_wrongly() {
-  describe("wrong.json", wrong_sample)
-  expect run_command("repair wrong.json data/log --force").exit_code == 0
 }
 
 test "what a wrong description set aside goes back as the right one would have left it"
@@ -852,7 +850,7 @@ test "what a wrong description set aside goes back as the right one would have l
 test "lines go back in the logger's order, and are reported in their own" with scenarios {
   with_repaired(later + with_nan + first, () => {
     repair_wrongly()
-    describe("forest.json", nan_sample)
+    describe("forest.json", Sample { ..forest_sample, missing: ["nan"] })
     expect run_command(fitting_command).stdout == "restored 1\nrestored 2\nrestored 3\n"
     expect read_file("data/log") == later + with_nan + first
   })
@@ -861,7 +859,7 @@ test "lines go back in the logger's order, and are reported in their own" with s
 test "a dismissed line isn't restored, and a restored one can't be dismissed" with scenarios {
   with_log(first + second, () => {
     repair_wrongly()
-    expect run_command("dismiss data/log 1").exit_code == 0
+    expect run_command(dismiss_command).exit_code == 0
     expect run_command(fitting_command).stdout == "restored 2\n"
     expect read_file("data/log") == second
     expect_refusal("dismiss data/log 2", "no line")
@@ -873,9 +871,9 @@ test "a restore refuses a wrong description, a writer and a user who isn't the o
   with_log(first, () => {
     repair_wrongly()
     append(second)
-    expect_refusal("restore wrong.json data/log --fitting", "most lines don't fit")
+    expect_refusal("restore wrong.json data/log --fitting", wrong_description)
 
-    var logger: io.File? = main_host().run_function(() => io.open_to_write("data/log"))
+    var logger: io.File? = start_logger()
     expect_refusal(fitting_command, "another program is writing")
     main_host().run_function(() => {
       _ = logger.take()
@@ -901,36 +899,21 @@ test "a restore takes turns with any other command" with scenarios {
   with_log(first + later, () => {
     repair_wrongly()
     append("2027")
-    other = each([repair_command, fitting_command, "dismiss data/log 1"] + read_commands)
-    if each(true, false) {
-      check_concurrent(fitting_command, other)
-    } else {
-      check_concurrent(other, fitting_command)
-    }
+    other = each([repair_command, fitting_command, dismiss_command] + read_commands)
+    check_either_order(fitting_command, other)
   })
 }
 
 test "a line that's appended at any point of a restore isn't lost" with scenarios {
   with_log(first, () => {
     repair_wrongly()
-    operation = each(1..=160)
-    (result, appended) = sim.pause_at_file_operation(
-      operation,
-      1m,
-      () => run_command(fitting_command),
-      _ => main_host().run_function(() => file_details.append("data/log", later, 0o644)),
-    )
-
-    if operation == 160 { expect appended is none }  // So no operation was left out.
+    (result, appended) = interrupt_anywhere(fitting_command, () => append_in_place(later))
     late = if appended is none { "" } else { later }
     expect result.exit_code == 0 or result.stderr.contains("another program is writing")
     expect read_file("data/log") == (if result.exit_code == 0 { first } else { "" }) + late
     expect run_command(original_command).stdout == first + late
   })
 }
-
-const typed_command = "restore forest.json data/log 1"
-const with_marker = "2027-01-15T08:10,NA,3.6,1\n"
 
 test "typed records go back in a line's stead, once" with scenarios {
   with_repaired(first + with_nan + later, () => {
@@ -963,26 +946,27 @@ test "bad records and numbers are refused" with scenarios {
 
 test "of two people who restore or dismiss one line at once, just one does" with scenarios {
   with_repaired(first + with_nan, () => {
-    other = each(typed_command, "dismiss data/log 1")
+    other = each(typed_command, dismiss_command)
     check_concurrent(typed_command, other, first_input: with_marker, second_input: with_marker)
   })
 }
 
 test "a restore finishes a repair that a crash left, unless it's refused" with scenarios {
   with_repaired(first + with_nan, () => {
-    main_host().run_function(() => io.rename("data/log.removed", "data/log.removed.mend-next"))
+    rename_file("data/log.removed", "data/log.removed.mend-next")
     expect_refusal(typed_command, "aren't all in", second)
     expect run_command(typed_command, with_marker).exit_code == 0
     expect run_command(original_command).stdout == first + with_nan
   })
 }
 
-test "a side file of an older version is worked through, as in the ticket" with scenarios {
+test "the lines of an older version's side file are restored and dismissed" with scenarios {
   kept = [
     "08:00,1.25,0\n", "08:20,1.40,0\n", "08:40,1.50,0\n", "08:50,NA,NA\n", "09:00,1.60,2\n",
     "09:20,1.70,0\n", "09:30,1.75,1",
   ]
-  with_described(booting_sample, kept.map(line => "2027-01-15 {line}").join(""), () => {
+  booting = Sample { ..plain_sample, header: ["# boot"] }
+  with_described(booting, kept.map(line => "2027-01-15 {line}").join(""), () => {
     write_file(
       "data/log.removed",
       """
@@ -1103,13 +1087,7 @@ fn check_visits(visits: [Visit], rotates_at: u8) {
       before = model
       input = if visit.job is :restore_typed(number) { model.blank_for(number) } else { "" }
       (command, printed) = foretell(edit model, visit.job)
-      (result, cut) = sim.pause_at_file_operation(
-        visit.power_cut else 1000,
-        1m,
-        () => run_command(command, input),
-        _ => power_loss(),
-      )
-
+      (result, cut) = interrupt_at(visit.power_cut else 1000, command, input, () => power_loss())
       if cut is none {
         expect result.exit_code == if printed == "" { 1 } else { 0 }
         if printed is some(text) { expect result.stdout == text }
@@ -1230,8 +1208,6 @@ test "a line fits once its marker is listed, and any listed one may be typed" wi
 
 // What follows is about a description that fits no line of the log.
 
-const booting_sample = Sample { ..plain_sample, header: ["# boot"] }
-
 test "a wrong time doesn't rewrite every timestamp" with scenarios {
   (sample, log) = each(
     (unix_sample, "1801500000000,1.25,0\n1801500600000,1.35,1\n1801501200000,1.45,2\n"),
@@ -1241,15 +1217,16 @@ test "a wrong time doesn't rewrite every timestamp" with scenarios {
       "08:00:00 15.01.2027,1.25,0\n09:00:00 15.01.2027,1.35,1\n",
     ),
   )
-  with_described(sample, log, () => expect_refusal(repair_command, "description"))
+  with_described(sample, log, () => expect_refusal(repair_command, wrong_description))
 }
 
 test "a wrong time doesn't empty a log that has a zero after each line" with scenarios {
+  booting = Sample { ..plain_sample, header: ["# boot"] }
   log = "# boot\n\02027-01-15 08:00,1.25,0\n\02027-01-15 08:10,1.35,1\n\0"
-  with_described(Sample { ..booting_sample, time: "YYYY-MM-DDThh:mm" }, log, () => {
-    expect_refusal(repair_command, "description")
+  with_described(Sample { ..booting, time: "YYYY-MM-DDThh:mm" }, log, () => {
+    expect_refusal(repair_command, wrong_description)
 
-    describe("forest.json", booting_sample)
+    describe("forest.json", booting)
     expect run_command(repair_command) == CommandResult {
       stdout: """
         examined 58 bytes from offset 0
@@ -1267,7 +1244,7 @@ test "a wrong time doesn't empty a log that has a zero after each line" with sce
 test "a log in UTF-16 isn't emptied" with scenarios {
   is_big_endian = each(false, true)
   log = (first + second).bytes.flat_map(byte => if is_big_endian { [0, byte] } else { [byte, 0] })
-  with_log(log, () => expect_refusal(repair_command, "description"))
+  with_log(log, () => expect_refusal(repair_command, wrong_description))
 }
 
 // How a line of readings differs from what its description says.
@@ -1304,7 +1281,7 @@ test "a new description never changes a log with several lines of readings, if n
 
   with_described(logger.sample(), log, () => {
     for command in [repair_command, "{repair_command} --dry-run", gaps_command, fitting_command] {
-      expect_refusal(command, "description")
+      expect_refusal(command, wrong_description)
     }
 
     expect run_command("{repair_command} --force").exit_code == 0
@@ -1350,7 +1327,7 @@ test "a new log doesn't get the entries that a crash left of the old one" with s
 
 test "the draft of a log that was rotated doesn't keep the logger from starting" with scenarios {
   with_described(plain_sample, "", () => {
-    main_host().run_function(() => io.remove("data/log"))
+    remove_file("data/log")
     write_file("data/log.mend-draft", restored_log)
     write_file("data/log.removed.mend-next", old_entries)
     result = run_command(repair_command)
@@ -1360,29 +1337,20 @@ test "the draft of a log that was rotated doesn't keep the logger from starting"
 
 type Crashing = first_repair | later_repair | restore | dismissal
 
-// Cuts the power at one of the job's file operations, and then rotates the log and its side file.
-fn crash_and_rotate(job: Crashing, operation: Int) {
+// Cuts the power at each of the job's file operations, and then rotates the log and its side file.
+fn crash_and_rotate(job: Crashing) {
   write_file("data/log", first + with_nan)
   if job != :first_repair { expect run_command(repair_command).exit_code == 0 }
   append("2027")
   command = match job {
     :first_repair | :later_repair => repair_command
     :restore => typed_command
-    :dismissal => "dismiss data/log 1"
+    :dismissal => dismiss_command
   }
 
-  (_, cut) = sim.pause_at_file_operation(
-    operation,
-    1m,
-    () => run_command(command, with_marker),
-    _ => power_loss(),
-  )
-
-  if operation == 160 { expect cut is none }  // So no operation was left out.
-  main_host().run_function(() => {
-    io.rename("data/log", "old")
-    if io.exists("data/log.removed") { io.rename("data/log.removed", "old.removed") }
-  })
+  _ = interrupt_anywhere(command, () => power_loss(), with_marker)
+  rename_file("data/log", "old")
+  if read_file("data/log.removed") is not none { rename_file("data/log.removed", "old.removed") }
 }
 
 // Returns the files in the log's folder that aren't its own.
@@ -1396,7 +1364,7 @@ test "whatever a crash left of a rotated log, the next log is treated as in an e
     with scenarios {
   set_time_limit(120s)
   with_log("", () => {
-    crash_and_rotate(each(Crashing.all), each(1..=160))
+    crash_and_rotate(each(Crashing.all))
     main_host().run_function(() => io.make_folders("clean"))
     next_log: Text? = each(none, "{later}oops\n2027")
     if next_log is some(log) {
@@ -1412,7 +1380,7 @@ test "whatever a crash left of a rotated log, the next log is treated as in an e
     }
 
     var warnings = ""
-    for command in read_commands + ["dismiss data/log 1", repair_command] + read_commands {
+    for command in read_commands + [dismiss_command, repair_command] + read_commands {
       (result, clean) = (run_command(command), run_command(command.replace("data/", "clean/")))
       expect result.exit_code == clean.exit_code and result.stdout == clean.stdout
       if command == repair_command { warnings = result.stderr }
@@ -1427,7 +1395,7 @@ test "whatever a crash left of a rotated log, the next log is treated as in an e
 
 // Leaves each file of a crash, with `text` and its own name in it, and no log.
 fn leave_all_files(text: Str) {
-  main_host().run_function(() => io.remove("data/log"))
+  remove_file("data/log")
   for name in ["mend-draft", "removed.mend-draft", "removed.mend-next", "verified.mend-draft"] {
     write_file("data/log.{name}", "{text} {name}")
   }
@@ -1462,7 +1430,7 @@ test "whatever fails while another log's files are moved, each is kept once" wit
     side = read_file("data/log.removed")
     leave_all_files("old")
     left = kept_files().values().sorted()
-    command = each(repair_command, fitting_command, "dismiss data/log 1")
+    command = each(repair_command, fitting_command, dismiss_command)
     _ = simulate(() => run_command(command))
     expect run_command(repair_command).exit_code == 0
     power_loss()
@@ -1503,7 +1471,7 @@ test "a refusal leaves another log's entries alone, and no command that reads ta
     with scenarios {
   with_described(unix_sample, new_log, () => {
     write_file("data/log.removed.mend-next", old_entries)
-    for command in [repair_command, fitting_command] { expect_refusal(command, "description") }
+    for command in [repair_command, fitting_command] { expect_refusal(command, wrong_description) }
     describe("forest.json", plain_sample)
     check_concurrent(repair_command, each([repair_command] + read_commands))
   })
@@ -1514,7 +1482,7 @@ test "the entries that were kept make a rotated log whole again" with scenarios 
     write_file("data/old", restored_log)
     write_file("data/log.removed.mend-next", old_entries)
     _ = run_command(repair_command)
-    main_host().run_function(() => io.rename("data/log.kept-1.entries", "data/old.removed"))
+    rename_file("data/log.kept-1.entries", "data/old.removed")
     expect run_command("original data/old").stdout == restored_log.replace("NA", "nan")
     expect_refusal("restore forest.json data/old 1", "no line", "2027-01-15 08:10,NA,1")
   })
@@ -1598,7 +1566,7 @@ test "a count of zeros that was raised with its old size isn't understood" with 
 
         """,
     )
-    command = each(original_command, pending_command, fitting_command, "dismiss data/log 1")
+    command = each(original_command, pending_command, fitting_command, dismiss_command)
     expect_refusal(command, "can't be understood, at its line 1")
   })
 }
@@ -1627,7 +1595,7 @@ test "whichever sizes in a side file are raised together, it's refused and nothi
   with_repaired("{first}{with_nan}\0\0", () => {
     append("\0{later}\0\0\0")
     expect run_command(repair_command).exit_code == 0
-    side = read_file("data/log.removed") else panic("there's no side file")
+    side = side_text()
     count = 11
     expect with_raised(side, [count], 1) != side and with_raised(side, [count + 1], 1) == side
     amount = each(1, 900_000_000_000_000)
@@ -1672,12 +1640,12 @@ test "a new column sets the old records aside, and they can then only be typed" 
     })
 
     append("2027-02-01 00:20,0.65,0,7\n")
-    expect_refusal("repair wider.json data/log", "description")
+    expect_refusal("repair wider.json data/log", wrong_description)
     append("2027-02-01 00:30,0.60,0,8\n")
     expect run_command("repair wider.json data/log").exit_code == 0
 
     expect run_command(pending_command).stdout.count("(fits now)") == 2
-    expect_refusal(fitting_command, "description")
+    expect_refusal(fitting_command, wrong_description)
     expect run_command("restore wider.json data/log 1", "2027-02-01 00:00,0.75,0,NA").exit_code == 0
   })
 }
@@ -1689,9 +1657,9 @@ test "an edit of the description, or the checkpoint's loss, makes it new again" 
     if each(true, false) {
       write_file("forest.json", "{forest_sample.source()}\n")
     } else {
-      main_host().run_function(() => io.remove("data/log.verified"))
+      remove_file("data/log.verified")
     }
 
-    expect_refusal(repair_command, "description")
+    expect_refusal(repair_command, wrong_description)
   })
 }
