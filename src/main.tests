@@ -9,31 +9,30 @@ import server/scenarios {
   read_file_bytes, run_command, write_file,
 }
 import ./cells { Kind, Model, Places, View }
-import ./loggers { Logger, TimeStyle, with_places }
 import ./samples { Sample, counters_sample, forest_sample, plain_sample, unix_sample, wrong_sample }
 import ./side_file { Change, Heading }
 
-const repair_command = "repair forest.json data/log"
-const gaps_command = "gaps forest.json data/log"
-const pending_command = "pending forest.json data/log"
-const fitting_command = "restore forest.json data/log --fitting"
+pub const repair_command = "repair forest.json data/log"
+pub const gaps_command = "gaps forest.json data/log"
+pub const pending_command = "pending forest.json data/log"
+pub const fitting_command = "restore forest.json data/log --fitting"
 const typed_command = "restore forest.json data/log 1"
 const dismiss_command = "dismiss data/log 1"
-const original_command = "original data/log"
+pub const original_command = "original data/log"
 const read_commands: List<Text> = [pending_command, original_command, gaps_command]
 
 // Lines of the forest's log.
-const header = "time,air,soil,rain\n"
-const first = "2027-01-15T08:00,1.25,3.5,0\n"
-const second = "2027-01-15T08:10,1.35,3.6,1\n"
+pub const header = "time,air,soil,rain\n"
+pub const first = "2027-01-15T08:00,1.25,3.5,0\n"
+pub const second = "2027-01-15T08:10,1.35,3.6,1\n"
 const with_nan = "2027-01-15T08:10,nan,3.6,1\n"
 const with_marker = "2027-01-15T08:10,NA,3.6,1\n"
-const later = "2027-01-15T08:40,1.50,3.7,4\n"
+pub const later = "2027-01-15T08:40,1.50,3.7,4\n"
 
 // A log after some power cuts, and what a repair leaves and prints.
 const damaged = "{header}{first}2027-01-15T08:10,1.35,3.{later}\0\0\02027-01-15T08:50,1.75,3.8,1"
 
-const repaired = """
+pub const repaired = """
   {header}{first}2027-01-15T08:10,1.35,NA,NA
   {later}2027-01-15T08:50,1.75,3.8,NA
 
@@ -55,27 +54,27 @@ const gap_list = """
 
   """
 
-const wrong_description = "most lines don't fit the description"
+pub const wrong_description = "most lines don't fit the description"
 const no_gaps = "air: no gaps\nsoil: no gaps\nrain: no gaps\n"
 
 // Runs the scene with the description in forest.json, and the log in data/log.
-fn with_described(sample: Sample, log: [u8], scene: fn()) {
+pub fn with_described(sample: Sample, log: [u8], scene: fn()) {
   source = sample.source()
   files: [(Str, [u8])] = [("forest.json", source), ("data/log", log)]
   scenarios.run(main, autostart: false, files: files, scene)
 }
 
-fn with_log(log: [u8], scene: fn()) { with_described(forest_sample, log, scene) }
+pub fn with_log(log: [u8], scene: fn()) { with_described(forest_sample, log, scene) }
 
 // Runs the scene once `log` has been repaired, even if most of it is unreadable.
-fn with_repaired(log: [u8], scene: fn()) {
+pub fn with_repaired(log: [u8], scene: fn()) {
   with_log(log, () => {
     expect run_command("{repair_command} --force").exit_code == 0
     scene()
   })
 }
 
-fn describe(file: Str, sample: Sample) { write_file(file, sample.source()) }
+pub fn describe(file: Str, sample: Sample) { write_file(file, sample.source()) }
 
 // Forces a repair that sets aside each of the forest's readings.
 fn repair_wrongly() {
@@ -84,7 +83,7 @@ fn repair_wrongly() {
 }
 
 // What this adds to the log survives a power cut.
-fn append(bytes: [u8]) { write_file("data/log", concat([log_bytes(), bytes])) }
+pub fn append(bytes: [u8]) { write_file("data/log", concat([log_bytes(), bytes])) }
 
 // Appends as a running logger does, to the very file that a command may have open.
 fn append_in_place(bytes: [u8]) {
@@ -94,11 +93,11 @@ fn append_in_place(bytes: [u8]) {
 // The log is open for writing until the result is dropped.
 fn start_logger() -> io.File { main_host().run_function(() => io.open_to_write("data/log")) }
 
-fn remove_file(path: Path) { main_host().run_function(() => io.remove(path)) }
+pub fn remove_file(path: Path) { main_host().run_function(() => io.remove(path)) }
 
 fn rename_file(from: Path, to: Path) { main_host().run_function(() => io.rename(from, to)) }
 
-fn log_bytes() -> List<u8> { read_file_bytes("data/log") else panic("there's no log") }
+pub fn log_bytes() -> List<u8> { read_file_bytes("data/log") else panic("there's no log") }
 
 fn side_text() -> Text {
   read_file("data/log.removed") else panic("there's no side file")
@@ -112,7 +111,7 @@ fn data_files() -> Map<Text, List<u8>> {
 }
 
 // Undoes the side file's repairs, last first, to get all that the logger wrote.
-fn original_bytes(side_path: Str = "data/log.removed") -> List<u8> {
+pub fn original_bytes(side_path: Str = "data/log.removed") -> List<u8> {
   var sections = List<(Heading, List<Change>)>(), log = log_bytes()
   for line in (read_file(side_path) else "").lines() {
     if json.try_decode<Heading>(line) is some(heading) {
@@ -138,7 +137,7 @@ fn original_bytes(side_path: Str = "data/log.removed") -> List<u8> {
 }
 
 // The command has to exit with 1, say `why` and change nothing.
-fn expect_refusal(command: Str, why: Str, input: [u8] = []) {
+pub fn expect_refusal(command: Str, why: Str, input: [u8] = []) {
   before = data_files()
   result = run_command(command, input)
   expect result.exit_code == 1 and result.stdout == "" and result.stderr.contains(why)
@@ -405,39 +404,6 @@ test "a dry run gives the same report, and changes nothing" with scenarios {
   })
 }
 
-test "the wrong description doesn't empty the log, unless it's forced to" with scenarios {
-  with_log(repaired, () => {
-    if each(true, false) { _ = run_command(repair_command) }
-    describe("forest.json", wrong_sample)
-    expect_refusal(repair_command, wrong_description)
-
-    expect run_command("{repair_command} --force").exit_code == 0
-    expect read_file("data/log") == header and original_bytes() == repaired.bytes
-  })
-}
-
-test "garbage doesn't stop a repair once the description has fitted the log" with scenarios {
-  with_repaired(first, () => {
-    append("a\nb\nc\n")
-    expect run_command(repair_command).exit_code == 0
-    expect read_file("data/log") == first
-  })
-}
-
-test "a header doesn't vouch for the wrong description" with scenarios {
-  with_described(wrong_sample, header, () => {
-    expect run_command(repair_command).exit_code == 0
-    append(first + later)
-    expect_refusal(repair_command, wrong_description)
-  })
-}
-
-test "a log that the description doesn't fit isn't said to have no gaps" with scenarios {
-  with_described(wrong_sample, first + later, () => {
-    expect_refusal(each(gaps_command, "{repair_command} --dry-run"), wrong_description)
-  })
-}
-
 type Entry = good_line | garbage | stump | header | restart
 type Entries = List<Entry> where it.size <= 6
 
@@ -481,38 +447,11 @@ test "a dry run and gaps foretell what the repair does" (entries: Entries, is_li
 }
 
 // Whether the log has two or more finished lines besides its headers, and each follows a stump.
-fn has_only_glued_lines(log: [u8]) -> Bool {
+pub fn has_only_glued_lines(log: [u8]) -> Bool {
   finished = log[..(log.find_last('\n') else 0)].utf8_lossy()
   others = finished.lines().filter(line => line != header.trim())
   others.size >= 2
     and others.all(line => line.ends_with(header.trim()) or line.find_last('T') != 10)
-}
-
-type Output = header | record | no_readings | stump(size: u8) | restart
-type Outputs = List<Output> where it.size <= 10
-
-test "a description that fits none of the readings never takes one out of the log" (
-  outputs: Outputs,
-) with scenarios {
-  with_described(wrong_sample, "", () => {
-    for output in outputs + [Output.restart] {
-      match output {
-        :header => append(header)
-        :record => append(first)
-        :no_readings => append("2027-01-15T08:10,NA,NA,NA\n")
-        :stump(size) => append(later[..Int(size) % 21])
-        :restart => {
-          // Without a record, all of it fits, and the logger has to be able to start. The exception
-          // is several lines that were all glued to stumps, which look just like misfits.
-          if log_bytes().contains(first) or has_only_glued_lines(log_bytes()) {
-            expect_refusal(repair_command, wrong_description)
-          } else {
-            expect run_command(repair_command).exit_code == 0
-          }
-        }
-      }
-    }
-  })
 }
 
 test "a user who would take over the log is refused" with scenarios {
@@ -1206,100 +1145,6 @@ test "a line fits once its marker is listed, and any listed one may be typed" wi
   })
 }
 
-// What follows is about a description that fits no line of the log.
-
-test "a wrong time doesn't rewrite every timestamp" with scenarios {
-  (sample, log) = each(
-    (unix_sample, "1801500000000,1.25,0\n1801500600000,1.35,1\n1801501200000,1.45,2\n"),
-    (plain_sample, "2027-01-15 08:00,2027-01-15 08:10,1.25,0\n".repeat(2)),
-    (
-      Sample { ..plain_sample, time: "hh:mm DD.MM.YYYY" },
-      "08:00:00 15.01.2027,1.25,0\n09:00:00 15.01.2027,1.35,1\n",
-    ),
-  )
-  with_described(sample, log, () => expect_refusal(repair_command, wrong_description))
-}
-
-test "a wrong time doesn't empty a log that has a zero after each line" with scenarios {
-  booting = Sample { ..plain_sample, header: ["# boot"] }
-  log = "# boot\n\02027-01-15 08:00,1.25,0\n\02027-01-15 08:10,1.35,1\n\0"
-  with_described(Sample { ..booting, time: "YYYY-MM-DDThh:mm" }, log, () => {
-    expect_refusal(repair_command, wrong_description)
-
-    describe("forest.json", booting)
-    expect run_command(repair_command) == CommandResult {
-      stdout: """
-        examined 58 bytes from offset 0
-        line 2: zeros: 1 byte removed
-        line 3: zeros: 1 byte removed
-        line 4: zeros: 1 byte removed
-        air: no gaps
-        rain: no gaps
-
-        """,
-    }
-  })
-}
-
-test "a log in UTF-16 isn't emptied" with scenarios {
-  is_big_endian = each(false, true)
-  log = (first + second).bytes.flat_map(byte => if is_big_endian { [0, byte] } else { [byte, 0] })
-  with_log(log, () => expect_refusal(repair_command, wrong_description))
-}
-
-// How a line of readings differs from what its description says.
-type Misfit = other_time(TimeStyle) | digits_before(u16) | two_times | more_places | utf16
-
-data MisfitLine { misfit: Misfit, follows_zeros: Bool, follows_header: Bool }
-
-type MisfitLines = List<MisfitLine> where 2 <= it.size <= 5
-
-fn misfit_text(logger: Logger, index: Int, misfit: Misfit) -> Text {
-  timestamp = logger.timestamp(index)
-  values = logger.places().map(places => with_places("125", places))
-  match misfit {
-    :other_time(time) if time != logger.time =>
-      logger.line(Logger { ..logger, time }.timestamp(index), values)
-    :other_time(_) => logger.line("{timestamp}000", values)
-    :digits_before(digits) => logger.line("{digits}{timestamp}", values)
-    :two_times => logger.line(timestamp, [logger.timestamp(index + 1)] + values)
-    :more_places => logger.line(timestamp, logger.places().map(had => with_places("125", had + 1)))
-    :utf16 => logger.line(timestamp, values).char_list().map(char => "{char}\0").join("")
-  }
-}
-
-test "a new description never changes a log with several lines of readings, if none fits it" (
-  logger: Logger,
-  misfits: MisfitLines,
-) with scenarios {
-  var log = ""
-  for index, line in misfits {
-    if line.follows_header { log += logger.header_line() }
-    if line.follows_zeros { log += "\0" }
-    log += misfit_text(logger, index, line.misfit)
-  }
-
-  with_described(logger.sample(), log, () => {
-    for command in [repair_command, "{repair_command} --dry-run", gaps_command, fitting_command] {
-      expect_refusal(command, wrong_description)
-    }
-
-    expect run_command("{repair_command} --force").exit_code == 0
-    expect run_command(original_command).stdout == log
-  })
-}
-
-test "one line can't tell, and a trusted description goes ahead whatever follows" with scenarios {
-  line = "1801500000000,1.25,0\n"
-  with_described(unix_sample, line, () => {
-    expect run_command(repair_command).exit_code == 0
-    write_file("data/log", line + line)
-    for command in [gaps_command, "{repair_command} --dry-run", fitting_command, repair_command] {
-      expect run_command(command).exit_code == 0
-    }
-  })
-}
-
 // What follows is about rotating a log after a crash.
 
 const new_log = "2027-02-01 00:00,0.75,0\n2027-02-01 00:10,0.70,2\n"
@@ -1628,38 +1473,5 @@ test "a typed restore ends the wait, even if it leaves out a good record" with s
     expect run_command(typed_command, with_marker) == CommandResult { stdout: "restored 1\n" }
     expect read_file("data/log") == first + with_marker
     expect run_command(pending_command).stdout == "nothing waits\n"
-  })
-}
-
-test "a new column sets the old records aside, and they can then only be typed" with scenarios {
-  with_described(plain_sample, new_log, () => {
-    expect run_command(repair_command).exit_code == 0
-    describe("wider.json", Sample {
-      ..plain_sample,
-      sensors: [("air", 2), ("rain", 0), ("wind", 0)],
-    })
-
-    append("2027-02-01 00:20,0.65,0,7\n")
-    expect_refusal("repair wider.json data/log", wrong_description)
-    append("2027-02-01 00:30,0.60,0,8\n")
-    expect run_command("repair wider.json data/log").exit_code == 0
-
-    expect run_command(pending_command).stdout.count("(fits now)") == 2
-    expect_refusal(fitting_command, wrong_description)
-    expect run_command("restore wider.json data/log 1", "2027-02-01 00:00,0.75,0,NA").exit_code == 0
-  })
-}
-
-test "an edit of the description, or the checkpoint's loss, makes it new again" with scenarios {
-  with_repaired(first, () => {
-    append("ERR\nERR\n")
-    expect run_command("{repair_command} --dry-run").exit_code == 0
-    if each(true, false) {
-      write_file("forest.json", "{forest_sample.source()}\n")
-    } else {
-      remove_file("data/log.verified")
-    }
-
-    expect_refusal(repair_command, wrong_description)
   })
 }
