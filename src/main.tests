@@ -25,7 +25,7 @@ const read_commands: List<Text> = [pending_command, original_command, gaps_comma
 pub const header = "time,air,soil,rain\n"
 pub const first = "2027-01-15T08:00,1.25,3.5,0\n"
 pub const second = "2027-01-15T08:10,1.35,3.6,1\n"
-const with_nan = "2027-01-15T08:10,nan,3.6,1\n"
+pub const with_nan = "2027-01-15T08:10,nan,3.6,1\n"
 const with_marker = "2027-01-15T08:10,NA,3.6,1\n"
 pub const later = "2027-01-15T08:40,1.50,3.7,4\n"
 
@@ -56,7 +56,7 @@ pub const gap_list = """
   """
 
 pub const wrong_description = "most lines don't fit the description"
-const no_gaps = "air: no gaps\nsoil: no gaps\nrain: no gaps\n"
+pub const no_gaps = "air: no gaps\nsoil: no gaps\nrain: no gaps\n"
 
 // Runs the scene with the description in forest.json, and the log in data/log.
 pub fn with_described(sample: Sample, log: [u8], scene: fn()) {
@@ -174,27 +174,10 @@ fn interrupt_anywhere<T>(
   (result, outcome)
 }
 
-test "gaps lists what will be missing, and changes nothing" with scenarios {
-  with_log(damaged, () => {
-    expect run_command(gaps_command) == CommandResult { stdout: gap_list }
-    expect read_file("data/log") == damaged
-
-    write_file("data/log", first)
-    expect run_command(gaps_command).stdout == no_gaps
-  })
-}
-
 test "a mistake in the command or the description exits with 2" with scenarios {
   with_log(damaged, () => {
     result = run_command(each("", "gaps forest.json", "gaps none.json data/log", "gaps data/log x"))
     expect result.exit_code == 2 and result.stdout == "" and result.stderr != ""
-  })
-}
-
-test "gaps fails if there's no log" with scenarios {
-  with_log("", () => {
-    expect run_command("gaps forest.json data/x")
-      == CommandResult { exit_code: 1, stderr: "logmend: \"data/x\": no such file or folder\n" }
   })
 }
 
@@ -298,35 +281,6 @@ test "a logger that opens the log while the drafts are written keeps its file" w
   })
 }
 
-test "a repair starts at the verified position, and ends the gaps that were open" with scenarios {
-  with_repaired(damaged, () => {
-    append("2027-01-15T09:00,1.80,3.9,2\n2027")
-    expect run_command(repair_command).stdout == """
-      examined 32 bytes from offset 132
-      line 7: scrap: 4 bytes removed
-      air: no new gaps
-      soil: no new gaps
-      rain: 1 missing between 2027-01-15T08:40:00 and 2027-01-15T09:00:00
-
-      """
-  })
-}
-
-test "the whole log is examined if the checkpoint no longer holds" with scenarios {
-  with_repaired(damaged, () => {
-    (path, contents) = each(
-      ("data/log", Text(first)),
-      ("data/log", repaired.replace("1.25", "\0\0\0\0")),
-      ("data/log.verified", "\0\0"),
-      ("forest.json", Sample { ..forest_sample, interval_seconds: 60 }.source()),
-    )
-    write_file(path, contents)
-    expect run_command(repair_command).stdout.contains(" bytes from offset 0\n")
-    expect not log_bytes().has(0)
-    expect run_command(repair_command).stdout.starts_with("examined 0 bytes")
-  })
-}
-
 // Whether the log has two or more finished lines besides its headers, and each follows a stump.
 pub fn has_only_glued_lines(log: [u8]) -> Bool {
   finished = log[..(log.find_last('\n') else 0)].utf8_lossy()
@@ -383,92 +337,7 @@ test "no link that's planted during a repair has another file copied or changed"
   })
 }
 
-test "a checkpoint that can't be read doesn't keep the logger from starting" with scenarios {
-  with_log(damaged, () => {
-    write_file("data/log.verified", "")
-    main_host().run_function(() => file_details.chmod("data/log.verified", 0))
-    result = run_command(repair_command)
-    expect result.exit_code == 0 and result.stderr.contains("examining the whole log")
-    expect read_file("data/log") == repaired
-    expect run_command(repair_command).stdout.starts_with("examined 0 bytes")
-  })
-}
-
-test "a folder in the checkpoint's way only costs time, and no draft is left" with scenarios {
-  (log, in_the_way) =
-    (each(repaired, damaged), each("data/log.verified/notes", "data/log.verified.mend-draft/notes"))
-  with_log(log, () => {
-    write_file(in_the_way, "mine")
-    for _ in 0..2 {
-      result = run_command(repair_command)
-      expect result.exit_code == 0 and result.stderr.contains("the verified position wasn't saved")
-      expect result.stdout.contains(" bytes from offset 0\n") and result.stdout.ends_with(gap_list)
-      expect read_file("data/log") == repaired and original_bytes() == log.bytes
-      expect data_files().keys().filter(name => name.contains("verified")) == [in_the_way]
-    }
-  })
-}
-
-test "a sound log on a full disk lets the logger start" with scenarios {
-  with_log(repaired, () => {
-    main_host().edit_disk(disk => disk.free_bytes = 0)
-    result = run_command(repair_command)
-    expect result.exit_code == 0 and result.stderr.contains("the verified position wasn't saved")
-    expect read_file("data/log") == repaired and data_files().keys() == ["data/log"]
-  })
-}
-
-type Event = record(has_air: Bool) | outage | cut(size: u8) | clock_reset | restart
-type Events = List<Event> where it.size <= 16
-
-// Returns the report's lines for the gaps that have ended, or else for those that are still open.
-fn gap_lines(report: Str, are_open: Bool) -> List<Text> {
-  report.lines()
-    .filter(line => line.contains(" missing "))
-    .filter(line => (line.contains(" since ") or line.contains("none read")) == are_open)
-    .map(line => Text(line))
-}
-
-test "over many restarts, the reports list the same gaps as the whole log does" (events: Events)
-    with scenarios {
-  with_log(header, () => {
-    var minute = 0, ended = List<Text>(), verified = 0
-    for event in events + [Event.restart] {
-      minute = if event is :clock_reset { 0 } else { minute + 10 }
-      air = if event is :record(false) { "NA" } else { "1.25" }
-      line = "2027-01-15T{(minute / 60).zero_pad(2)}:{(minute % 60).zero_pad(2)},{air},3.5,7\n"
-      match event {
-        :record(_) => append(line)
-        :cut(size) => append(line[..Int(size) % line.size])
-        :outage | :clock_reset => {}
-        :restart => {
-          is_refused = verified == 0 and has_only_glued_lines(log_bytes())
-          if is_refused { expect_refusal(repair_command, wrong_description) }
-          report = run_command(repair_command + if is_refused { " --force" } else { "" }).stdout
-          expect report.contains(" from offset {verified}\n")
-          if log_bytes().contains(",1.25") or log_bytes().contains(",3.5") {
-            verified = log_bytes().size
-          }
-
-          ended.append(gap_lines(report, are_open: false))
-
-          whole = run_command(gaps_command).stdout
-          expect ended.sorted() == gap_lines(whole, are_open: false).sorted()
-          expect gap_lines(report, are_open: true) == gap_lines(whole, are_open: true)
-        }
-      }
-    }
-  })
-}
-
 // What follows is about the lines that were set aside.
-
-test "gaps ends with the count of lines that wait, so that no gaps can't hide them" with scenarios {
-  with_repaired("{first}{with_nan}oops\n2027", () => {
-    expect run_command(gaps_command)
-      == CommandResult { stdout: "{no_gaps}waiting for a person: 2\n" }
-  })
-}
 
 test "a side file that can't be read or understood stops neither gaps nor a repair" with scenarios {
   with_log(first, () => {
@@ -1177,72 +1046,6 @@ test "the entries that were kept make a rotated log whole again" with scenarios 
     rename_file("data/log.kept-1.entries", "data/old.removed")
     expect run_command("original data/old").stdout == restored_log.replace("NA", "nan")
     expect_refusal("restore forest.json data/old 1", "no line", "2027-01-15 08:10,NA,1")
-  })
-}
-
-// What follows is about records that repeat a time.
-
-test "a record that's written again after its stump leaves no gap" with scenarios {
-  log = """
-    2027-01-15 08:00,1.25,0
-    2027-01-15 08:10,1.32027-01-15 08:10,1.35,1
-    2027-01-15 08:20,1.40,0
-    2027-01-15 08:20,NA,NA
-    2027-01-15 08:30,NA,2
-    2027-01-15 08:30,NA,NA
-    2027-01-15 08:50,1.50,NA
-    2027-01-15 08:50,1.55,3
-
-    """
-  gaps = """
-    air: 2 missing between 2027-01-15T08:20:00 and 2027-01-15T08:50:00
-    rain: 1 missing between 2027-01-15T08:30:00 and 2027-01-15T08:50:00
-
-    """
-  with_described(plain_sample, log, () => {
-    expect run_command(gaps_command) == CommandResult { stdout: gaps }
-    expect run_command(repair_command).stdout.ends_with("removed\n{gaps}")
-    expect read_file("data/log") == log.replace(",1.32027", ",NA,NA\n2027")
-  })
-}
-
-test "nor does it if a restart comes between the two" with scenarios {
-  with_described(plain_sample, "2027-01-15 08:00,1.25,0\n2027-01-15 08:10,1.3", () => {
-    expect run_command(repair_command).stdout.contains("air: 1 missing since")
-    append("2027-01-15 08:10,1.35,1\n")
-    expect run_command(repair_command).stdout
-      == "examined 24 bytes from offset 47\nnothing to repair\nair: no new gaps\nrain: no new gaps\n"
-  })
-}
-
-test "an older version's checkpoint keeps its position, but not its counts of repeats"
-    with scenarios {
-  times = ["08:00,1.25,0", "08:00,NA,0", "08:10,NA,NA", "08:10,NA,NA", "08:20,1.40,0"]
-  with_log(times.map(rest => "2027-01-15 {rest}\n").join(""), () => {
-    // The seal covers the description's very bytes, so both are as that version had them.
-    write_file(
-      "forest.json",
-      """
-        \{"time": "YYYY-MM-DD hh:mm", "interval_seconds": 600,
-         "sensors": [\{"name": "air", "places": 2}, \{"name": "rain", "places": 0}]}
-        """,
-    )
-    write_file(
-      "data/log.verified",
-      `{"checkpoint":{"extent":{"size":92,"crc32":1905955578},"line_count":4,"tracker":`
-        + `{"last_time":1800000600,"silences":[{"since":1800000000,"missed":3,`
-        + `"clock_went_back":false},{"since":1800000000,"missed":2,"clock_went_back":false}]}},`
-        + `"seal":2518287224}`,
-    )
-    expect run_command(repair_command) == CommandResult {
-      stdout: """
-        examined 24 bytes from offset 92
-        nothing to repair
-        air: 1 missing between 2027-01-15T08:00:00 and 2027-01-15T08:20:00
-        rain: 1 missing between 2027-01-15T08:00:00 and 2027-01-15T08:20:00
-
-        """,
-    }
   })
 }
 
