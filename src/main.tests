@@ -5,8 +5,8 @@ import io
 import json
 import sim
 import server/scenarios {
-  CommandResult, check_all_or_nothing, check_concurrent, main_host, power_loss, read_file,
-  read_file_bytes, run_command, write_file,
+  CommandResult, check_concurrent, main_host, power_loss, read_file, read_file_bytes, run_command,
+  write_file,
 }
 import ./cells { Kind, Model, Places, View }
 import ./samples { Sample, counters_sample, forest_sample, plain_sample, unix_sample, wrong_sample }
@@ -16,17 +16,17 @@ pub const repair_command = "repair forest.json data/log"
 pub const gaps_command = "gaps forest.json data/log"
 pub const pending_command = "pending forest.json data/log"
 pub const fitting_command = "restore forest.json data/log --fitting"
-const typed_command = "restore forest.json data/log 1"
-const dismiss_command = "dismiss data/log 1"
+pub const typed_command = "restore forest.json data/log 1"
+pub const dismiss_command = "dismiss data/log 1"
 pub const original_command = "original data/log"
-const read_commands: List<Text> = [pending_command, original_command, gaps_command]
+pub const read_commands: List<Text> = [pending_command, original_command, gaps_command]
 
 // Lines of the forest's log.
 pub const header = "time,air,soil,rain\n"
 pub const first = "2027-01-15T08:00,1.25,3.5,0\n"
 pub const second = "2027-01-15T08:10,1.35,3.6,1\n"
 pub const with_nan = "2027-01-15T08:10,nan,3.6,1\n"
-const with_marker = "2027-01-15T08:10,NA,3.6,1\n"
+pub const with_marker = "2027-01-15T08:10,NA,3.6,1\n"
 pub const later = "2027-01-15T08:40,1.50,3.7,4\n"
 
 // A log after some power cuts, and what a repair leaves and prints.
@@ -78,7 +78,7 @@ pub fn with_repaired(log: [u8], scene: fn()) {
 pub fn describe(file: Str, sample: Sample) { write_file(file, sample.source()) }
 
 // Forces a repair that sets aside each of the forest's readings.
-fn repair_wrongly() {
+pub fn repair_wrongly() {
   describe("wrong.json", wrong_sample)
   expect run_command("repair wrong.json data/log --force").exit_code == 0
 }
@@ -87,16 +87,16 @@ fn repair_wrongly() {
 pub fn append(bytes: [u8]) { write_file("data/log", concat([log_bytes(), bytes])) }
 
 // Appends as a running logger does, to the very file that a command may have open.
-fn append_in_place(bytes: [u8]) {
+pub fn append_in_place(bytes: [u8]) {
   main_host().run_function(() => file_details.append("data/log", bytes, 0o644))
 }
 
 // The log is open for writing until the result is dropped.
-fn start_logger() -> io.File { main_host().run_function(() => io.open_to_write("data/log")) }
+pub fn start_logger() -> io.File { main_host().run_function(() => io.open_to_write("data/log")) }
 
 pub fn remove_file(path: Path) { main_host().run_function(() => io.remove(path)) }
 
-fn rename_file(from: Path, to: Path) { main_host().run_function(() => io.rename(from, to)) }
+pub fn rename_file(from: Path, to: Path) { main_host().run_function(() => io.rename(from, to)) }
 
 pub fn log_bytes() -> List<u8> { read_file_bytes("data/log") else panic("there's no log") }
 
@@ -145,7 +145,7 @@ pub fn expect_refusal(command: Str, why: Str, input: [u8] = []) {
   expect data_files() == before
 }
 
-fn check_either_order(one: Str, other: Str) {
+pub fn check_either_order(one: Str, other: Str) {
   if each(true, false) { check_concurrent(one, other) } else { check_concurrent(other, one) }
 }
 
@@ -163,7 +163,7 @@ fn interrupt_at<T>(
 const past_last_operation = 160
 
 // Like `interrupt_at`, but the test is run once for each of the command's file operations.
-fn interrupt_anywhere<T>(
+pub fn interrupt_anywhere<T>(
   command: Str,
   interruption: concurrent fn() -> T,
   input: [u8] = [],
@@ -181,103 +181,11 @@ test "a mistake in the command or the description exits with 2" with scenarios {
   })
 }
 
-test "whatever fails, no byte is lost, and the next run finishes the repair" with scenarios {
-  with_repaired("{first}2027-01", () => {
-    append(damaged)
-    written = "{first}2027-01{damaged}"
-
-    result = simulate(() => run_command(repair_command))
-    if result.exit_code == 0 { expect read_file("data/log") == first + repaired }
-    if read_file("data/log") == first + damaged {
-      expect original_bytes() == written.bytes
-    } else {
-      expect read_file("data/log") == first + repaired
-      next = "data/log.removed.mend-next"
-      expect original_bytes(if read_file(next) is none { "data/log.removed" } else { next })
-        == written.bytes
-    }
-
-    expect run_command(repair_command).exit_code == 0
-    power_loss()
-    expect read_file("data/log") == first + repaired
-    expect original_bytes() == written.bytes
-    expect not data_files().keys().any(name => name.contains("mend-"))
-  })
-}
-
-test "whatever fails while a crash is tidied up, each fragment is kept once" with scenarios {
-  with_repaired(damaged, () => {
-    side = side_text()
-
-    // This is what a crash leaves just after the log's rename, or else just before it.
-    remove_file("data/log.verified")
-    rename_file("data/log.removed", "data/log.removed.mend-next")
-
-    if each(false, true) {
-      write_file("data/log.mend-draft", repaired)
-      write_file("data/log", damaged)
-    }
-
-    _ = simulate(() => run_command(repair_command))
-    expect run_command(repair_command).exit_code == 0
-    expect read_file("data/log") == repaired and read_file("data/log.removed") == side
-  })
-}
-
-test "the same files come of a repair that's cut off twice" with scenarios {
-  with_log(damaged, () => check_all_or_nothing(repair_command, reads: [gaps_command]))
-}
-
-test "a full disk leaves the log as it was, and no drafts" with scenarios {
-  with_log(damaged, () => {
-    room = each(0, repaired.size + 10)
-    main_host().edit_disk(disk => disk.free_bytes = room)
-    expect_refusal(repair_command, "the disk is full")
-  })
-}
-
 test "a draft is kept if the log is gone" with scenarios {
   with_log("", () => {
     write_file("data/lost.mend-draft", repaired)
     expect run_command("repair forest.json data/lost").stderr.contains("data/lost.kept-1.draft")
     expect read_file("data/lost.kept-1.draft") == repaired
-  })
-}
-
-test "two commands at once act as if one ran after the other" with scenarios {
-  other = each(repair_command, gaps_command)
-  with_log(damaged, () => { check_either_order(repair_command, other) })
-}
-
-test "a line that's appended at any point of a repair isn't lost" with scenarios {
-  with_log(damaged, () => {
-    (result, appended) = interrupt_anywhere(repair_command, () => append_in_place(later))
-    expect result.exit_code == 0 or result.stderr.contains("another program is writing")
-    expect run_command(repair_command).exit_code == 0
-    expect original_bytes() == concat([damaged, if appended is none { "" } else { later }])
-  })
-}
-
-test "a log that's open for writing is refused, even if it needs no repair" with scenarios {
-  with_log(repaired, () => {
-    logger = start_logger()
-    expect_refusal(repair_command, "another program is writing")
-    expect logger.name == "data/log"
-  })
-}
-
-test "a logger that opens the log while the drafts are written keeps its file" with scenarios {
-  with_log(damaged, () => {
-    (result, opened) = interrupt_anywhere(repair_command, () => {
-      is_too_late =
-        read_file("data/log.removed.mend-next") is not none or read_file("data/log") == repaired
-      (start_logger(), is_too_late)
-    })
-
-    if opened is some((_, false)) {
-      expect result.exit_code == 1 and result.stderr.contains("another program is writing")
-      expect read_file("data/log") == damaged and data_files().keys() == ["data/log"]
-    }
   })
 }
 
@@ -346,17 +254,6 @@ test "a side file that can't be read or understood stops neither gaps nor a repa
     expect result.exit_code == 0 and result.stdout == no_gaps
     expect result.stderr.contains("lines may be waiting")
     expect run_command(repair_command).exit_code == 0
-  })
-}
-
-test "the side file is read rightly during a repair, and after a crash" with scenarios {
-  with_repaired("{first}oops\n", () => {
-    append(with_nan)
-    if each(true, false) {
-      check_all_or_nothing(repair_command, reads: read_commands)
-    } else {
-      check_concurrent(repair_command, each(read_commands))
-    }
   })
 }
 
@@ -480,31 +377,6 @@ test "a dismissal ends one line's wait, once, while the logger runs" with scenar
   })
 }
 
-test "a dismissal happens whole or not at all" with scenarios {
-  with_repaired(first + with_nan, () => {
-    check_all_or_nothing(dismiss_command, reads: read_commands)
-  })
-}
-
-test "a dismissal takes turns with a repair and with other dismissals" with scenarios {
-  with_repaired("{first}one\ntwo\n", () => {
-    append("three\n")
-    other = each(repair_command, dismiss_command, "dismiss data/log 2", pending_command)
-    check_concurrent(dismiss_command, other)
-  })
-}
-
-test "a dismissal finishes a repair that a crash left, unless it's refused" with scenarios {
-  with_repaired(first + with_nan, () => {
-    rename_file("data/log.removed", "data/log.removed.mend-next")
-    expect_refusal("dismiss data/log 2", "no line")
-    expect run_command(dismiss_command).exit_code == 0
-    expect run_command(repair_command).exit_code == 0
-    expect run_command(pending_command).stdout == "nothing waits\n"
-    expect run_command(original_command).stdout == first + with_nan
-  })
-}
-
 test "a user who would take over the side file can't dismiss a line" with scenarios {
   with_repaired(first + with_nan, () => {
     main_host().run_function(() => {
@@ -576,34 +448,6 @@ test "a restore refuses a wrong description, a writer and a user who isn't the o
   })
 }
 
-test "a restore happens whole or not at all" with scenarios {
-  with_log(first + second, () => {
-    repair_wrongly()
-    command = each(fitting_command, "restore forest.json data/log 2")
-    check_all_or_nothing(command, input: second, reads: read_commands)
-  })
-}
-
-test "a restore takes turns with any other command" with scenarios {
-  with_log(first + later, () => {
-    repair_wrongly()
-    append("2027")
-    other = each([repair_command, fitting_command, dismiss_command] + read_commands)
-    check_either_order(fitting_command, other)
-  })
-}
-
-test "a line that's appended at any point of a restore isn't lost" with scenarios {
-  with_log(first, () => {
-    repair_wrongly()
-    (result, appended) = interrupt_anywhere(fitting_command, () => append_in_place(later))
-    late = if appended is none { "" } else { later }
-    expect result.exit_code == 0 or result.stderr.contains("another program is writing")
-    expect read_file("data/log") == (if result.exit_code == 0 { first } else { "" }) + late
-    expect run_command(original_command).stdout == first + late
-  })
-}
-
 test "typed records go back in a line's stead, once" with scenarios {
   with_repaired(first + with_nan + later, () => {
     input = each(Text(with_marker), Text(with_marker.trim()), with_marker.replace("\n", "\r\n"))
@@ -630,22 +474,6 @@ test "bad records and numbers are refused" with scenarios {
     for rest in ["", "1 --fitting", "one"] {
       expect run_command("restore forest.json data/log {rest}", with_marker).exit_code == 2
     }
-  })
-}
-
-test "of two people who restore or dismiss one line at once, just one does" with scenarios {
-  with_repaired(first + with_nan, () => {
-    other = each(typed_command, dismiss_command)
-    check_concurrent(typed_command, other, first_input: with_marker, second_input: with_marker)
-  })
-}
-
-test "a restore finishes a repair that a crash left, unless it's refused" with scenarios {
-  with_repaired(first + with_nan, () => {
-    rename_file("data/log.removed", "data/log.removed.mend-next")
-    expect_refusal(typed_command, "aren't all in", second)
-    expect run_command(typed_command, with_marker).exit_code == 0
-    expect run_command(original_command).stdout == first + with_nan
   })
 }
 
