@@ -1,4 +1,5 @@
-// These tests run the real main on a simulated machine.
+// Runs the real main on a simulated machine. This file has the helpers that the tests in
+// src/scenes/ share, and the tests of the command line itself.
 import crc
 import file_details
 import io
@@ -135,6 +136,14 @@ pub fn original_bytes(side_path: Str = "data/log.removed") -> List<u8> {
   log
 }
 
+// Whether the log has two or more finished lines besides its headers, and each follows a stump.
+pub fn has_only_glued_lines(log: [u8]) -> Bool {
+  finished = log[..(log.find_last('\n') else 0)].utf8_lossy()
+  others = finished.lines().filter(line => line != header.trim())
+  others.size >= 2
+    and others.all(line => line.ends_with(header.trim()) or line.find_last('T') != 10)
+}
+
 // The command has to exit with 1, say `why` and change nothing.
 pub fn expect_refusal(command: Str, why: Str, input: [u8] = []) {
   before = data_files()
@@ -143,6 +152,7 @@ pub fn expect_refusal(command: Str, why: Str, input: [u8] = []) {
   expect data_files() == before
 }
 
+// Checks that the commands can run at once, whichever of them is paused for the other.
 pub fn check_either_order(one: Str, other: Str) {
   if each(true, false) { check_concurrent(one, other) } else { check_concurrent(other, one) }
 }
@@ -178,16 +188,6 @@ test "a mistake in the command or the description exits with 2" with scenarios {
     expect result.exit_code == 2 and result.stdout == "" and result.stderr != ""
   })
 }
-
-// Whether the log has two or more finished lines besides its headers, and each follows a stump.
-pub fn has_only_glued_lines(log: [u8]) -> Bool {
-  finished = log[..(log.find_last('\n') else 0)].utf8_lossy()
-  others = finished.lines().filter(line => line != header.trim())
-  others.size >= 2
-    and others.all(line => line.ends_with(header.trim()) or line.find_last('T') != 10)
-}
-
-// What follows is about several markers for a missing value.
 
 test "a mistake in the list of markers exits with 2" with scenarios {
   missing: List<Text> = each(["NA", "nan", "NA"], [], ["NA", "n,a"])
