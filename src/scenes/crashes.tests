@@ -1,13 +1,15 @@
 // A kill, a power cut or a failing disk during a command, and the run that follows it.
 import server/scenarios {
-  check_all_or_nothing, check_concurrent, main_host, power_loss, read_file, run_command, write_file,
+  CommandResult, check_all_or_nothing, check_concurrent, main_host, power_loss, read_file,
+  run_command, write_file,
 }
 import ../main {
   append, damaged, data_files, dismiss_command, expect_refusal, first, fitting_command,
   gaps_command, original_bytes, original_command, pending_command, read_commands, remove_file,
-  rename_file, repair_command, repair_wrongly, repaired, second, side_text, typed_command, with_log,
-  with_marker, with_nan, with_repaired,
+  rename_file, repair_command, repair_wrongly, repaired, second, side_text, typed_command,
+  with_described, with_log, with_marker, with_nan, with_repaired,
 }
+import ../samples { plain_sample }
 
 test "whatever fails, no byte is lost, and the next run finishes the repair" with scenarios {
   with_repaired("{first}2027-01", () => {
@@ -72,6 +74,22 @@ test "the side file is read rightly during a repair, and after a crash" with sce
     } else {
       check_concurrent(repair_command, each(read_commands))
     }
+  })
+}
+
+test "pending lists the lines of a first repair that crashed once the log was replaced"
+    with scenarios {
+  with_described(plain_sample, "2027-01-15 08:00,1.25,0\n2027-01-15 08:20,1.40,0\n", () => {
+    write_file(
+      "data/log.removed.mend-next",
+      """
+        \{"old_size":47,"old_crc32":1197180202,"new_size":24,"new_crc32":3540153}
+        \{"line":2,"offset":24,"reason":"unreadable","removed":\{"text":"2027-01-15 08:10,nan,1\\n"},"added":""}
+
+        """,
+    )
+    expect run_command(pending_command)
+      == CommandResult { stdout: "1 unreadable \{\"text\":\"2027-01-15 08:10,nan,1\\n\"}\n" }
   })
 }
 

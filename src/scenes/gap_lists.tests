@@ -5,7 +5,7 @@ import ../main {
   log_bytes, no_gaps, repair_command, with_described, with_log, with_nan, with_repaired,
   wrong_description,
 }
-import ../samples { plain_sample }
+import ../samples { Sample, plain_sample }
 
 test "gaps lists what will be missing, and changes nothing" with scenarios {
   with_log(damaged, () => {
@@ -29,6 +29,32 @@ test "gaps ends with the count of lines that wait, so that no gaps can't hide th
     expect run_command(gaps_command)
       == CommandResult { stdout: "{no_gaps}waiting for a person: 2\n" }
   })
+}
+
+test "a gap may be open at either end, or of unknown length if the clock went back" with scenarios {
+  log = """
+    2027-01-15 08:00,NA,0,NA
+    2027-01-15 08:10,1.25,0,NA
+    2027-01-15 07:00,1.30,1,NA
+    2027-01-15 07:10,1.35,NA,NA
+
+    """
+  with_described(
+    Sample { ..plain_sample, sensors: [("air", 2), ("rain", 0), ("snow", 0)] },
+    log,
+    () => {
+      expect run_command(gaps_command) == CommandResult {
+        stdout: """
+          air: 1 missing before 2027-01-15T08:10:00
+          air: an unknown number missing between 2027-01-15T08:10:00 and 2027-01-15T07:00:00 (the clock went back)
+          rain: an unknown number missing between 2027-01-15T08:10:00 and 2027-01-15T07:00:00 (the clock went back)
+          rain: 1 missing since 2027-01-15T07:00:00
+          snow: an unknown number missing and none read (the clock went back)
+
+          """,
+      }
+    },
+  )
 }
 
 test "a record that's written again after its stump leaves no gap" with scenarios {

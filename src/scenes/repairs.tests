@@ -36,6 +36,60 @@ test "a line with two divisions is set aside, and the logger may go on" with sce
   })
 }
 
+test "only the line with two divisions is set aside, and it leaves no gap at the log's end"
+    with scenarios {
+  sample = Sample { ..counters_sample, sensors: [("gusts", 0), ("rain", 0)] }
+  with_described(sample, "1800000000,3,0\n1800000600,4,1\n1800001200,61800001800,2", () => {
+    expect run_command(repair_command) == CommandResult {
+      stdout: """
+        examined 54 bytes from offset 0
+        line 3: two divisions: 24 bytes set aside for a person
+        gusts: no gaps
+        rain: no gaps
+
+        """,
+    }
+  })
+}
+
+test "a log may have its own time format, separator and line ending" with scenarios {
+  sample = Sample {
+    ..plain_sample,
+    time: "DD.MM.YYYY hh:mm",
+    separator: ";",
+    line_ending: :crlf,
+    header: ["time;air;rain"],
+  }
+
+  log = """
+    time;air;rain
+    15.01.2027 08:00;1.25;0
+
+    15.01.2015.01.2027 08:20;1.35;1
+    15.01.2027 08:30;1.45;\0\0\0\05;2
+    15.01.2027 08:50;1.55;3
+
+    """
+  report = """
+    examined 131 bytes from offset 0
+    line 3: blank: 2 bytes removed
+    line 3: scrap: 8 bytes removed
+    line 4: cut short: 1 byte removed
+    line 5: zeros: 4 bytes removed
+    line 5: headless: 5 bytes removed
+    air: 1 missing between 2027-01-15T08:00:00 and 2027-01-15T08:20:00
+    air: 1 missing between 2027-01-15T08:30:00 and 2027-01-15T08:50:00
+    rain: 1 missing between 2027-01-15T08:00:00 and 2027-01-15T08:20:00
+    rain: 2 missing between 2027-01-15T08:20:00 and 2027-01-15T08:50:00
+
+    """
+  with_described(sample, log.replace("\n", "\r\n"), () => {
+    expect run_command("{repair_command} --dry-run")
+      == CommandResult { stdout: "dry run: nothing was changed\n{report}" }
+    expect run_command(repair_command) == CommandResult { stdout: report }
+  })
+}
+
 test "markers may be numbers or empty, and a repair writes the first" with scenarios {
   whole = "2027-01-15 08:00,41,3.5\n2027-01-15 08:10,,-9999\n2027-01-15 08:20,NA,\n"
   log = "{whole}2027-01-15 08:30,4\0\0\02027-01-15 08:40,43,2.0\n"

@@ -19,6 +19,22 @@ test "the wrong description doesn't empty the log, unless it's forced to" with s
   })
 }
 
+test "a forced repair lists each line that it sets aside" with scenarios {
+  sample = Sample { ..plain_sample, sensors: [("air", 3), ("rain", 0)] }
+  with_described(sample, "2027-01-15 08:00,1.25,0\n2027-01-15 08:10,1.35,1\n", () => {
+    expect run_command("{repair_command} --force") == CommandResult {
+      stdout: """
+        examined 48 bytes from offset 0
+        line 1: unreadable: 24 bytes set aside for a person
+        line 1: unreadable: 24 bytes set aside for a person
+        air: no gaps
+        rain: no gaps
+
+        """,
+    }
+  })
+}
+
 test "a log that the description doesn't fit isn't said to have no gaps" with scenarios {
   with_described(wrong_sample, first + later, () => {
     expect_refusal(each(gaps_command, "{repair_command} --dry-run"), wrong_description)
@@ -103,6 +119,32 @@ test "a new description never changes a log with several lines of readings, if n
 
     expect run_command("{repair_command} --force").exit_code == 0
     expect run_command(original_command).stdout == log
+  })
+}
+
+test "one record of only markers lifts the refusal of a log whose other lines are all glued"
+    with scenarios {
+  glued = """
+    2027-01-15 08:00,1.22027-01-15 08:10,1.25,0
+    2027-01-15 08:20,1.2027-01-15 08:30,1.35,0
+
+    """
+  with_described(plain_sample, glued, () => {
+    expect_refusal(repair_command, wrong_description)
+
+    write_file("data/log", "2027-01-15 07:50,NA,NA\n{glued}")
+    expect run_command(repair_command) == CommandResult {
+      stdout: """
+        examined 110 bytes from offset 0
+        line 2: cut short: 4 bytes removed
+        line 4: cut short: 3 bytes removed
+        air: 2 missing before 2027-01-15T08:10:00
+        air: 1 missing between 2027-01-15T08:10:00 and 2027-01-15T08:30:00
+        rain: 2 missing before 2027-01-15T08:10:00
+        rain: 1 missing between 2027-01-15T08:10:00 and 2027-01-15T08:30:00
+
+        """,
+    }
   })
 }
 

@@ -3,9 +3,9 @@ import file_details
 import server/scenarios { CommandResult, main_host, read_file, run_command, write_file }
 import ../main {
   append, damaged, data_files, first, gap_list, log_bytes, original_bytes, repair_command, repaired,
-  with_log, with_repaired,
+  with_described, with_log, with_repaired,
 }
-import ../samples { Sample, forest_sample }
+import ../samples { Sample, forest_sample, plain_sample }
 
 test "a repair starts at the verified position, and ends the gaps that were open" with scenarios {
   with_repaired(damaged, () => {
@@ -61,6 +61,32 @@ test "an older version's checkpoint keeps its position, but not its counts of re
         nothing to repair
         air: 1 missing between 2027-01-15T08:00:00 and 2027-01-15T08:20:00
         rain: 1 missing between 2027-01-15T08:00:00 and 2027-01-15T08:20:00
+
+        """,
+    }
+  })
+}
+
+test "an older version's checkpoint leaves no gap if one of its repeats had the reading"
+    with scenarios {
+  times = ["08:00,1.25,0", "08:10,NA,NA", "08:10,NA,1", "08:10,NA,NA", "08:20,1.30,0"]
+
+  // This seal was made with the very bytes that the sample has.
+  with_described(plain_sample, times.map(rest => "2027-01-15 {rest}\n").join(""), () => {
+    write_file(
+      "data/log.verified",
+      `{"checkpoint":{"extent":{"size":92,"crc32":1598663811},"line_count":4,"tracker":`
+        + `{"last_time":1800000600,"silences":[{"since":1800000000,"missed":3,`
+        + `"clock_went_back":false},{"since":1800000600,"missed":1,"clock_went_back":false}]}},`
+        + `"seal":1301518444}`
+        + "\n",
+    )
+    expect run_command(repair_command) == CommandResult {
+      stdout: """
+        examined 24 bytes from offset 92
+        nothing to repair
+        air: 1 missing between 2027-01-15T08:00:00 and 2027-01-15T08:20:00
+        rain: no new gaps
 
         """,
     }
