@@ -3,15 +3,8 @@
 import crc
 import json { Json }
 import ./description { Description }
+import ./extents { Extent }
 import ./gaps { Tracker }
-
-// The first `size` bytes of a log.
-pub data Extent { size: Size = 0, crc32: u32 = 0 }
-
-pub fn Extent.add(edit self, bytes: [u8]) {
-  @size += bytes.size
-  @crc32 = crc.crc32(@crc32, bytes)
-}
 
 // The extent holds only whole lines.
 pub data Checkpoint is Json { extent: Extent, line_count: Size, tracker: Tracker }

@@ -1,6 +1,7 @@
 // What a side file says: each time that the log was rewritten, and the lines that were set aside.
+import ./extents { Extent }
 import ./mending { Reason }
-import ./side_file { Change, Entry, Fragment, Heading, Restoration }
+import ./side_file { Change, Entry, Fragment, Restoration }
 
 // The side file can't be understood, because of its entry on this line.
 pub data Damaged { line: Size }
@@ -17,14 +18,14 @@ pub data Splice { offset: Size, removed: Fragment, added: Text, purpose: Purpose
 
 pub fn Splice.end(self) -> Int { @offset + @removed.size() }
 
-// One rewriting of the log. Its heading is on `line` of the side file, and its splices are in
-// order.
-pub data Section { line: Size, heading: Heading, splices: List<Splice> = [] }
+// One rewriting, which `found` one log and `left` another. Its heading is on `line` of the side
+// file, and its splices are in order.
+pub data Section { line: Size, found: Extent, left: Extent, splices: List<Splice> = [] }
 
 // Whether the splices make a log of the old size into one of the new.
 fn Section.adds_up(self) -> Bool {
   growth = @splices.sum(splice => splice.added.size - splice.removed.size())
-  @heading.old_size + growth == @heading.new_size
+  @found.size + growth == @left.size
 }
 
 pub type State = waiting | restored | dismissed
@@ -59,8 +60,8 @@ pub fn History.add(edit self, line: Size, text: [u8]) {
   }
 
   is_understood = match Entry.read(text) else fail Damaged { line } {
-    :heading(heading) => {
-      @sections.push(Section { line, heading })
+    :heading(found, left) => {
+      @sections.push(Section { line, found, left })
       true
     }
     :change(change) => @add_change(change)
@@ -100,7 +101,7 @@ fn History.add_change(edit self, change: Change) -> Bool {
 fn History.add_splice(edit self, take splice: Splice) -> Bool {
   edit section = @sections.last() else return false
   free_from = section.splices.last()?.end() else 0
-  if splice.offset < free_from or splice.end() > section.heading.old_size { return false }
+  if splice.offset < free_from or splice.end() > section.found.size { return false }
   if splice.removed is :hex(_) and splice.removed.bytes() is none { return false }
   section.splices.push(splice)
   true

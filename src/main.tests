@@ -9,7 +9,7 @@ import server/scenarios {
   CommandResult, check_concurrent, main_host, read_file, read_file_bytes, run_command, write_file,
 }
 import ./samples { Sample, forest_sample, plain_sample, wrong_sample }
-import ./side_file { Change, Heading }
+import ./side_file { Change }
 
 pub const repair_command = "repair forest.json data/log"
 pub const gaps_command = "gaps forest.json data/log"
@@ -110,7 +110,10 @@ pub fn data_files() -> Map<Text, List<u8>> {
   files
 }
 
-// Undoes the side file's repairs, last first, to get all that the logger wrote.
+data Heading is json.Json { old_size: Size, old_crc32: u32, new_size: Size, new_crc32: u32 }
+
+// Undoes the side file's repairs, last first, to get all that the logger wrote. It's a model of
+// `original`, so it mustn't use the program's own rewinding.
 pub fn original_bytes(side_path: Str = "data/log.removed") -> List<u8> {
   var sections = List<(Heading, List<Change>)>(), log = log_bytes()
   for line in (read_file(side_path) else "").lines() {

@@ -1,10 +1,9 @@
+import ./extents { Extent }
 import ./history { Splice }
-import ./side_file { Heading }
 
 fn followed(places: [(Size, Int)], splices: [Splice]) -> List<(Size, Int)> {
   var moved = places.map(((number, offset)) => Place { number, offset })
-  heading = Heading { old_size: 0, old_crc32: 0, new_size: 0, new_crc32: 0 }
-  follow(edit moved, Section { line: 1, heading, splices })
+  follow(edit moved, Section { line: 1, found: Extent {}, left: Extent {}, splices })
   moved.map(place => (place.number, place.offset))
 }
 

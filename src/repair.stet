@@ -36,7 +36,7 @@ fn survey_of(description: Description, from: Checkpoint, take input: io.Reader) 
 fn starting_point(description: Description, file: io.File, saved: Sealed?) -> Checkpoint {
   start = Checkpoint.at_start(description)
   some(Sealed { checkpoint, counts_repeats_once, .. }) = saved else return start
-  if not replacement.begins_with(file, checkpoint.extent) { return start }
+  if not checkpoint.extent.is_start_of(file) { return start }
   if counts_repeats_once { return checkpoint }
 
   // The position holds, but the gaps that are open there have to be counted again.

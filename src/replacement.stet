@@ -6,7 +6,7 @@
 // another log.
 import file_details
 import io
-import ./checkpoints { Extent }
+import ./extents { Extent }
 import ./side_file { Entry }
 import ./survey { Rewrite }
 
@@ -88,12 +88,6 @@ fn check_undisturbed(log: Path, opened: OpenLog) {
   }
 }
 
-pub fn begins_with(file: io.File, extent: Extent) -> Bool {
-  var found = Extent {}
-  file.read_with(max_bytes: extent.size, chunk => found.add(chunk))
-  found == extent
-}
-
 // Whether a committed next side file is another log's.
 fn has_stray_entries(log: Path) -> Bool {
   if io.exists(side(log)) or io.stat_no_follow(next_side(log))?.kind != :file { return false }
@@ -101,12 +95,9 @@ fn has_stray_entries(log: Path) -> Bool {
   next = open_if_there(next_side(log)) else return false
 
   // Only the last run's heading matters, so earlier lines needn't be understood.
-  var left = Extent {}
-  next.each_line(line => if Entry.read(line) is some(:heading(heading)) {
-    left = Extent { size: heading.new_size, crc32: heading.new_crc32 }
-  })
-
-  not begins_with(file, left)
+  var last_left = Extent {}
+  next.each_line(line => if Entry.read(line) is some(:heading(_, left)) { last_left = left })
+  not last_left.is_start_of(file)
 }
 
 // Finishes a repair that was committed, and undoes one that wasn't. Returns the strays, which it

@@ -1,13 +1,13 @@
 // What may go back into the log in a set-aside line's stead.
 part proofs/restoring
 
-import ./checkpoints { Extent }
 import ./description { Description }
+import ./extents { Extent }
 import ./history { History, Line }
 import ./lines
 import ./mending { Piece }
 import ./places { Place }
-import ./side_file { Heading, Restoration }
+import ./side_file { Restoration }
 import ./stumps
 import ./survey { Rewrite, Stretch }
 import ./values
@@ -257,6 +257,5 @@ pub fn rewrite(log: [u8], restorations: [Restoration]) -> Rewrite {
     expected.add(stretch.added)
   }
 
-  entries = side_file.restore_section(Heading.of(found, expected), restorations)
-  Rewrite { stretches, expected, entries }
+  Rewrite { stretches, expected, entries: side_file.section(found, expected, restorations) }
 }

@@ -1,5 +1,6 @@
 // Undoes the side file's sections, last first, to get back to what the logger wrote.
 import crc
+import ./extents { Extent }
 import ./history { Damaged, Section, Splice }
 import ./zero_runs
 
@@ -18,8 +19,8 @@ fn Version.checksum_up_to(edit self, size: Size) -> u32 {
   crc.crc32(@checksums[block_count], @bytes[block_count * @block_size..size])
 }
 
-fn Version.begins_with(edit self, size: Size, crc32: u32) -> Bool {
-  size <= @bytes.size and @checksum_up_to(size) == crc32
+fn Version.begins_with(edit self, extent: Extent) -> Bool {
+  extent.size <= @bytes.size and @checksum_up_to(extent.size) == extent.crc32
 }
 
 // Returns the checksum that the log would have with the splices undone, and takes no room for their
@@ -97,16 +98,15 @@ pub fn rewind(take log: List<u8>, sections: [Section], block_size: Size = 4096) 
   var version = Version { bytes: log, block_size }, lost_count = sections.size
   var parts = List<List<u8>>(), before = List<u8>()
   for section in reverse sections {
-    heading = section.heading
-    if not version.begins_with(heading.new_size, heading.new_crc32) { break }
-    parts.push(version.bytes.split_off(heading.new_size))  // The logger appended these afterward.
+    if not version.begins_with(section.left) { break }
+    parts.push(version.bytes.split_off(section.left.size))  // The logger appended these afterward.
 
-    start = section.splices.first()?.offset else heading.new_size
-    if start > heading.new_size { fail Damaged { line: section.line } }
+    start = section.splices.first()?.offset else section.left.size
+    if start > section.left.size { fail Damaged { line: section.line } }
 
     // A few digits can ask for any amount of memory, so zeros are checked before they're put back.
     if section.splices.any(splice => splice.removed is :zeros(_))
-        and version.checksum_without(start, section.splices) != heading.old_crc32 {
+        and version.checksum_without(start, section.splices) != section.found.crc32 {
       fail Damaged { line: section.line }
     }
 
@@ -115,9 +115,7 @@ pub fn rewind(take log: List<u8>, sections: [Section], block_size: Size = 4096) 
     }
 
     version.replace_from(start, before)
-    if not version.begins_with(heading.old_size, heading.old_crc32) {
-      fail Damaged { line: section.line }
-    }
+    if not version.begins_with(section.found) { fail Damaged { line: section.line } }
 
     lost_count -= 1
   }

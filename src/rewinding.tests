@@ -1,4 +1,4 @@
-import ./side_file { Fragment, Heading }
+import ./side_file { Fragment }
 
 type Small = Int where 0 <= it <= 12
 type BlockSize = Int where 1 <= it <= 5
@@ -20,15 +20,10 @@ fn rewrite(edit log: List<u8>, cuts: [Cut]) -> Section {
   }
 
   rewritten.extend(log[at..])
-  heading = Heading {
-    old_size: log.size,
-    old_crc32: crc.crc32(0, log),
-    new_size: rewritten.size,
-    new_crc32: crc.crc32(0, rewritten),
-  }
-
+  found = Extent { size: log.size, crc32: crc.crc32(0, log) }
+  left = Extent { size: rewritten.size, crc32: crc.crc32(0, rewritten) }
   log = rewritten
-  Section { line: 1, heading, splices }
+  Section { line: 1, found, left, splices }
 }
 
 test "any appends and rewritings are undone" (rounds: List<Round>, block_size: BlockSize) {
@@ -84,7 +79,7 @@ test "whatever a section removed, it's damaged once that's said to be a longer r
     if section.splices.is_empty() { continue }
     var altered = copy sections, at = Int(choice) % section.splices.size
     altered[index].line = 2
-    altered[index].heading.old_size += extra
+    altered[index].found.size += extra
     altered[index].splices[at].removed = :zeros(section.splices[at].removed.size() + extra)
     for edit splice in altered[index].splices[at + 1..] { splice.offset += extra }
     expect rewind(log, altered, block_size) fails Damaged { line: 2 }

@@ -3,7 +3,7 @@
 // heading too, with a line for each set-aside line that it put back, and a dismissal has one line.
 import codec
 import json { Json }
-import ./checkpoints { Extent }
+import ./extents { Extent }
 import ./mending { Reason }
 
 // Removed bytes, in the form that's easiest for a person to read.
@@ -47,16 +47,8 @@ pub fn Fragment.size(self) -> Size {
 // new log, or just before it, counting from 1.
 pub data Change { line: Size, offset: Size, reason: Reason, removed: Fragment, added: Text }
 
-pub data Heading { old_size: Size, old_crc32: u32, new_size: Size, new_crc32: u32 }
-
-pub fn Heading.of(found: Extent, left: Extent) -> Heading {
-  Heading {
-    old_size: found.size,
-    old_crc32: found.crc32,
-    new_size: left.size,
-    new_crc32: left.crc32,
-  }
-}
+// How a section's two extents are saved. The rest of the program only sees them as extents.
+data Heading { old_size: Size, old_crc32: u32, new_size: Size, new_crc32: u32 }
 
 // At byte `offset` of the old log, `added` went in for the set-aside line with this number.
 pub data Restoration { restored: Size, offset: Size, added: Text }
@@ -65,39 +57,46 @@ pub data Restoration { restored: Size, offset: Size, added: Text }
 pub data Dismissal { dismissed: Size }
 
 pub Change is Json { is_saved = true }
-pub Heading is Json { is_saved = true }
+Heading is Json { is_saved = true }
 pub Restoration is Json { is_saved = true }
 pub Dismissal is Json { is_saved = true }
 
-pub fn change_line(change: Change) -> Text {
-  // What's written reads back as the same change.
-  claim json.try_decode<Change>(result) == change
+fn line_of<T: Json>(entry: T) -> Text { "{json.encode(entry)}\n" }
 
-  "{json.encode(change)}\n"
-}
+// What's written reads back as the same change.
+claim every change: Change { json.try_decode<Change>(line_of(change)) == change }
 
-pub fn section(heading: Heading, changes: [Change]) -> Text {
-  var text = "{json.encode(heading)}\n"
-  for change in changes { text += change_line(change) }
+// Returns the lines for one rewriting of the log. `entries` are its changes or its restorations.
+pub fn section<T: Json>(found: Extent, left: Extent, entries: [T]) -> Text {
+  var text = line_of(Heading {
+    old_size: found.size,
+    old_crc32: found.crc32,
+    new_size: left.size,
+    new_crc32: left.crc32,
+  })
+
+  for entry in entries { text += line_of(entry) }
   text
 }
 
-pub fn restore_section(heading: Heading, restorations: [Restoration]) -> Text {
-  var text = "{json.encode(heading)}\n"
-  for restoration in restorations { text += "{json.encode(restoration)}\n" }
-  text
-}
+pub fn dismissal_line(number: Size) -> Text { line_of(Dismissal { dismissed: number }) }
 
-pub fn dismissal_line(number: Size) -> Text { "{json.encode(Dismissal { dismissed: number })}\n" }
-
-pub type Entry = heading(Heading) | change(Change) | restoration(Restoration) | dismissal(Dismissal)
+pub type Entry =
+  | heading(found: Extent, left: Extent)
+  | change(Change)
+  | restoration(Restoration)
+  | dismissal(Dismissal)
 
 // Returns none unless `line` is one of the side file's.
 pub fn Entry.read(line: [u8]) -> Entry? {
   if decode<Change>(line) is some(change) { return :change(change) }
   if decode<Restoration>(line) is some(restoration) { return :restoration(restoration) }
   if decode<Dismissal>(line) is some(dismissal) { return :dismissal(dismissal) }
-  :heading(try decode<Heading>(line))
+  heading = try decode<Heading>(line)
+  :heading(
+    Extent { size: heading.old_size, crc32: heading.old_crc32 },
+    Extent { size: heading.new_size, crc32: heading.new_crc32 },
+  )
 }
 
 fn decode<T: Json + Owned>(line: [u8]) -> T? {

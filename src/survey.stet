@@ -1,10 +1,11 @@
 // Goes through a log line by line, and works out what it will be once it's repaired.
-import ./checkpoints { Checkpoint, Extent }
+import ./checkpoints { Checkpoint }
 import ./description { Description }
+import ./extents { Extent }
 import ./gaps { Gap }
 import ./lines
 import ./mending { Piece }
-import ./side_file { Change, Fragment, Heading }
+import ./side_file { Change, Fragment }
 
 // `found` is the log as it is, and `repaired` is the log as it will be. Both include the part
 // before `start`, which isn't examined. For the proofs, `old_bytes` and `new_bytes` are what they
@@ -208,7 +209,7 @@ pub fn Survey.rewrite(self) -> Rewrite {
   Rewrite {
     stretches: @stretches(),
     expected: @repaired.extent,
-    entries: side_file.section(Heading.of(@found, @repaired.extent), @changes),
+    entries: side_file.section(@found, @repaired.extent, @changes),
   }
 }
 
