@@ -7,8 +7,8 @@
 import file_details
 import io
 import ./extents { Extent }
+import ./rewrites { Rewrite }
 import ./side_file { Entry }
-import ./survey { Rewrite }
 
 pub table Refusal   | message: Str {
   being_written     | "another program is writing to the log, so stop it and try again"

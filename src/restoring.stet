@@ -7,9 +7,9 @@ import ./history { History, Line }
 import ./lines
 import ./mending { Piece }
 import ./places { Place }
+import ./rewrites { Rewrite, Stretch }
 import ./side_file { Restoration }
 import ./stumps
-import ./survey { Rewrite, Stretch }
 import ./values
 
 pub table Refusal | message: Str {

@@ -5,6 +5,7 @@ import ./extents { Extent }
 import ./gaps { Gap }
 import ./lines
 import ./mending { Piece }
+import ./rewrites { Rewrite, Stretch }
 import ./side_file { Change, Fragment }
 
 // `found` is the log as it is, and `repaired` is the log as it will be. Both include the part
@@ -143,9 +144,6 @@ proof fn unchanged_bytes_stay(bytes: [u8], more: [u8], start: Int, changes: [Cha
   claim with_changes(bytes + more, start, changes) == with_changes(bytes, start, changes) + more
 }
 
-// Part of the new log: the old one's bytes in a range, and then `added`.
-pub data Stretch { from: Size, to: Size, added: Str }
-
 spec fn copied(log: [u8], stretches: [Stretch]) -> [u8] {
   stretches.flat_map(stretch => (log.slice(stretch.from, stretch.to) else []) + stretch.added.bytes)
 }
@@ -200,10 +198,6 @@ fn Survey.has_only_misfits(self) -> Bool { @misfit_count is some(count) and coun
 pub fn Survey.is_worth_a_checkpoint(self) -> Bool {
   @repaired.extent.size > @start and (@start > 0 or @fitting_count > 0)
 }
-
-// How a log is to be replaced. The stretches make up the `expected` extent, and `entries` are for
-// the side file.
-pub data Rewrite { stretches: List<Stretch>, expected: Extent, entries: Text }
 
 pub fn Survey.rewrite(self) -> Rewrite {
   Rewrite {
