@@ -47,7 +47,10 @@ fn starting_point(description: Description, file: io.File, saved: Sealed?) -> Ch
 // checkpoint, so that garbage can't then keep the logger from starting.
 fn examine(description: Description, file: io.File, from: Checkpoint, is_trusted: Bool) -> Survey {
   survey = survey_of(description, from, file.reader(at: from.extent.size))
-  if survey.doubts_description() and not is_trusted { fail replacement.Refusal.wrong_description }
+  if survey.evidence.doubts_description() and not is_trusted {
+    fail replacement.Refusal.wrong_description
+  }
+
   survey
 }
 

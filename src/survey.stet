@@ -1,6 +1,7 @@
 // Goes through a log line by line, and works out what it will be once it's repaired.
 import ./checkpoints { Checkpoint }
 import ./description { Description }
+import ./evidence { Evidence }
 import ./extents { Extent }
 import ./gaps { Gap }
 import ./lines
@@ -16,9 +17,8 @@ pub type Survey {
   pub readonly found: Extent,
   pub readonly repaired: Checkpoint,
   pub readonly changes: List<Change> = [],
+  pub readonly evidence: Evidence,
   ended_gaps: List<List<Gap>>,
-  fitting_count: Size = 0,  // of the examined records that hold a reading
-  misfit_count: Size? = 0,  // of the finished lines, or none once one of them is a whole record
   old_bytes: ProofOnly<List<u8>> = proof_only([]),
   new_bytes: ProofOnly<List<u8>> = proof_only([]),
 }
@@ -52,6 +52,7 @@ pub fn Survey.new(from: Checkpoint) -> Survey {
     start: from.extent.size,
     found: from.extent,
     repaired: from,
+    evidence: Evidence.new(),
     ended_gaps: List.filled(from.tracker.silences.size, List<Gap>()),
   }
 }
@@ -60,26 +61,13 @@ pub fn Survey.new(from: Checkpoint) -> Survey {
 pub fn Survey.add(edit self, description: Description, line: [u8]) {
   claim @old_bytes == old @old_bytes + line and @start == old @start
 
-  if @misfit_count is some(count) { @misfit_count = count_misfit(description, line, count) }
+  @evidence.add_found_line(description, line)
   pieces = mending.mend(description, line)
   for index, piece in pieces {
     invariant @old_bytes == old @old_bytes + mending.original(pieces[..index])
 
     @add_piece(description, piece)
   }
-}
-
-// Returns `count` with this line, if it's finished and is neither a header nor blank. Returns none
-// if it's a whole record, from its last zeros on.
-fn count_misfit(description: Description, line: [u8], count: Size) -> Size? {
-  text = lines.without_ending(line) else return count
-
-  // Only zeros may come before a header or a blank line, since each line of UTF-16 ends with one.
-  start = text.find_where(byte => byte != 0) else return count
-  if lines.is_header(description, text[start..]) { return count }
-
-  (before_zero, after_zero) = text.cut_last(0)
-  if lines.read_record(description, after_zero else before_zero) is none { count + 1 } else { none }
 }
 
 fn Survey.add_piece(edit self, description: Description, piece: Piece) {
@@ -91,13 +79,8 @@ fn Survey.add_piece(edit self, description: Description, piece: Piece) {
   @old_bytes = proof_only(@old_bytes + piece.kept + piece.removed)
   @new_bytes = proof_only(@new_bytes + piece.kept + piece.added.bytes)
   @found.add(piece.kept)
-  reason = piece.reason else return add_whole_line(
-    edit @repaired,
-    edit @ended_gaps,
-    edit @fitting_count,
-    description,
-    piece.kept,
-  )
+  @repaired.extent.add(piece.kept)
+  reason = piece.reason else return @count_whole_line(description, piece.kept)
   @changes.push(Change {
     line: @repaired.line_count + 1,
     offset: @found.size,
@@ -107,31 +90,24 @@ fn Survey.add_piece(edit self, description: Description, piece: Piece) {
   })
 
   @found.add(piece.removed)
+  @repaired.extent.add(piece.added)
+  @evidence.add_removal(reason)
 
   line = concat([piece.kept, piece.added])
-  if not line.is_empty() {
-    add_whole_line(edit @repaired, edit @ended_gaps, edit @fitting_count, description, line)
-  }
+  if not line.is_empty() { @count_whole_line(description, line) }
 }
 
-fn add_whole_line(
-  edit repaired: Checkpoint,
-  edit ended_gaps: List<List<Gap>>,
-  edit fitting_count: Size,
-  description: Description,
-  line: [u8],
-) {
+// `line` is the one that the repaired log now ends with.
+fn Survey.count_whole_line(edit self, description: Description, line: [u8]) {
   // A whole line is one that the next repair will leave alone.
   proved require lines.spells_line(description, line)
-  claim repaired.extent.size == old repaired.extent.size + line.size
 
   parsed = lines.read(description, line) else panic("a repair leaves only whole lines")
-  repaired.extent.add(line)
-  repaired.line_count += 1
+  @repaired.line_count += 1
   if parsed is :record(record) {
-    if record.has_reading.has(true) { fitting_count += 1 }
-    repaired.tracker.add(record, description.interval_seconds, (sensor, gap) => {
-      ended_gaps[sensor].push(gap)
+    @evidence.add_kept_record(record)
+    @repaired.tracker.add(record, description.interval_seconds, (sensor, gap) => {
+      @ended_gaps[sensor].push(gap)
     })
   }
 }
@@ -181,22 +157,9 @@ pub fn Survey.stretches(self) -> List<Stretch> {
   stretches
 }
 
-// Whether the description seems to be at fault, and not the log.
-pub fn Survey.doubts_description(self) -> Bool { @is_mostly_unreadable() or @has_only_misfits() }
-
-// Only readings speak for the description, since a header or a line of markers fits any count of
-// decimal places.
-fn Survey.is_mostly_unreadable(self) -> Bool {
-  @changes.count(change => change.reason == :unreadable) > @fitting_count
-}
-
-// A line that doesn't fit can pass for one that a power cut damaged, and then isn't unreadable. One
-// such line tells nothing, but power cuts seldom damage every line.
-fn Survey.has_only_misfits(self) -> Bool { @misfit_count is some(count) and count >= 2 }
-
-// A checkpoint vouches for the description, so the first one has to wait for a reading.
+// A checkpoint makes its description trusted, so the first one has to be earned.
 pub fn Survey.is_worth_a_checkpoint(self) -> Bool {
-  @repaired.extent.size > @start and (@start > 0 or @fitting_count > 0)
+  @repaired.extent.size > @start and (@start > 0 or @evidence.earns_trust())
 }
 
 pub fn Survey.rewrite(self) -> Rewrite {

@@ -1,5 +1,4 @@
 import ./checkpoints { Sealed }
-import ./description { LineEnding }
 import ./gaps { Silence }
 import ./loggers { Markers }
 import ./samples { Sample, forest, forest_sample }
@@ -125,42 +124,6 @@ test "at any interval that's accepted, the gaps hold just the records that were 
   }
 
   expect survey.gaps_of(0).map(gap => Int(gap.silence.missed)) == expected
-}
-
-// What a finished line says of a description.
-type Verdict = fits | misfit | nothing
-
-const record = "2027-01-15T08:00,1.25,3.5,0"
-
-table Shape         | text: Str                      | verdict: Verdict {
-  whole             | record                         | :fits
-  markers           | "2027-01-15T08:00,NA,NA,NA"    | :fits
-  after_zeros       | "2027\0x\0\0{record}"          | :fits
-  header            | "time,air,soil,rain"           | :nothing
-  blank             | ""                             | :nothing
-  after_a_scrap     | "2027{record}"                 | :misfit
-  after_a_stump     | "{record}{record}"             | :misfit
-  glued_after_zeros | "x\02027{record}"              | :misfit
-  before_zeros      | "{record}\0"                   | :misfit
-  stump_and_header  | "{record}\0time,air,soil,rain" | :misfit
-  garbage           | "oops"                         | :misfit
-}
-
-data Finished { shape: Shape, follows_zeros: Bool, ending: LineEnding }
-
-type FinishedLines = List<Finished> where it.size <= 5
-
-test "a log has only misfits just if two or more lines count, and none is a whole record" (
-  finished: FinishedLines,
-  unfinished: Shape,
-) {
-  log = finished.map(line => {
-    "{if line.follows_zeros { "\0\0" } else { "" }}{line.shape.text}{line.ending.text}"
-  })
-
-  verdicts = finished.map(line => line.shape.verdict)
-  expect surveyed(Checkpoint.at_start(forest()), log + [Text(unfinished.text)]).has_only_misfits()
-    == (verdicts.count(verdict => verdict == :misfit) >= 2 and not verdicts.has(:fits))
 }
 
 // Records in a row, each with the sensors that it has a reading for. Its time is any of a few, so
