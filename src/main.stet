@@ -2,6 +2,7 @@ import cli
 import io
 import system
 import ./description { Description }
+import ./examining
 import ./history
 import ./repair
 import ./replacement
@@ -78,7 +79,7 @@ fn run(command: Command) {
     :gaps(description_file, log) => {
       columns = load(description_file.path())
       (file, waiting_count) = set_aside.open_and_count(log.path())
-      survey = repair.examine_all(columns, log.path(), file)
+      survey = examining.examine(columns, log.path(), file, :whole_log, force: false)
       print(report.gap_list(columns, survey) + report.waiting_count(waiting_count))
     }
     :pending(description_file, log) => {
@@ -117,6 +118,7 @@ fn main() -> u8 {
   run(command) catch e {
     return match e {
       description.Invalid(invalid) => complain(2, "the description can't be used: {invalid.why}")
+      examining.WrongDescription(refusal) => complain(1, "{refusal}")
       replacement.Refusal(refusal) => complain(1, refusal.message)
       restoring.Refusal(refusal) => complain(1, refusal.message)
       set_aside.NoOriginal(refusal) => complain(1, "{refusal}")

@@ -1,77 +1,13 @@
-// Examines a log on disk, and repairs it.
-import file_details
+// Repairs a log on disk, or says what a repair would do.
 import io
-import streams
-import system
-import ./checkpoints { Checkpoint, Sealed }
 import ./description { Description }
+import ./examining
 import ./replacement
 import ./report
 import ./survey { Survey }
 
-// Anything may have the checkpoint's name, and opening a pipe would wait for a writer forever.
-fn load_checkpoint(description: Description, log: Path) -> Sealed? {
-  saved = file_details.open_regular_file(replacement.checkpoint_file(log)).read_all() catch e {
-    if e.reason is not :missing { Log.line("logmend: examining the whole log: {e}") }
-    return none
-  }
-
-  Sealed.decode(description, saved)
-}
-
-// `input` is the log from the checkpoint on.
-fn survey_of(description: Description, from: Checkpoint, take input: io.Reader) -> Survey {
-  var survey = Survey.new(from), lines = streams.LineReader.new(system.no_limit)
-  loop {
-    has_line = lines.next(() => input.next()) catch streams.LineTooLong(_) {
-      panic("lines have no limit")
-    }
-
-    if not has_line { return survey }
-    survey.add(description, lines.line_with_ending())
-  }
-}
-
-// The log may have been rotated, edited or damaged since the checkpoint was saved.
-fn starting_point(description: Description, file: io.File, saved: Sealed?) -> Checkpoint {
-  start = Checkpoint.at_start(description)
-  some(Sealed { checkpoint, counts_repeats_once, .. }) = saved else return start
-  if not checkpoint.extent.is_start_of(file) { return start }
-  if counts_repeats_once { return checkpoint }
-
-  // The position holds, but the gaps that are open there have to be counted again.
-  survey_of(description, start, file.reader(max_bytes: checkpoint.extent.size)).repaired
-}
-
-// Refuses a log that the description doesn't fit, unless it `is_trusted`. It is once it has a
-// checkpoint, so that garbage can't then keep the logger from starting.
-fn examine(description: Description, file: io.File, from: Checkpoint, is_trusted: Bool) -> Survey {
-  survey = survey_of(description, from, file.reader(at: from.extent.size))
-  if survey.evidence.doubts_description() and not is_trusted {
-    fail replacement.Refusal.wrong_description
-  }
-
-  survey
-}
-
-pub fn examine_unverified(
-  description: Description,
-  log: Path,
-  file: io.File,
-  force: Bool,
-) -> Survey {
-  saved = load_checkpoint(description, log)
-  from = starting_point(description, file, saved)
-  examine(description, file, from, is_trusted: force or saved is not none)
-}
-
-pub fn examine_all(description: Description, log: Path, file: io.File) -> Survey {
-  is_trusted = load_checkpoint(description, log) is not none
-  examine(description, file, Checkpoint.at_start(description), is_trusted)
-}
-
 pub fn preview(description: Description, log: Path, force: Bool) -> Survey {
-  examine_unverified(description, log, replacement.open_to_read(log), force)
+  examining.examine(description, log, replacement.open_to_read(log), :unverified, force)
 }
 
 // Returns whether the report got out. The logger may start either way.
@@ -105,7 +41,7 @@ pub fn repair(description: Description, folder: Path, log: Path, force: Bool) {
     return
   }
 
-  survey = examine_unverified(description, log, opened.file, force)
+  survey = examining.examine(description, log, opened.file, :unverified, force)
   replacement.keep_strays(log, strays)  // Only now, so that a refusal leaves them alone.
   if not survey.changes.is_empty() { replacement.replace(log, opened, survey.rewrite()) }
   if deliver(report.full(description, survey)) and survey.is_worth_a_checkpoint() {

@@ -10,12 +10,11 @@ import ./extents { Extent }
 import ./rewrites { Rewrite }
 import ./side_file { Entry }
 
-pub table Refusal   | message: Str {
-  being_written     | "another program is writing to the log, so stop it and try again"
-  written_late      | "another program is writing to the log, so stop it and try again"
-  symbolic_link     | "the log is a symbolic link, so name the file that it leads to"
-  wrong_description | "most lines don't fit the description, so correct it, or repair with --force"
-  not_the_owner     | "the log's owner and permissions can't be kept, so run as its owner or as root"
+pub table Refusal | message: Str {
+  being_written   | "another program is writing to the log, so stop it and try again"
+  written_late    | "another program is writing to the log, so stop it and try again"
+  symbolic_link   | "the log is a symbolic link, so name the file that it leads to"
+  not_the_owner   | "the log's owner and permissions can't be kept, so run as its owner or as root"
 }
 
 fn log_draft(log: Path) -> Path { "{log}.mend-draft" }

@@ -3,9 +3,9 @@ import file_details
 import io
 import json
 import ./description { Description }
+import ./examining
 import ./history { History }
 import ./places { Place }
-import ./repair
 import ./replacement
 import ./restoring { Request }
 import ./rewinding
@@ -131,13 +131,15 @@ pub fn restore(description: Description, folder: Path, log: Path, request: Reque
   claim before replacement.settle(_) { restoring.choose returned _ }
   claim before replacement.keep_strays(_, _) { replacement.settle returned _ }
   claim before replacement.replace(_, _, _) {
-    replacement.keep_strays returned _ and repair.examine_unverified(force: false) returned _
+    replacement.keep_strays returned _
+      and examining.examine(scope: :unverified, force: false) returned _
   }
 
   _turn = replacement.take_turn(folder)
   opened = replacement.open(log)
   if opened is some(old_log) {
-    _ = repair.examine_unverified(description, log, old_log.file, force: false)  // It may refuse.
+    // This is only to refuse a description that a repair would.
+    _ = examining.examine(description, log, old_log.file, :unverified, force: false)
   }
 
   files = read_files(log, opened?.file.read_all(), replacement.open_side(log))
