@@ -5,7 +5,7 @@ import streams
 import system
 import ./checkpoints { Checkpoint, Sealed }
 import ./description { Description }
-import ./replacement
+import ./file_names
 import ./survey { Survey }
 
 pub data WrongDescription {}
@@ -18,7 +18,7 @@ pub WrongDescription is Shown {
 
 // Anything may have the checkpoint's name, and opening a pipe would wait for a writer forever.
 fn load_checkpoint(description: Description, log: Path) -> Sealed? {
-  saved = file_details.open_regular_file(replacement.checkpoint_file(log)).read_all() catch e {
+  saved = file_details.open_regular_file(file_names.checkpoint(log)).read_all() catch e {
     if e.reason is not :missing { Log.line("logmend: examining the whole log: {e}") }
     return none
   }

@@ -7,6 +7,7 @@
 import file_details
 import io
 import ./extents { Extent }
+import ./file_names { Leftover, leftover }
 import ./rewrites { Rewrite }
 import ./side_file { Entry }
 
@@ -16,33 +17,6 @@ pub table Refusal | message: Str {
   symbolic_link   | "the log is a symbolic link, so name the file that it leads to"
   not_the_owner   | "the log's owner and permissions can't be kept, so run as its owner or as root"
 }
-
-fn log_draft(log: Path) -> Path { "{log}.mend-draft" }
-
-fn side(log: Path) -> Path { "{log}.removed" }
-
-fn side_draft(log: Path) -> Path { "{log}.removed.mend-draft" }
-
-fn next_side(log: Path) -> Path { "{log}.removed.mend-next" }
-
-pub fn checkpoint_file(log: Path) -> Path { "{log}.verified" }
-
-fn checkpoint_draft(log: Path) -> Path { "{log}.verified.mend-draft" }
-
-// The files that a crash can leave, by the ending that each gets as a stray. The log's draft has to
-// be moved last, since the next side file would look committed without it.
-pub type Leftover = position | partial | entries | draft
-
-fn Leftover.path(self, log: Path) -> Path {
-  match self {
-    :position => checkpoint_draft(log)
-    :partial => side_draft(log)
-    :entries => next_side(log)
-    :draft => log_draft(log)
-  }
-}
-
-fn Leftover.kept_path(self, log: Path, number: Size) -> Path { "{log}.kept-{number}.{@name}" }
 
 // Root may be running this in the logger's folder, so a link there mustn't choose the file.
 fn open_no_follow(path: Path) -> io.File {
@@ -89,9 +63,13 @@ fn check_undisturbed(log: Path, opened: OpenLog) {
 
 // Whether a committed next side file is another log's.
 fn has_stray_entries(log: Path) -> Bool {
-  if io.exists(side(log)) or io.stat_no_follow(next_side(log))?.kind != :file { return false }
+  if io.exists(file_names.side(log))
+      or io.stat_no_follow(leftover(log, :next_side))?.kind != :file {
+    return false
+  }
+
   file = file_details.open_regular_file(log) catch io.Error { reason: :missing, .. } { return true }
-  next = open_if_there(next_side(log)) else return false
+  next = open_if_there(leftover(log, :next_side)) else return false
 
   // Only the last run's heading matters, so earlier lines needn't be understood.
   var last_left = Extent {}
@@ -103,24 +81,24 @@ fn has_stray_entries(log: Path) -> Bool {
 // leaves alone.
 pub fn settle(log: Path) -> List<Leftover> {
   io.sync_parent(log)  // The last run may have ended between a rename and its sync.
-  has_draft = io.exists(log_draft(log))
+  has_draft = io.exists(leftover(log, :log_draft))
   if has_draft and not io.exists(log) {
-    return Leftover.all.filter(each => io.exists(each.path(log)))
+    return Leftover.all.filter(each => io.exists(leftover(log, each)))
   }
 
-  if io.exists(side_draft(log)) { io.remove(side_draft(log)) }
+  if io.exists(leftover(log, :side_draft)) { io.remove(leftover(log, :side_draft)) }
   if has_draft {
-    io.remove(next_side(log))
-    io.remove(log_draft(log))
-  } else if io.exists(next_side(log)) {
-    if has_stray_entries(log) { return [:entries] }
+    io.remove(leftover(log, :next_side))
+    io.remove(leftover(log, :log_draft))
+  } else if io.exists(leftover(log, :next_side)) {
+    if has_stray_entries(log) { return [:next_side] }
     rename_over_side(log)
   }
 
   []
 }
 
-fn rename_over_side(log: Path) { io.rename(next_side(log), side(log)) }
+fn rename_over_side(log: Path) { io.rename(leftover(log, :next_side), file_names.side(log)) }
 
 // Moves the strays to names that no run uses. A draft may even be the only copy of its log, since
 // on FAT a power cut during a rename can lose the name that it was replacing.
@@ -130,9 +108,9 @@ pub fn keep_strays(log: Path, strays: [Leftover]) {
 
   if strays.is_empty() { return }
   var number = 1
-  while Leftover.all.any(each => io.exists(each.kept_path(log, number))) { number += 1 }
+  while Leftover.all.any(each => io.exists(file_names.kept(log, each, number))) { number += 1 }
   for stray in strays {
-    (path, kept_path) = (stray.path(log), stray.kept_path(log, number))
+    (path, kept_path) = (leftover(log, stray), file_names.kept(log, stray, number))
     io.rename_new(path, kept_path)
     Log.line("logmend: a crash left {path} of another log, so it's kept as {kept_path}")
   }
@@ -157,14 +135,14 @@ fn is_named(path: Path, file: io.File) -> Bool {
 // Opens the side file that `settle` would leave, if there is one, and changes nothing.
 pub fn open_side(log: Path) -> io.File? {
   // If it has lost its name since, it may have been dropped with its draft, or kept as a stray.
-  if open_if_there(next_side(log)) is some(next)
-      and not io.exists(log_draft(log))
+  if open_if_there(leftover(log, :next_side)) is some(next)
+      and not io.exists(leftover(log, :log_draft))
       and not has_stray_entries(log)
-      and is_named(next_side(log), next) {
+      and is_named(leftover(log, :next_side), next) {
     return next
   }
 
-  open_if_there(side(log))
+  open_if_there(file_names.side(log))
 }
 
 // Opens the log and its side file as they were at one moment, without waiting for a turn.
@@ -182,7 +160,7 @@ fn write_log_draft(log: Path, old_log: io.File, rewrite: Rewrite) {
   claim if succeeds { io.stage_with returned _ and io.sync_parent returned _ }
 
   var written = Extent {}
-  io.stage_with(log, at: log_draft(log), add => {
+  io.stage_with(log, at: leftover(log, :log_draft), add => {
     for stretch in rewrite.stretches {
       copy_range(old_log, stretch.from, stretch.to, edit written, add)
       add(stretch.added)
@@ -221,27 +199,33 @@ fn check_permissions_kept(draft_path: Path, old_file: io.File) {
 fn write_side_draft(log: Path, entries: Str) {
   claim if succeeds { io.stage_with returned _ }
 
-  earlier: io.File? = open_no_follow(side(log)) catch io.Error { reason: :missing, .. } { none }
+  earlier: io.File? = open_no_follow(file_names.side(log)) catch io.Error { reason: :missing, .. } {
+    none
+  }
 
-  io.stage_with(if earlier is none { log } else { side(log) }, at: side_draft(log), add => {
-    var ends_with_newline = true
-    if earlier is some(file) {
-      file.read_with(chunk => {
-        add(chunk)
-        ends_with_newline = chunk.ends_with("\n")
-      })
-    }
+  io.stage_with(
+    if earlier is none { log } else { file_names.side(log) },
+    at: leftover(log, :side_draft),
+    add => {
+      var ends_with_newline = true
+      if earlier is some(file) {
+        file.read_with(chunk => {
+          add(chunk)
+          ends_with_newline = chunk.ends_with("\n")
+        })
+      }
 
-    if not ends_with_newline { add("\n") }
-    add(entries)
-  })
+      if not ends_with_newline { add("\n") }
+      add(entries)
+    },
+  )
 }
 
 fn write_next_side(log: Path, entries: Str) {
   claim if succeeds { io.stage_with returned _ and io.rename returned _ }
 
   write_side_draft(log, entries)
-  io.rename(side_draft(log), next_side(log))
+  io.rename(leftover(log, :side_draft), leftover(log, :next_side))
 }
 
 fn commit(log: Path, old_log: OpenLog, rewrite: Rewrite) {
@@ -272,13 +256,13 @@ fn commit(log: Path, old_log: OpenLog, rewrite: Rewrite) {
   ]
 
   write_log_draft(log, old_log.file, rewrite)
-  check_permissions_kept(log_draft(log), old_log.file)
+  check_permissions_kept(leftover(log, :log_draft), old_log.file)
   write_next_side(log, rewrite.entries)
   check_undisturbed(log, old_log)
   rename_over_log(log)
 }
 
-fn rename_over_log(log: Path) { io.rename(log_draft(log), log) }
+fn rename_over_log(log: Path) { io.rename(leftover(log, :log_draft), log) }
 
 // No check can rule out an append in the instant before the rename, which goes to the old file.
 fn rescue_late_bytes(log: Path, old_log: OpenLog) {
@@ -316,8 +300,8 @@ pub fn replace(log: Path, old_log: OpenLog, rewrite: Rewrite) {
 pub fn add_to_side_file(log: Path, entries: Str) {
   {
     write_side_draft(log, entries)
-    check_permissions_kept(side_draft(log), open_no_follow(side(log)))
-    io.rename(side_draft(log), side(log))
+    check_permissions_kept(leftover(log, :side_draft), open_no_follow(file_names.side(log)))
+    io.rename(leftover(log, :side_draft), file_names.side(log))
   } catch e {
     _ = settle(log) catch _ {}
     fail e
@@ -326,10 +310,10 @@ pub fn add_to_side_file(log: Path, entries: Str) {
 
 // It gets the log's owner, so that a repair by root doesn't lock out the logger's own user.
 pub fn save_checkpoint(log: Path, encoded: Str) {
-  draft = checkpoint_draft(log)
+  draft = leftover(log, :checkpoint_draft)
   if io.exists(draft) { io.remove(draft) }  // A crash left it.
   io.stage(log, encoded, at: draft)
-  io.rename(draft, checkpoint_file(log)) catch e {
+  io.rename(draft, file_names.checkpoint(log)) catch e {
     io.remove(draft) catch _ {}
     fail e
   }
