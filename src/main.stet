@@ -4,6 +4,7 @@ import system
 import ./description { Description }
 import ./examining
 import ./history
+import ./no_follow
 import ./repair
 import ./replacement
 import ./report
@@ -119,6 +120,7 @@ fn main() -> u8 {
     return match e {
       description.Invalid(invalid) => complain(2, "the description can't be used: {invalid.why}")
       examining.WrongDescription(refusal) => complain(1, "{refusal}")
+      no_follow.LinkedLog(refusal) => complain(1, "{refusal}")
       replacement.Refusal(refusal) => complain(1, refusal.message)
       restoring.Refusal(refusal) => complain(1, refusal.message)
       set_aside.NoOriginal(refusal) => complain(1, "{refusal}")

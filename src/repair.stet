@@ -2,12 +2,13 @@
 import io
 import ./description { Description }
 import ./examining
-import ./replacement
+import ./no_follow
+import ./replacement { IdleLog }
 import ./report
 import ./survey { Survey }
 
 pub fn preview(description: Description, log: Path, force: Bool) -> Survey {
-  examining.examine(description, log, replacement.open_to_read(log), :unverified, force)
+  examining.examine(description, log, no_follow.open_log_or_fail(log), :unverified, force)
 }
 
 // Returns whether the report got out. The logger may start either way.
@@ -35,7 +36,7 @@ pub fn repair(description: Description, folder: Path, log: Path, force: Bool) {
 
   _turn = replacement.take_turn(folder)
   strays = replacement.settle(log)
-  opened = replacement.open(log) else {
+  opened = IdleLog.open_no_follow_or_none(log) else {
     replacement.keep_strays(log, strays)
     _ = deliver("there's no log yet\n")
     return

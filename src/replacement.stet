@@ -8,18 +8,19 @@ import file_details
 import io
 import ./extents { Extent }
 import ./file_names { Leftover, leftover }
+import ./no_follow
 import ./rewrites { Rewrite }
 import ./side_file { Entry }
 
 pub table Refusal | message: Str {
   being_written   | "another program is writing to the log, so stop it and try again"
   written_late    | "another program is writing to the log, so stop it and try again"
-  symbolic_link   | "the log is a symbolic link, so name the file that it leads to"
   not_the_owner   | "the log's owner and permissions can't be kept, so run as its owner or as root"
 }
 
-// Root may be running this in the logger's folder, so a link there mustn't choose the file.
-fn open_no_follow(path: Path) -> io.File {
+// This never opens a link's target, even for an instant. But it opens the folder to edit, so it
+// can't be in src/no_follow.stet, which the commands that only read use too.
+fn open_no_follow_or_fail(path: Path) -> io.File {
   file_details.with_parent(path, (folder, name) => folder.open(name))
 }
 
@@ -27,26 +28,21 @@ fn open_no_follow(path: Path) -> io.File {
 // that's replaced.
 pub fn take_turn(folder: Path) -> io.Lock { io.lock("{folder}/") }
 
-// `stat` is from before the file was read.
-pub type OpenLog { pub readonly file: io.File, stat: io.Stat }
+// A log that nobody was seen to be writing to. `stat` is from before the file was read.
+pub type IdleLog { pub readonly file: io.File, stat: io.Stat }
 
-pub fn open_to_read(log: Path) -> io.File {
-  if io.stat_no_follow(log)?.kind == :link { fail Refusal.symbolic_link }
-  file_details.open_regular_file(log)
-}
-
-// Returns none if there's no log.
-pub fn open(log: Path) -> OpenLog? {
+// Refuses a log that's a link or has a writer, and returns none if there's no log.
+pub fn IdleLog.open_no_follow_or_none(log: Path) -> IdleLog? {
   if io.stat_no_follow(log) is none { return none }
-  file = open_to_read(log)
+  file = no_follow.open_log_or_fail(log)
   stat = file.stat()
-  opened = OpenLog { file, stat }
+  opened = IdleLog { file, stat }
   check_undisturbed(log, opened)
   opened
 }
 
 // Linux can't always tell whether a file is open for writing, and then only a change gives it away.
-fn check_undisturbed(log: Path, opened: OpenLog) {
+fn check_undisturbed(log: Path, opened: IdleLog) {
   // It only passes if no writer was seen, and the log's name leads to the same, unchanged file.
   claim if succeeds {
     any io.is_open_for_writing(path) returned is_open { path == log and is_open != true }
@@ -69,7 +65,7 @@ fn has_stray_entries(log: Path) -> Bool {
   }
 
   file = file_details.open_regular_file(log) catch io.Error { reason: :missing, .. } { return true }
-  next = open_if_there(leftover(log, :next_side)) else return false
+  next = no_follow.open_or_none(leftover(log, :next_side)) else return false
 
   // Only the last run's heading matters, so earlier lines needn't be understood.
   var last_left = Extent {}
@@ -116,41 +112,30 @@ pub fn keep_strays(log: Path, strays: [Leftover]) {
   }
 }
 
-// Like `open_no_follow`, for commands that change nothing. Returns none if there's no such file.
-fn open_if_there(path: Path) -> io.File? {
-  loop {
-    if io.stat_no_follow(path)?.kind == :link { fail io.error(path, :link) }
-    file = file_details.open_regular_file(path) catch io.Error { reason: :missing, .. } {
-      return none
-    }
-
-    if is_named(path, file) { return file }
-  }
-}
-
-fn is_named(path: Path, file: io.File) -> Bool {
-  io.stat_no_follow(path) is some(stat) and stat.is_same_file(file.stat())
-}
-
 // Opens the side file that `settle` would leave, if there is one, and changes nothing.
 pub fn open_side(log: Path) -> io.File? {
   // If it has lost its name since, it may have been dropped with its draft, or kept as a stray.
-  if open_if_there(leftover(log, :next_side)) is some(next)
+  if no_follow.open_or_none(leftover(log, :next_side)) is some(next)
       and not io.exists(leftover(log, :log_draft))
       and not has_stray_entries(log)
-      and is_named(leftover(log, :next_side), next) {
+      and no_follow.is_named(leftover(log, :next_side), next) {
     return next
   }
 
-  open_if_there(file_names.side(log))
+  no_follow.open_or_none(file_names.side(log))
 }
 
 // Opens the log and its side file as they were at one moment, without waiting for a turn.
 pub fn open_with_side(log: Path) -> (io.File?, io.File?) {
   loop {
-    file = open_if_there(log) catch io.Error { reason: :link, .. } { fail Refusal.symbolic_link }
+    file = no_follow.open_log_or_none(log)
     its_side = open_side(log)
-    is_same_log = if file is some(opened) { is_named(log, opened) } else { not io.exists(log) }
+    is_same_log = if file is some(opened) {
+      no_follow.is_named(log, opened)
+    } else {
+      not io.exists(log)
+    }
+
     if is_same_log { return (file, its_side) }
   }
 }
@@ -189,7 +174,7 @@ fn copy_range(
 // Otherwise the logger might be unable to append to the new log, or its user to repair it.
 fn check_permissions_kept(draft_path: Path, old_file: io.File) {
   was = file_details.metadata_of(old_file)
-  draft = file_details.metadata_of(open_no_follow(draft_path))
+  draft = file_details.metadata_of(open_no_follow_or_fail(draft_path))
   if (draft.user, draft.group, draft.mode & 0o777) != (was.user, was.group, was.mode & 0o777) {
     fail Refusal.not_the_owner
   }
@@ -199,7 +184,9 @@ fn check_permissions_kept(draft_path: Path, old_file: io.File) {
 fn write_side_draft(log: Path, entries: Str) {
   claim if succeeds { io.stage_with returned _ }
 
-  earlier: io.File? = open_no_follow(file_names.side(log)) catch io.Error { reason: :missing, .. } {
+  earlier: io.File? = open_no_follow_or_fail(
+    file_names.side(log)
+  ) catch io.Error { reason: :missing, .. } {
     none
   }
 
@@ -228,7 +215,7 @@ fn write_next_side(log: Path, entries: Str) {
   io.rename(leftover(log, :side_draft), leftover(log, :next_side))
 }
 
-fn commit(log: Path, old_log: OpenLog, rewrite: Rewrite) {
+fn commit(log: Path, old_log: IdleLog, rewrite: Rewrite) {
   // The log is never replaced until its new version and the removed fragments are written, and it
   // has been checked for a writer.
   claim before rename_over_log(_) {
@@ -265,7 +252,7 @@ fn commit(log: Path, old_log: OpenLog, rewrite: Rewrite) {
 fn rename_over_log(log: Path) { io.rename(leftover(log, :log_draft), log) }
 
 // No check can rule out an append in the instant before the rename, which goes to the old file.
-fn rescue_late_bytes(log: Path, old_log: OpenLog) {
+fn rescue_late_bytes(log: Path, old_log: IdleLog) {
   // The old file has no name now, so what's taken from it has to be made durable here.
   claim after file_details.append_in(_, _, _, _) returned _ { io.sync called }
 
@@ -282,7 +269,7 @@ fn rescue_late_bytes(log: Path, old_log: OpenLog) {
 
 // `old_log` is the file that was read. The caller has settled any earlier repair, and kept its
 // strays. If this fails with `written_late`, the log has been replaced all the same.
-pub fn replace(log: Path, old_log: OpenLog, rewrite: Rewrite) {
+pub fn replace(log: Path, old_log: IdleLog, rewrite: Rewrite) {
   {
     commit(log, old_log, rewrite)
     rescue_late_bytes(log, old_log)
@@ -300,7 +287,7 @@ pub fn replace(log: Path, old_log: OpenLog, rewrite: Rewrite) {
 pub fn add_to_side_file(log: Path, entries: Str) {
   {
     write_side_draft(log, entries)
-    check_permissions_kept(leftover(log, :side_draft), open_no_follow(file_names.side(log)))
+    check_permissions_kept(leftover(log, :side_draft), open_no_follow_or_fail(file_names.side(log)))
     io.rename(leftover(log, :side_draft), file_names.side(log))
   } catch e {
     _ = settle(log) catch _ {}

@@ -6,7 +6,7 @@ import ./description { Description }
 import ./examining
 import ./history { History }
 import ./places { Place }
-import ./replacement
+import ./replacement { IdleLog }
 import ./restoring { Request }
 import ./rewinding
 import ./side_file
@@ -136,7 +136,7 @@ pub fn restore(description: Description, folder: Path, log: Path, request: Reque
   }
 
   _turn = replacement.take_turn(folder)
-  opened = replacement.open(log)
+  opened = IdleLog.open_no_follow_or_none(log)
   if opened is some(old_log) {
     // This is only to refuse a description that a repair would.
     _ = examining.examine(description, log, old_log.file, :unverified, force: false)
