@@ -1,16 +1,14 @@
 // Replaces a log and adds to its side file, so that both happen or neither does.
 //
 // The log's draft is written first, and then the next side file. Renaming the draft over the log
-// commits both. So after a crash, a next side file is to be dropped if the draft is still there,
-// and put in place if it isn't. But if the log was rotated since, they're strays, which belong to
-// another log.
+// commits both. src/crashes.stet tells from what's left how far a run got.
 import file_details
 import io
+import ./crashes
 import ./extents { Extent }
 import ./file_names { Leftover, leftover }
 import ./no_follow
 import ./rewrites { Rewrite }
-import ./side_file { Entry }
 
 pub table Refusal | message: Str {
   being_written   | "another program is writing to the log, so stop it and try again"
@@ -57,38 +55,24 @@ fn check_undisturbed(log: Path, opened: IdleLog) {
   }
 }
 
-// Whether a committed next side file is another log's.
-fn has_stray_entries(log: Path) -> Bool {
-  if io.exists(file_names.side(log))
-      or io.stat_no_follow(leftover(log, :next_side))?.kind != :file {
-    return false
-  }
-
-  file = file_details.open_regular_file(log) catch io.Error { reason: :missing, .. } { return true }
-  next = no_follow.open_or_none(leftover(log, :next_side)) else return false
-
-  // Only the last run's heading matters, so earlier lines needn't be understood.
-  var last_left = Extent {}
-  next.each_line(line => if Entry.read(line) is some(:heading(_, left)) { last_left = left })
-  not last_left.is_start_of(file)
-}
-
 // Finishes a repair that was committed, and undoes one that wasn't. Returns the strays, which it
 // leaves alone.
 pub fn settle(log: Path) -> List<Leftover> {
   io.sync_parent(log)  // The last run may have ended between a rename and its sync.
-  has_draft = io.exists(leftover(log, :log_draft))
-  if has_draft and not io.exists(log) {
+  if crashes.has_stray_draft(log) {
     return Leftover.all.filter(each => io.exists(leftover(log, each)))
   }
 
-  if io.exists(leftover(log, :side_draft)) { io.remove(leftover(log, :side_draft)) }
-  if has_draft {
-    io.remove(leftover(log, :next_side))
-    io.remove(leftover(log, :log_draft))
-  } else if io.exists(leftover(log, :next_side)) {
-    if has_stray_entries(log) { return [:next_side] }
-    rename_over_side(log)
+  side_draft = leftover(log, :side_draft)
+  if io.exists(side_draft) { io.remove(side_draft) }
+  match crashes.outcome(log) {
+    :finished => {}
+    :uncommitted => {
+      io.remove(leftover(log, :next_side))  // This is first, or it would look committed.
+      io.remove(leftover(log, :log_draft))
+    }
+    :committed => rename_over_side(log)
+    :committed_to_other => return [:next_side]
   }
 
   []
@@ -109,34 +93,6 @@ pub fn keep_strays(log: Path, strays: [Leftover]) {
     (path, kept_path) = (leftover(log, stray), file_names.kept(log, stray, number))
     io.rename_new(path, kept_path)
     Log.line("logmend: a crash left {path} of another log, so it's kept as {kept_path}")
-  }
-}
-
-// Opens the side file that `settle` would leave, if there is one, and changes nothing.
-pub fn open_side(log: Path) -> io.File? {
-  // If it has lost its name since, it may have been dropped with its draft, or kept as a stray.
-  if no_follow.open_or_none(leftover(log, :next_side)) is some(next)
-      and not io.exists(leftover(log, :log_draft))
-      and not has_stray_entries(log)
-      and no_follow.is_named(leftover(log, :next_side), next) {
-    return next
-  }
-
-  no_follow.open_or_none(file_names.side(log))
-}
-
-// Opens the log and its side file as they were at one moment, without waiting for a turn.
-pub fn open_with_side(log: Path) -> (io.File?, io.File?) {
-  loop {
-    file = no_follow.open_log_or_none(log)
-    its_side = open_side(log)
-    is_same_log = if file is some(opened) {
-      no_follow.is_named(log, opened)
-    } else {
-      not io.exists(log)
-    }
-
-    if is_same_log { return (file, its_side) }
   }
 }
 

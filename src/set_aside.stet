@@ -10,6 +10,7 @@ import ./replacement { IdleLog }
 import ./restoring { Request }
 import ./rewinding
 import ./side_file
+import ./snapshots
 
 // The log was rotated or edited after a repair or a restore.
 pub data NoOriginal {}
@@ -37,7 +38,7 @@ fn read_history(side: io.File?) -> History {
 pub fn open_and_count(log: Path) -> (io.File, Size) {
   loop {
     file = file_details.open_regular_file(log)
-    count = read_history(replacement.open_side(log)).waiting_count() catch e {
+    count = read_history(snapshots.open_side_or_none(log)).waiting_count() catch e {
       Log.line("logmend: lines may be waiting for a person: {e}")
       return (file, 0)
     }
@@ -49,7 +50,7 @@ pub fn open_and_count(log: Path) -> (io.File, Size) {
 
 // Returns the bytes that the logger wrote, in parts.
 pub fn original(log: Path) -> List<List<u8>> {
-  (some(file), side) = replacement.open_with_side(log) else fail io.error(log, :missing)
+  (some(file), side) = snapshots.open_log_and_side(log) else fail io.error(log, :missing)
   rewound = rewinding.rewind(file.read_all(), read_history(side).sections)
   if rewound.lost_count > 0 { fail NoOriginal {} }
   rewound.parts
@@ -71,7 +72,7 @@ fn read_files(path: Path, take contents: List<u8>?, side: io.File?) -> Files {
 
 // Returns the list of the lines that wait.
 pub fn pending(description: Description, log: Path) -> Text {
-  (file, side) = replacement.open_with_side(log)
+  (file, side) = snapshots.open_log_and_side(log)
   files = read_files(log, file?.read_all(), side)
   placed = Set.of(files.places.map(place => place.number))
   var text = ""
@@ -108,7 +109,7 @@ pub fn dismiss(folder: Path, log: Path, number: Int) {
   claim before replacement.add_to_side_file(_, _) { replacement.keep_strays returned _ }
 
   _turn = replacement.take_turn(folder)
-  (file, side) = replacement.open_with_side(log)
+  (file, side) = snapshots.open_log_and_side(log)
   if not read_files(log, file?.read_all(), side).history.is_waiting(number) {
     fail restoring.Refusal.not_waiting
   }
@@ -142,7 +143,7 @@ pub fn restore(description: Description, folder: Path, log: Path, request: Reque
     _ = examining.examine(description, log, old_log.file, :unverified, force: false)
   }
 
-  files = read_files(log, opened?.file.read_all(), replacement.open_side(log))
+  files = read_files(log, opened?.file.read_all(), snapshots.open_side_or_none(log))
   restorations = restoring.choose(description, files.history, files.places, request)
 
   // What a crash left is only tidied up now, since a refusal changes nothing.
