@@ -1,7 +1,10 @@
-// Replaces a log and adds to its side file, so that both happen or neither does.
+// Replaces a log and adds to its side file, so that both happen or neither does. This is the only
+// module that changes files.
 //
 // The log's draft is written first, and then the next side file. Renaming the draft over the log
 // commits both. src/crashes.stet tells from what's left how far a run got.
+part recovery
+
 import file_details
 import io
 import ./crashes
@@ -55,47 +58,6 @@ fn check_undisturbed(log: Path, opened: IdleLog) {
   }
 }
 
-// Finishes a repair that was committed, and undoes one that wasn't. Returns the strays, which it
-// leaves alone.
-pub fn settle(log: Path) -> List<Leftover> {
-  io.sync_parent(log)  // The last run may have ended between a rename and its sync.
-  if crashes.has_stray_draft(log) {
-    return Leftover.all.filter(each => io.exists(leftover(log, each)))
-  }
-
-  side_draft = leftover(log, :side_draft)
-  if io.exists(side_draft) { io.remove(side_draft) }
-  match crashes.outcome(log) {
-    :finished => {}
-    :uncommitted => {
-      io.remove(leftover(log, :next_side))  // This is first, or it would look committed.
-      io.remove(leftover(log, :log_draft))
-    }
-    :committed => rename_over_side(log)
-    :committed_to_other => return [:next_side]
-  }
-
-  []
-}
-
-fn rename_over_side(log: Path) { io.rename(leftover(log, :next_side), file_names.side(log)) }
-
-// Moves the strays to names that no run uses. A draft may even be the only copy of its log, since
-// on FAT a power cut during a rename can lose the name that it was replacing.
-pub fn keep_strays(log: Path, strays: [Leftover]) {
-  // Nothing is overwritten or deleted.
-  claim never uses files except [files.read, io.rename_new]
-
-  if strays.is_empty() { return }
-  var number = 1
-  while Leftover.all.any(each => io.exists(file_names.kept(log, each, number))) { number += 1 }
-  for stray in strays {
-    (path, kept_path) = (leftover(log, stray), file_names.kept(log, stray, number))
-    io.rename_new(path, kept_path)
-    Log.line("logmend: a crash left {path} of another log, so it's kept as {kept_path}")
-  }
-}
-
 // Copies the old log with its changes. Fails if that isn't what was expected.
 fn write_log_draft(log: Path, old_log: io.File, rewrite: Rewrite) {
   claim if succeeds { io.stage_with returned _ and io.sync_parent returned _ }
@@ -140,28 +102,20 @@ fn check_permissions_kept(draft_path: Path, old_file: io.File) {
 fn write_side_draft(log: Path, entries: Str) {
   claim if succeeds { io.stage_with returned _ }
 
-  earlier: io.File? = open_no_follow_or_fail(
-    file_names.side(log)
-  ) catch io.Error { reason: :missing, .. } {
-    none
-  }
+  side = file_names.side(log)
+  earlier: io.File? = open_no_follow_or_fail(side) catch io.Error { reason: :missing, .. } { none }
+  io.stage_with(if earlier is none { log } else { side }, at: leftover(log, :side_draft), add => {
+    var ends_with_newline = true
+    if earlier is some(file) {
+      file.read_with(chunk => {
+        add(chunk)
+        ends_with_newline = chunk.ends_with("\n")
+      })
+    }
 
-  io.stage_with(
-    if earlier is none { log } else { file_names.side(log) },
-    at: leftover(log, :side_draft),
-    add => {
-      var ends_with_newline = true
-      if earlier is some(file) {
-        file.read_with(chunk => {
-          add(chunk)
-          ends_with_newline = chunk.ends_with("\n")
-        })
-      }
-
-      if not ends_with_newline { add("\n") }
-      add(entries)
-    },
-  )
+    if not ends_with_newline { add("\n") }
+    add(entries)
+  })
 }
 
 fn write_next_side(log: Path, entries: Str) {
@@ -207,6 +161,8 @@ fn commit(log: Path, old_log: IdleLog, rewrite: Rewrite) {
 
 fn rename_over_log(log: Path) { io.rename(leftover(log, :log_draft), log) }
 
+fn rename_over_side(log: Path) { io.rename(leftover(log, :next_side), file_names.side(log)) }
+
 // No check can rule out an append in the instant before the rename, which goes to the old file.
 fn rescue_late_bytes(log: Path, old_log: IdleLog) {
   // The old file has no name now, so what's taken from it has to be made durable here.
@@ -241,10 +197,11 @@ pub fn replace(log: Path, old_log: IdleLog, rewrite: Rewrite) {
 // Adds entries that leave the log alone. The caller has settled any earlier repair, and kept its
 // strays.
 pub fn add_to_side_file(log: Path, entries: Str) {
+  (draft, side) = (leftover(log, :side_draft), file_names.side(log))
   {
     write_side_draft(log, entries)
-    check_permissions_kept(leftover(log, :side_draft), open_no_follow_or_fail(file_names.side(log)))
-    io.rename(leftover(log, :side_draft), file_names.side(log))
+    check_permissions_kept(draft, open_no_follow_or_fail(side))
+    io.rename(draft, side)
   } catch e {
     _ = settle(log) catch _ {}
     fail e
