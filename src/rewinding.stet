@@ -6,7 +6,12 @@ import ./zero_runs
 
 // The log as it was at some time. A section usually changes just its end, so `checksums` has the
 // checksum of each whole number of blocks from its start, as far as those have been worked out.
-type Version { bytes: List<u8>, block_size: Size, checksums: List<u32> = [0] }
+type Version {
+  bytes: List<u8>,
+  block_size: Size,
+  checksums: List<u32> = [0],
+  buffer: List<u8> = [],  // for `undo`, so that each section needn't allocate its own
+}
 
 fn Version.checksum_up_to(edit self, size: Size) -> u32 {
   require size <= @bytes.size
@@ -41,12 +46,6 @@ fn Version.checksum_without(edit self, start: Size, splices: [Splice]) -> u32? {
   }
 
   crc.crc32(checksum, try @bytes.slice(at, @bytes.size))
-}
-
-fn Version.replace_from(edit self, start: Size, bytes: [u8]) {
-  @bytes.truncate(start)
-  @bytes.extend(bytes)
-  @checksums.truncate(start / @block_size + 1)
 }
 
 // Returns `bytes`, which begin at offset `start`, with what each splice adds in place of what it
@@ -88,6 +87,24 @@ fn unsplice(after: [u8], start: Size, splices: [Splice], edit before: List<u8>) 
   true
 }
 
+// A few digits can ask for any amount of memory, so a section's counts of zeros are checked before
+// any are put back. Its first splice is at `start`.
+fn Version.has_sound_zeros(edit self, start: Size, section: Section) -> Bool {
+  not section.splices.any(splice => splice.removed is :zeros(_))
+    or @checksum_without(start, section.splices) == section.found.crc32
+}
+
+// The bytes are just those that the section left. Returns whether undoing it gave those it found.
+fn Version.undo(edit self, section: Section) -> Bool {
+  start = section.splices.first()?.offset else @bytes.size
+  if start > @bytes.size or not @has_sound_zeros(start, section) { return false }
+  if not unsplice(@bytes[start..], start, section.splices, edit @buffer) { return false }
+  @bytes.truncate(start)
+  @bytes.extend(@buffer)
+  @checksums.truncate(start / @block_size + 1)
+  @begins_with(section.found)
+}
+
 // The log was rotated or edited after the first `lost_count` sections. `parts` are the log as it
 // would be without the others, in order.
 pub data Rewound { lost_count: Size, parts: List<List<u8>> }
@@ -96,27 +113,13 @@ pub data Rewound { lost_count: Size, parts: List<List<u8>> }
 // found.
 pub fn rewind(take log: List<u8>, sections: [Section], block_size: Size = 4096) -> Rewound {
   var version = Version { bytes: log, block_size }, lost_count = sections.size
-  var parts = List<List<u8>>(), before = List<u8>()
+  var parts = List<List<u8>>()
   for section in reverse sections {
     if not version.begins_with(section.left) { break }
-    parts.push(version.bytes.split_off(section.left.size))  // The logger appended these afterward.
 
-    start = section.splices.first()?.offset else section.left.size
-    if start > section.left.size { fail Damaged { line: section.line } }
-
-    // A few digits can ask for any amount of memory, so zeros are checked before they're put back.
-    if section.splices.any(splice => splice.removed is :zeros(_))
-        and version.checksum_without(start, section.splices) != section.found.crc32 {
-      fail Damaged { line: section.line }
-    }
-
-    if not unsplice(version.bytes[start..], start, section.splices, edit before) {
-      fail Damaged { line: section.line }
-    }
-
-    version.replace_from(start, before)
-    if not version.begins_with(section.found) { fail Damaged { line: section.line } }
-
+    // The logger appended these afterward.
+    parts.push(version.bytes.split_off(section.left.size))
+    if not version.undo(section) { fail Damaged { line: section.line } }
     lost_count -= 1
   }
 
