@@ -78,30 +78,31 @@ pub proof fn no_skipped_record_is_hidden(
 
 // Calls `found` with the number of the sensor and the gap, for each gap that this record ends.
 pub fn Tracker.add(edit self, record: Record, interval: Int, found: fn(Size, Gap)) {
-  // A record that repeats the time of the one before it never adds a missed reading.
+  // It remembers the time, which is how it knows a repeat.
   claim @last_time == record.time
-  claim if old @last_time == record.time {
-    every sensor, was in old @silences { @silences[sensor].missed <= was.missed }
-  }
 
-  // It ends the count of each sensor whose reading it has, and leaves the others' as they were.
+  // A record that repeats the time of the one before it never adds a missed reading. It ends the
+  // count of each sensor whose reading it has, and leaves the others' as they were.
   claim if old @last_time == record.time {
-    every sensor, has_reading in record.has_reading {
-      @silences[sensor].missed == if has_reading { 0 } else { (old @silences)[sensor].missed }
+    every sensor, was in old @silences {
+      @silences[sensor].missed
+        == if record.has_reading.get(sensor) == true { 0 } else { was.missed }
     }
   }
 
+  if @last_time == record.time {
+    @add_repeat(record, found)
+  } else {
+    @add_new_time(record, interval, found)
+  }
+}
+
+fn Tracker.add_new_time(edit self, record: Record, interval: Int, found: fn(Size, Gap)) {
   step = record.time - (@last_time else record.time)
   skipped = if step < 0 { 0 } else { records_skipped(step, interval) }
-  is_repeat = @last_time == record.time
   @last_time = record.time
   for sensor, has_reading in record.has_reading {
     edit silence = @silences[sensor]
-    if is_repeat {
-      if silence.missed == 0 { continue }  // The sensor already has a reading for this time.
-      silence.missed -= 1                  // This record decides anew whether that time was missed.
-    }
-
     silence.missed += skipped
     if step < 0 {
       silence = Silence { since: silence.since, clock_went_back: true }
@@ -112,6 +113,22 @@ pub fn Tracker.add(edit self, record: Record, interval: Int, found: fn(Size, Gap
       silence = Silence { since: record.time }
     } else {
       silence.missed += 1
+    }
+  }
+}
+
+// This time has been counted already, as missed by each sensor whose count is above 0. So all that
+// the record can do is bring one of those its reading after all.
+fn Tracker.add_repeat(edit self, record: Record, found: fn(Size, Gap)) {
+  for sensor, has_reading in record.has_reading {
+    edit silence = @silences[sensor]
+    if has_reading and silence.missed > 0 {
+      before_this_time = Silence { ..silence, missed: silence.missed - 1 }
+      if before_this_time.is_gap() {
+        found(sensor, Gap { silence: before_this_time, until: record.time })
+      }
+
+      silence = Silence { since: record.time }
     }
   }
 }
