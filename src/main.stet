@@ -5,6 +5,7 @@ import ./description { Description }
 import ./examining
 import ./history
 import ./no_follow
+import ./output
 import ./repair
 import ./replacement
 import ./report
@@ -55,7 +56,7 @@ fn load(path: Path) -> Description {
   Description.parse(source)
 }
 
-fn print(text: Str) { io.with_stdout(add => add(text)) }
+fn folder_of(log: cli.File) -> Path { "{log.setting().parent_folder()}" }
 
 fn run(command: Command) {
   // A dry run, and the commands that only print, change no file.
@@ -70,21 +71,20 @@ fn run(command: Command) {
     :repair(description_file, log, options) if options.dry_run => {
       columns = load(description_file.path())
       survey = repair.preview(columns, log.path(), options.force)
-      print("dry run: nothing was changed\n" + report.full(columns, survey))
+      output.print_or_fail("dry run: nothing was changed\n" + report.full(columns, survey))
     }
     :repair(description_file, log, options) => {
       columns = load(description_file.path())
-      folder: Path = "{log.setting().parent_folder()}"
-      repair.repair(columns, folder, log.path(), options.force)
+      repair.repair(columns, folder_of(log), log.path(), options.force)
     }
     :gaps(description_file, log) => {
       columns = load(description_file.path())
       (file, waiting_count) = set_aside.open_and_count(log.path())
       survey = examining.examine(columns, log.path(), file, :whole_log, force: false)
-      print(report.gap_list(columns, survey) + report.waiting_count(waiting_count))
+      output.print_or_fail(report.gap_list(columns, survey) + report.waiting_count(waiting_count))
     }
     :pending(description_file, log) => {
-      print(set_aside.pending(load(description_file.path()), log.path()))
+      output.print_or_fail(set_aside.pending(load(description_file.path()), log.path()))
     }
     :restore(description_file, log, options) => {
       columns = load(description_file.path())
@@ -96,12 +96,12 @@ fn run(command: Command) {
         :fitting
       }
 
-      numbers = set_aside.restore(columns, "{log.setting().parent_folder()}", log.path(), request)
-      _ = repair.deliver(report.restored(numbers))
+      numbers = set_aside.restore(columns, folder_of(log), log.path(), request)
+      _ = output.print_or_warn(report.restored(numbers))
     }
     :dismiss(log, number) => {
-      set_aside.dismiss("{log.setting().parent_folder()}", log.path(), number)
-      _ = repair.deliver("dismissed {number}\n")
+      set_aside.dismiss(folder_of(log), log.path(), number)
+      _ = output.print_or_warn("dismissed {number}\n")
     }
     :original(log) => {
       parts = set_aside.original(log.path())

@@ -3,24 +3,13 @@ import io
 import ./description { Description }
 import ./examining
 import ./no_follow
+import ./output
 import ./replacement { IdleLog }
 import ./report
 import ./survey { Survey }
 
 pub fn preview(description: Description, log: Path, force: Bool) -> Survey {
   examining.examine(description, log, no_follow.open_log_or_fail(log), :unverified, force)
-}
-
-// Returns whether the report got out. The logger may start either way.
-pub fn deliver(text: Str) -> Bool {
-  claim if result { io.write_stdout returned _ }
-
-  io.write_stdout(text) catch e {
-    Log.line("logmend: the report was lost: {e}")
-    return false
-  }
-
-  true
 }
 
 // Repairs the log and prints the report. `folder` is the one that holds the log.
@@ -38,14 +27,15 @@ pub fn repair(description: Description, folder: Path, log: Path, force: Bool) {
   strays = replacement.settle(log)
   opened = IdleLog.open_no_follow_or_none(log) else {
     replacement.keep_strays(log, strays)
-    _ = deliver("there's no log yet\n")
+    _ = output.print_or_warn("there's no log yet\n")
     return
   }
 
   survey = examining.examine(description, log, opened.file, :unverified, force)
   replacement.keep_strays(log, strays)  // Only now, so that a refusal leaves them alone.
   if not survey.changes.is_empty() { replacement.replace(log, opened, survey.rewrite()) }
-  if deliver(report.full(description, survey)) and survey.is_worth_a_checkpoint() {
+  is_reported = output.print_or_warn(report.full(description, survey))
+  if is_reported and survey.is_worth_a_checkpoint() {
     // The log is sound by now, so the logger may start with or without a checkpoint.
     replacement.save_checkpoint(log, survey.repaired.encode(description)) catch e {
       Log.line("logmend: the verified position wasn't saved: {e}")

@@ -59,6 +59,7 @@ pub fn original(log: Path) -> List<List<u8>> {
 // A log and its side file. If the log is gone, it has no bytes and no places.
 data Files { log: List<u8>, history: History, places: List<Place> }
 
+// Fails if the side file can't be understood, by itself or against the log.
 fn read_files(path: Path, take contents: List<u8>?, side: io.File?) -> Files {
   history = read_history(side)
   log = contents else {
@@ -110,9 +111,11 @@ pub fn dismiss(folder: Path, log: Path, number: Int) {
 
   _turn = replacement.take_turn(folder)
   (file, side) = snapshots.open_log_and_side(log)
-  if not read_files(log, file?.read_all(), side).history.is_waiting(number) {
-    fail restoring.Refusal.not_waiting
-  }
+
+  // Only the history is needed. But the log is read and the places are found too, since that's what
+  // shows an altered side file, which a dismissal has to refuse as a restore would.
+  history = read_files(log, file?.read_all(), side).history
+  if not history.is_waiting(number) { fail restoring.Refusal.not_waiting }
 
   replacement.keep_strays(log, replacement.settle(log))
   replacement.add_to_side_file(log, side_file.dismissal_line(number))
