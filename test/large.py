@@ -1,6 +1,5 @@
 #!/usr/bin/env python3
 """Runs the built program on years of damaged readings, and kills it partway a few times."""
-import datetime
 import itertools
 import json
 import os
@@ -8,40 +7,19 @@ import random
 import subprocess
 import time
 
-PROGRAM = os.environ["PROGRAM"]
-RECORDS = 1_000_000  # nearly two years, at one a minute
-COMMAND = [PROGRAM, "repair", "description.json", "log"]
+from harness import LOG, PROGRAM, RECORD_COUNT, SIDE, run, start_with, timestamp
+
+REPAIR = "repair description.json log"
 
 
-def read(path):
-    with open(path, "rb") as file:
-        return file.read()
-
-
-def start_with(log, time_pattern, places, header=()):
-    for name in os.listdir("."):
-        if name.startswith("log"):
-            os.remove(name)
-    sensors = [{"name": f"sensor{i}", "places": count} for i, count in enumerate(places)]
-    with open("description.json", "w") as file:
-        description = {"time": time_pattern, "interval_seconds": 60, "sensors": sensors}
-        json.dump({**description, "header": header}, file)
-    with open("log", "wb") as file:
-        file.write(log)
-
-
-def repair(title):
-    began = time.monotonic()
-    subprocess.run(COMMAND + ["--force"], check=True, stdout=subprocess.DEVNULL, timeout=120)
-    took = time.monotonic() - began
-    print(f"{title}: {took:.2f} s")
-    return took
+def repair():
+    return run(f"{REPAIR} --force", timeout=120)
 
 
 def original():
     """Rebuilds the old log from the new one and the side file, which has to hold one repair."""
-    heading, *changes = map(json.loads, read("log.removed").splitlines())
-    log, at, old = read("log"), 0, bytearray()
+    heading, *changes = map(json.loads, SIDE.read_bytes().splitlines())
+    log, at, old = LOG.read_bytes(), 0, bytearray()
     for change in changes:
         kept = change["offset"] - len(old)
         old += log[at : at + kept]
@@ -54,10 +32,9 @@ def original():
 
 def years_of_readings():
     rng = random.Random(1)
-    start = datetime.datetime(2027, 1, 1)
     meant, whole, parts = {}, set(), []
-    for minute in range(RECORDS):
-        stamp = (start + datetime.timedelta(minutes=minute)).isoformat()
+    for minute in range(RECORD_COUNT):
+        stamp = timestamp(minute)
         line = f"{stamp},{rng.uniform(-20, 40):.2f},{rng.uniform(0, 60):.1f},{rng.randrange(3000)}\n"
         meant[stamp] = line
         if rng.random() < 0.02:
@@ -67,9 +44,9 @@ def years_of_readings():
             whole.add(line)
     damaged = "".join(parts).encode()
 
-    start_with(damaged, "YYYY-MM-DDThh:mm:ss", [2, 1, 0])
-    took = repair(f"{len(damaged) >> 20} MB of readings")
-    repaired, removed = read("log"), read("log.removed")
+    start_with(f"{len(damaged) >> 20} MB of readings", damaged)
+    took = repair().seconds
+    repaired, removed = LOG.read_bytes(), SIDE.read_bytes()
     assert original() == damaged
     lines = repaired.decode().splitlines(keepends=True)
     assert whole <= set(lines)
@@ -78,19 +55,20 @@ def years_of_readings():
             fields, truth = line.strip().split(","), meant[line[:19]].strip().split(",")
             assert len(fields) == 4 and all(a in (b, "NA") for a, b in zip(fields, truth)), line
 
-    repair("the next start")
+    print("the next start, and then all of it again")
+    repair()
     os.remove("log.verified")
-    repair("all of it again")
-    assert (read("log"), read("log.removed")) == (repaired, removed)
+    repair()
+    assert (LOG.read_bytes(), SIDE.read_bytes()) == (repaired, removed)
 
-    start_with(damaged, "YYYY-MM-DDThh:mm:ss", [2, 1, 0])
+    start_with("the same after five kills", damaged)
     for share in [0.5, 0.7, 0.8, 0.9, 1.0]:
-        with subprocess.Popen(COMMAND, stdout=subprocess.DEVNULL) as process:
+        with subprocess.Popen([PROGRAM, *REPAIR.split()], stdout=subprocess.DEVNULL) as process:
             time.sleep(took * share)
             process.kill()
-        assert read("log") in (damaged, repaired)
-    repair("after five kills")
-    assert (read("log"), read("log.removed")) == (repaired, removed)
+        assert LOG.read_bytes() in (damaged, repaired)
+    repair()
+    assert (LOG.read_bytes(), SIDE.read_bytes()) == (repaired, removed)
 
 
 def very_long_lines():
@@ -101,9 +79,9 @@ def very_long_lines():
         ("8 MB of digits", b"1" * (8 << 20), b""),
         ("8 MB of erased flash", b"\xff" * (8 << 20), b""),
     ]:
-        start_with(log, "unix", [0, 0])
-        repair(title)
-        assert read("log") == expected and original() == log
+        start_with(title, log, time="unix", places=[0, 0])
+        repair()
+        assert LOG.read_bytes() == expected and original() == log
 
     # With a header that begins with the separator, every byte of these could be a scrap.
     for title, log in [
@@ -111,9 +89,9 @@ def very_long_lines():
         ("those and garbage", b"1800000000,1" * 200_000 + b"x"),
         ("garbage and those", b"x" + b"1800000000,1" * 200_000),
     ]:
-        start_with(log, "unix", [0, 0], header=[",wind,rain"])
-        repair(title)
-        assert read("log") == b"" and original() == log
+        start_with(title, log, time="unix", places=[0, 0], header=[",wind,rain"])
+        repair()
+        assert LOG.read_bytes() == b"" and original() == log
 
 
 def any_mix_of_long_runs():
@@ -130,10 +108,9 @@ def any_mix_of_long_runs():
             "stumps": (stamp + b",5,6") * 30_000,
         }
         for names in itertools.permutations(parts, 3):
-            start_with(b"".join(parts[name] for name in names), pattern, [0, 0], header)
-            print(pattern, names, flush=True)
-            command = COMMAND + ["--force", "--dry-run"]
-            subprocess.run(command, check=True, stdout=subprocess.DEVNULL, timeout=10)
+            log = b"".join(parts[name] for name in names)
+            start_with(f"{pattern} {names}", log, time=pattern, places=[0, 0], header=header)
+            run(f"{REPAIR} --force --dry-run", timeout=10)
 
 
 years_of_readings()
