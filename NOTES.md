@@ -2,7 +2,7 @@
 
 ## Rules that must always hold
 Rules 1, 2, 7, 9 and 10 stop where the files can't show what happened, as README.md says under "Where
-it can be fooled" and "Rotating a log".
+it can be fooled" and "If you rotated after a crash".
 
 1. A number that may have been cut short never stays in my log, unless I typed it in a restore, and
    no reading is made up.
@@ -29,65 +29,67 @@ it can be fooled" and "Rotating a log".
     whole record, so one is enough to lift this refusal.
 
 ## Other rules
+### Lines
+- A timestamp has a fixed width. Its year is from 1970 to 2099, and a Unix time has ten digits and
+  begins with 1 or 2. A line with any other time is unreadable, unless it passes for a damaged line
+  with a time that fits.
+- Text columns, padded numbers and exponents aren't supported, and a byte-order mark makes its line
+  unreadable.
+- A whole line may end with LF or CR LF, whatever the description says.
+- A line that ends with a newline but lacks a field or a decimal place is set aside, not finished.
+- A stump with a whole timestamp and a separator stays as a record, even if every value is missing.
 - A stump keeps a marker as it was written if its separator or a CR follows. A marker at its very end
   may be cut short, so it's replaced by the first in the list. So is a number that any marker begins
   with, such as the `9.9` of `9.9E+37`.
-- A line that looks good is kept, even if a header may have completed it. Such a header isn't refused.
-- The logger is taken not to start during a repair or a restore, and never to end a stump itself.
+- Divisions that only disagree about where a number was cut count as one, and that number is marked
+  missing.
+- Zeros divide a line for certain, so only the part that's in doubt on one side is set aside. After
+  them, a stump is set aside if its timestamp could be the end of a value, or if its first separator
+  could belong to a scrap, even where a closer look might settle it.
+
+### Gaps
+- A record counts as missing once it's half an interval late, measured from the record before it.
 - The time since the last record isn't a gap, since the clock may not be set at startup. So an outage
   shows as a gap only once a record follows it.
-- A timestamp has a fixed width. Text columns, padded numbers and exponents aren't supported.
-- Two divisions differ when they disagree about where a record begins. If they only disagree about
-  where a number was cut, that number is marked missing.
-- A timestamp's year is from 1970 to 2099. A Unix time has ten digits, and begins with 1 or 2. A
-  line with any other time is unreadable, unless it passes for a damaged line with a time that fits.
-- Timestamps needn't be in order, and their order never decides a division.
-- A stump with a whole timestamp and a separator stays as a record, even if every value is missing.
-- A line that ends with a newline but lacks a field or a decimal place is set aside, not finished.
-- Zeros divide a line for certain, so only the part that's in doubt on one side is set aside.
-- After zeros, a stump is set aside if its timestamp could be the end of a value, or if its first
-  separator could belong to a scrap, even where a closer look might settle it.
-- What follows zeros, up to the next record, is headless whatever it holds, and never unreadable.
-- A byte-order mark makes its line unreadable.
-- A whole line may end with LF or CR LF, whatever the description says.
-- A record counts as missing once it's half an interval late, measured from the record before it.
+- Timestamps needn't be in order, and a clock that goes back is a gap of unknown length. No time zone
+  is applied, so the start of summer time shows as a gap.
 - A header or a set-aside line between two records with the same time doesn't keep them from counting
   as one.
-- A clock that goes back is a gap of unknown length. No time zone is applied, so the start of summer
-  time shows as a gap.
+- The count of waiting lines includes those that have lost their places. If `gaps` can't read or
+  understand the side file, it warns, and leaves that count out.
+
+### Repairs
 - The verified part is still read for its checksum. If it or the description has changed, the whole
   log is examined.
-- A checkpoint that can't be read or saved gives a warning, and only changes the exit code if the
-  description, which is then new, is refused. A repair's report that can't be written never does. The
-  verified position then stays where it was, so the next repair lists those gaps again. What was set
-  aside is in the side file.
-- The checkpoint is what makes a description trusted, so none is saved before the log's first reading.
+- No position is saved before the log's first reading, since that would make the description trusted.
+  One that can't be read leaves the description new.
 - When finished lines are counted against a new description, a header or a blank line is left out only
   if nothing but zeros comes before it.
-- A log that's a symbolic link is refused, in a dry run too.
-- A side file that's a symbolic link or a pipe is refused, when there's something to add to it.
+- A report that can't be written gives a warning, and never changes a repair's exit code. The verified
+  position then stays where it was, so the next repair lists those gaps again.
+- A dry run needs a log. It doesn't check for a writer, for room on the disk or for the log's owner.
+
+### Restores and dismissals
+- A line was after zeros only if the repair that set it aside removed zeros just before it.
+- A restored line that a later repair sets aside again gets a new number.
+- The last typed record needs no newline. A typed header or blank line is a bad record.
+- A typed number isn't found just after the timestamp or the number that was typed before it, if that
+  ends in a digit, but it may be found further on. A timestamp is found after any byte.
+- A restore or a dismissal that's done exits with 0, even if it can't print that. So does a restore
+  that a logger appended to in its last instant. Both warn.
+- A restore leaves the verified position alone, so the next repair usually examines the whole log.
+- If the side file's entries were altered and the log wasn't, that side file can't be understood, so
+  its lines aren't listed as `(place lost)`. `gaps` doesn't compare checksums, and still counts them.
+- If the log is gone, its lines have lost their places. If the side file is gone too, `pending`,
+  `restore`, `dismiss` and `original` fail.
+
+### Files
+- Every command but `gaps` refuses a log that's a symbolic link.
+- A side file that's a symbolic link or a pipe is refused by `pending`, `restore`, `dismiss` and
+  `original`, and by a repair that has something to add to it.
+- Repairs, restores and dismissals in one folder wait for each other, and that includes printing a
+  repair's report. Nothing waits for a person to type. `gaps`, `pending` and `original` never wait.
 - A repair that's refused has still finished or undone its own log's crashed run. It leaves another
   log's files where they are. A disk error while those are renamed fails the run, as any other does.
 - If a new log is already there, a crash's draft and the entries beside it are dropped, since that run
   changed nothing.
-- A dry run needs a log. It doesn't check for a writer, for room on the disk or for the log's owner.
-- Repairs, restores and dismissals in one folder wait for each other, and that includes printing a
-  repair's report. Nothing waits for a person to type. `gaps`, `pending` and `original` never wait.
-- A line was after zeros only if the repair that set it aside removed zeros just before it.
-- A restored line that a later repair sets aside again gets a new number.
-- A typed number isn't found where the line's byte before it is a digit, a point or a minus sign, even
-  if that byte ends the number typed before it. It may be found further on, and it may stop short. A
-  timestamp is found after any byte. So `9.9` and `37` are both found in `9.9E+37`, and it's up to the
-  person not to type those.
-- If the side file's entries were altered and the log wasn't, that side file can't be understood, so
-  its lines aren't listed as `(place lost)`. `gaps` doesn't compare checksums, and still counts them.
-- The last typed record needs no newline. A typed header or blank line is a bad record.
-- A restore or a dismissal that's done exits with 0, even if it can't print that. So does a restore
-  that a logger appended to in its last instant. Both warn. Only a disk error after its rename makes
-  one that's done exit with 1.
-- A restore leaves the verified position alone, so the next repair usually examines the whole log.
-- If the log is gone, its lines have lost their places. If the side file is gone too, `pending`,
-  `restore`, `dismiss` and `original` fail.
-- Those four refuse a log or a side file that's a symbolic link.
-- If `gaps` can't read or understand the side file, it warns, and leaves out the count of waiting
-  lines. That count includes lines that have lost their places.
